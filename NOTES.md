@@ -1,0 +1,26 @@
+# Notes
+
+## Open questions about the spec
+
+1. **What makes two lines independent?** Here they join different pairs of monuments. A line that
+   was recorded twice, or run back the other way, counts once. Parallel lines do count, such as the
+   two halves of a section line, since each measures both the declination and the chain by itself.
+2. **Does a traverse through lost corners "join" two monuments?** Here it doesn't. Only a line with a
+   recovered monument at each end goes into a fit.
+3. **Which position is predicted when several routes reach a lost corner?** Here it's the one by the
+   shortest record distance from a recovered monument. The lines left over show their misclosure,
+   and nothing is adjusted or proportioned.
+4. **Is a survey date a day?** Here it is, as in 1887-06-14. Lines that were run over several days
+   are fitted together only if the surveyor gives them all one date.
+
+## Rules that must always hold
+
+1. A fit never uses lines from more than one crew or more than one survey date, and it never
+   corrects another crew's or date's lines.
+2. I'm never shown a fit that rests on fewer than two independent lines.
+3. A bearing reads as the right minutes of azimuth, from 0 up to but not including 21,600, and
+   writing it back gives the same normalized text.
+4. A distance is chains times 100 plus links, in whole links.
+5. If a crew's only errors were its compass and its chain, I get back that declination, that chain
+   length and the true place of each lost corner.
+6. None of my lines is dropped or guessed at without my being told.
