@@ -1,0 +1,108 @@
+// Quadrant bearings, such as N 42°15' E, and the azimuths that they stand for.
+
+const quarter_turn = 90 * 60
+const half_turn = 180 * 60
+pub const full_turn = 360 * 60
+
+// Minutes of arc, clockwise from north.
+pub type Azimuth = Int where 0 <= it < 21_600
+
+// Minutes of arc east or west of the meridian.
+type Angle = Int where 0 <= it <= quarter_turn
+
+data Bearing { is_north: Bool, angle: Angle, is_east: Bool }
+
+const digits = ascii_set("0123456789")
+
+// Reads a bearing, as `write` gives it or as people type it: N42-15E, n 42 15 e or N 42° E.
+pub fn read(text: Str) -> Azimuth? { (try parse(text.trim())).azimuth() }
+
+// Returns the normalized text for an azimuth.
+pub fn write(azimuth: Azimuth) -> Text { Bearing.of(azimuth).text() }
+
+fn Bearing.azimuth(self) -> Azimuth {
+  claim if @is_north and @is_east { result == @angle }
+  claim if not @is_north and @is_east { result == 10_800 - @angle }
+  claim if not @is_north and not @is_east { result == 10_800 + @angle }
+  claim if @is_north and not @is_east { result == (21_600 - @angle) % 21_600 }
+
+  meridian = if @is_north { 0 } else { half_turn }
+  is_clockwise = @is_north == @is_east
+  (if is_clockwise { meridian + @angle } else { meridian - @angle }).floor_mod(full_turn)
+}
+
+fn Bearing.of(azimuth: Azimuth) -> Bearing {
+  claim result.azimuth() == azimuth
+
+  is_north = azimuth <= quarter_turn or azimuth >= half_turn + quarter_turn
+  angle = if is_north { min(azimuth, full_turn - azimuth) } else { (azimuth - half_turn).abs() }
+  Bearing { is_north, angle, is_east: azimuth <= half_turn }
+}
+
+// Each cardinal direction has two spellings. Due north and south are written with E, and due east
+// and west with N.
+spec fn normalized(bearing: Bearing) -> Bearing {
+  Bearing {
+    is_north: bearing.is_north or bearing.angle == 5400,
+    angle: bearing.angle,
+    is_east: bearing.is_east or bearing.angle == 0,
+  }
+}
+
+pub proof fn writing_back_only_normalizes(text: Str) {
+  claim if parse(text.trim()) is some(typed) {
+    read(text) is some(azimuth) and write(azimuth) == normalized(typed).text()
+  }
+}
+
+fn Bearing.text(self) -> Text {
+  meridian = if @is_north { "N" } else { "S" }
+  side = if @is_east { "E" } else { "W" }
+  "{meridian} {@angle / 60}°{(@angle % 60).zero_pad(2)}' {side}"
+}
+
+fn parse(text: Str) -> Bearing? {
+  is_north = match try text.bytes.first() {
+    'N' | 'n' => true
+    'S' | 's' => false
+    else => return none
+  }
+
+  is_east = match try text.bytes.last() {
+    'E' | 'e' => true
+    'W' | 'w' => false
+    else => return none
+  }
+
+  Bearing { is_north, angle: try parse_angle(text[1..text.size - 1].trim()), is_east }
+}
+
+// Seconds and fractions are refused, since dropping them would quietly change the record.
+fn parse_angle(text: Str) -> Angle? {
+  (degrees, after_degrees) = try leading_number(text)
+  rest = strip_mark(after_degrees, ["°", "º", "-"])
+  minutes = if rest.is_empty() { 0 } else { try parse_minutes(rest) }
+  if degrees > 90 or minutes > 59 { return none }
+  Angle.of(degrees * 60 + minutes)
+}
+
+fn parse_minutes(text: Str) -> Int? {
+  (minutes, rest) = try leading_number(text)
+  if strip_mark(rest, ["'", "′", "’"]).is_empty() { minutes } else { none }
+}
+
+// Returns the number that the text starts with, and what follows it.
+fn leading_number(text: Str) -> (Int, Str)? {
+  end = text.bytes.skip(0, digits)
+  (try text.bytes[..end].parse_digits(10), text[end..])
+}
+
+// Skips spaces, and at most one of the marks.
+fn strip_mark(text: Str, marks: [Str]) -> Str {
+  trimmed = text.trim_start()
+  for mark in marks {
+    if trimmed.strip_prefix(mark) is some(rest) { return rest.trim_start() }
+  }
+
+  trimmed
+}
