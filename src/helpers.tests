@@ -1,5 +1,6 @@
 import time
 import ./bearing
+import ./correction { Vector }
 import ./distance { Links }
 import ./survey { Line, Tag }
 
@@ -11,3 +12,5 @@ pub fn record_line(from: Str, to: Str, course: Str, links: Links, by: Tag = tag(
   azimuth = bearing.read(course) else panic("that's a bearing")
   Line { row: 2, tag: by, from, to, azimuth, links }
 }
+
+pub fn is_near(a: Vector, b: Vector) -> Bool { (a - b).length() < 1e-6 }

@@ -1,0 +1,47 @@
+// The rotation and scale that take a crew's record lines to the ground.
+import vectors { Vec2, vec2 }
+import extra/space
+import ./distance { links_per_chain }
+import ./survey { Line }
+
+// A position or an offset in the monuments' units. As in surveying, x is the northing and y is the
+// easting, so an angle from the x axis is an azimuth, and a positive rotation is clockwise on a
+// map.
+pub type Vector = Vec2<F64>
+
+// A record line between two recovered monuments, and the offset between them on the ground.
+pub data Tie { line: Line, ground: Vector }
+
+// `declination` is in radians, and is positive if the needle pointed east of north.
+// `chain_length` is in the monuments' units.
+pub data Correction { declination: F64, chain_length: F64 }
+
+// If the lines agree no better than this, their mean direction is only rounding error.
+const least_agreement = 1e-9
+
+// Returns the correction with the least sum of squared residuals, or none if the ties cancel each
+// other out, so that no declination is better than another.
+pub fn least_squares(ties: [Tie]) -> Correction? {
+  // Treating vectors as complex numbers, the best z in `ground = z * record` is the sum of
+  // `conjugate(record) * ground` over the sum of the records' squared lengths.
+  var products: Vector = Vec2.zero(), product_lengths = 0.0, squares = 0.0
+  for tie in ties {
+    record = in_chains(tie.line)
+    product = vec2(record.dot(tie.ground), record.cross(tie.ground))
+    products = products + product
+    product_lengths += product.length()
+    squares += record.length_squared()
+  }
+
+  if products.length() <= least_agreement * product_lengths { return none }
+  Correction { declination: space.angle_of(products), chain_length: products.length() / squares }
+}
+
+// Returns the offset on the ground from the line's start to its end.
+pub fn Correction.apply(self, line: Line) -> Vector {
+  in_chains(line).rotate(space.direction(@declination)) * @chain_length
+}
+
+fn in_chains(line: Line) -> Vector {
+  space.direction_from_degrees(F64(line.azimuth) / 60.0) * (F64(line.links) / F64(links_per_chain))
+}

@@ -1,0 +1,48 @@
+import ./bearing { Azimuth }
+import ./helpers { is_near, record_line }
+
+fn tie(course: Str, links: distance.Links, north: F64, east: F64) -> Tie {
+  Tie { line: record_line("A", "B", course, links), ground: vec2(north, east) }
+}
+
+test "a needle that pointed east gives a positive declination" {
+  // Both lines are turned clockwise by the small angle of a 3-4-5 triangle.
+  found = least_squares([tie("N 0° E", 1000, 536.0, 402.0), tie("N 90° E", 100, -40.2, 53.6)])
+    else panic("the lines agree")
+  expect (found.declination.to_degrees() - 36.869897646).abs() < 1e-8
+  expect (found.chain_length - 67.0).abs() < 1e-9
+  expect is_near(found.apply(record_line("B", "C", "S 90° W", 200)), vec2(80.4, -107.2))
+}
+
+test "lines on either side of north average to north" {
+  found = least_squares([tie("N 1° E", 100, 66.0, 0.0), tie("N 1° W", 100, 66.0, 0.0)])
+    else panic("the lines nearly agree")
+  expect found.declination.abs() < 1e-12
+}
+
+test "lines that cancel out have no correction" {
+  expect least_squares([tie("N 30° E", 100, 66.0, 0.0), tie("S 30° W", 100, 66.0, 0.0)]) is none
+}
+
+data Measured { azimuth: Azimuth, links: u8, north: i8, east: i8 }
+
+fn squared_residuals(correction: Correction, ties: [Tie]) -> F64 {
+  ties.sum(one => (one.ground - correction.apply(one.line)).length_squared())
+}
+
+test "no nearby correction leaves smaller residuals" (measured: List<Measured>) {
+  ties = measured.map(one => Tie {
+    line: record_line("A", "B", bearing.write(one.azimuth), Int(one.links) + 1),
+    ground: vec2(F64(one.north), F64(one.east)),
+  })
+
+  best = least_squares(ties) else return
+  for (turn, stretch) in [(0.001, 1.0), (-0.001, 1.0), (0.0, 1.001), (0.0, 0.999)] {
+    nearby = Correction {
+      declination: best.declination + turn,
+      chain_length: best.chain_length * stretch,
+    }
+
+    expect squared_residuals(best, ties) <= squared_residuals(nearby, ties) + 1e-7
+  }
+}
