@@ -2,6 +2,7 @@ import time
 import ./bearing
 import ./correction { Vector }
 import ./distance { Links }
+import ./monuments { Monuments }
 import ./survey { Line, Tag }
 
 pub fn tag(crew: Str = "Hale", date: Str = "1887-06-14") -> Tag {
@@ -14,3 +15,14 @@ pub fn record_line(from: Str, to: Str, course: Str, links: Links, by: Tag = tag(
 }
 
 pub fn is_near(a: Vector, b: Vector) -> Bool { (a - b).length() < 1e-6 }
+
+// Monuments at three corners of a square that's ten chains of 66 on a side: A in the southwest, B
+// north of it, and C east of B. E is in line with A and B.
+pub fn square() -> Monuments {
+  var found = Monuments.new()
+  found.add("A", 0.0, 0.0)
+  found.add("B", 660.0, 0.0)
+  found.add("C", 660.0, 660.0)
+  found.add("E", 1320.0, 0.0)
+  found
+}

@@ -1,0 +1,75 @@
+// Decides which of a survey's lines go into its fit, and whether they're enough for one.
+import ./correction { Correction, Tie }
+import ./monuments { Monuments }
+import ./survey { Line, Survey, Tag }
+
+// Only this module can make a Fit, so these claims hold of every fit that's reported or used.
+pub type Fit {
+  pub readonly tag: Tag,
+  pub readonly ties: List<Tie>,
+  pub readonly other_lines: List<Line>,
+  pub readonly correction: Correction,
+}
+  claim identical(correction.least_squares(@ties), some(@correction))
+  claim every tie in @ties {
+    tie.line.tag.crew == @tag.crew and tie.line.tag.date == @tag.date
+  }
+  claim every line in @other_lines { line.tag.crew == @tag.crew and line.tag.date == @tag.date }
+  claim any a in @ties {
+    any b in @ties { are_independent(a.line, b.line) }
+  }
+
+pub type Refusal = too_few_lines | lines_cancel_out
+
+// One of the lines has an end that the other doesn't.
+spec fn are_independent(a: Line, b: Line) -> Bool {
+  not (has_end(a, b.from) and has_end(a, b.to) and has_end(b, a.from) and has_end(b, a.to))
+}
+
+spec fn has_end(line: Line, corner: Str) -> Bool { line.from == corner or line.to == corner }
+
+spec fn joins(line: Line, monuments: Monuments) -> Bool {
+  monuments.positions.has(line.from) and monuments.positions.has(line.to)
+}
+
+pub fn Fit.of(survey: Survey, monuments: Monuments) -> Fit {
+  spec joining = survey.lines.filter(line => joins(line, monuments))
+  claim (fails :too_few_lines) == not any a in joining {
+    any b in joining { are_independent(a, b) }
+  }
+
+  claim if succeeds { result.tag == survey.tag }
+  claim if succeeds { result.ties.map(tie => tie.line) == joining }
+  claim if succeeds {
+    result.other_lines == survey.lines.filter(line => not joins(line, monuments))
+  }
+
+  tied = survey.lines.filter(line => is_tied(line, monuments))
+  if not has_two_independent(tied) { fail Refusal.too_few_lines }
+
+  ties = tied.map(line => Tie {
+    line,
+    ground: monuments.positions[line.to] - monuments.positions[line.from],
+  })
+
+  best = correction.least_squares(ties) else fail Refusal.lines_cancel_out
+  other_lines = survey.lines.filter(line => not is_tied(line, monuments))
+  Fit { tag: survey.tag, ties, other_lines, correction: best }
+}
+
+pub fn is_tied(line: Line, monuments: Monuments) -> Bool {
+  monuments.has(line.from) and monuments.has(line.to)
+}
+
+fn has_two_independent(lines: [Line]) -> Bool {
+  claim result == any a in lines {
+    any b in lines { are_independent(a, b) }
+  }
+
+  first = lines.first() else return false
+  lines.any(line => not has_same_ends(first, line))
+}
+
+fn has_same_ends(a: Line, b: Line) -> Bool {
+  (a.from == b.from and a.to == b.to) or (a.from == b.to and a.to == b.from)
+}
