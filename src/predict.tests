@@ -1,0 +1,80 @@
+import vectors { vec2 }
+import ./helpers { is_near, record_line, square }
+
+// Predicts for a crew whose needle pointed 5° east, and whose chain was 66 long.
+fn predict_lines(lines: [Line]) -> Prediction {
+  ties = [record_line("A", "B", "N 5° W", 1000), record_line("B", "C", "N 85° E", 1000)]
+  predict(Fit.of(survey.split(lines + ties)[0], square()), square())
+}
+
+fn Prediction.location(self, corner: Str) -> Location {
+  @lost_corners[corner] else panic("{corner} wasn't located")
+}
+
+test "a line locates its lost end, whichever way it was run" {
+  line = each(record_line("A", "D", "N 85° E", 1000), record_line("D", "A", "S 85° W", 1000))
+  found = predict_lines([line])
+  expect is_near(found.location("D").position, vec2(0.0, 660.0))
+  expect found.outcomes == [:locates("D")]
+}
+
+test "a route goes on through lost corners, in any order" {
+  found =
+    predict_lines([record_line("F", "D", "N 5° W", 500), record_line("A", "D", "N 85° E", 1000)])
+
+  far = found.location("F")
+  expect is_near(far.position, vec2(-330.0, 660.0))
+  expect (far.monument, far.links) == ("A", 1500)
+}
+
+test "the shortest route locates a corner, and the other shows its misclosure" {
+  found =
+    predict_lines([record_line("A", "D", "N 85° E", 1010), record_line("C", "D", "S 5° E", 1000)])
+
+  expect found.location("D").monument == "C"
+  expect is_near(found.location("D").position, vec2(0.0, 660.0))
+  expect found.outcomes[0] is :checks(misclosure) and is_near(misclosure, vec2(0.0, -6.6))
+}
+
+test "corners that no route reaches are listed without a position" {
+  found = predict_lines([record_line("X", "Y", "N 1° E", 10)])
+  expect found.lost_corners == Map<Text, Location?>.of_pairs([("X", none), ("Y", none)])
+  expect found.outcomes == [:unconnected]
+}
+
+test "a survey may have no lost corners" { expect predict_lines([]).lost_corners.is_empty() }
+
+table Corner | label: Str {
+  a          | "A"
+  b          | "B"
+  c          | "C"
+  p          | "P"
+  q          | "Q"
+  r          | "R"
+  s          | "S"
+}
+
+data Leg { from: Corner, to: Corner, links: u8 }
+
+test "routes are as short as a plain search finds, even with ties and loops" (legs: List<Leg>) {
+  lines = legs
+    .map(leg => record_line(leg.from.label, leg.to.label, "N 30° E", Int(leg.links) % 4 + 1))
+    .filter(line => line.from != line.to and not fit.is_tied(line, square()))
+
+  var shortest = Map<Text, Int>.of_pairs([("A", 0), ("B", 0), ("C", 0)])
+  for _ in Corner.all {
+    for line in lines {
+      for (from, to) in [(line.from, line.to), (line.to, line.from)] {
+        links = (shortest.get(from) else continue) + line.links
+        if links < (shortest.get(to) else Int.max_value()) { shortest[to] = links }
+      }
+    }
+  }
+
+  found = predict_lines(lines)
+  for name, location in found.lost_corners { expect location?.links == shortest.get(name) }
+  expect found.outcomes.count(outcome => outcome is :locates(_)) == shortest.size - 3
+  for at, line in lines {
+    expect (found.outcomes[at] is :unconnected) == not shortest.has(line.from)
+  }
+}
