@@ -1,0 +1,99 @@
+// Reads the surveyor's two CSV files.
+import csv
+import time
+import unicode
+import ./bearing
+import ./distance
+import ./monuments { Coordinate, Monuments }
+import ./survey { Line, Tag }
+
+// `row` counts the file's lines, from 1.
+pub data Mistake { row: Int, message: Text }
+
+pub fn read_lines(text: Str) -> List<Line> {
+  var lines = List<Line>()
+  each_row(text, ["crew", "date", "from", "to", "bearing", "chains", "links"], row => {
+    lines.push(row.record_line())
+  })
+
+  if lines.is_empty() {
+    fail Mistake { row: 1, message: "there are no record lines" }
+  }
+
+  lines
+}
+
+pub fn read_monuments(text: Str) -> Monuments {
+  var found = Monuments.new()
+  each_row(text, ["name", "northing", "easting"], row => {
+    name = row.name("name")
+    (northing, easting) = (row.coordinate("northing"), row.coordinate("easting"))
+    found.add(name, northing, easting) catch conflict {
+      fail row.mistake(match conflict {
+        :same_name => "monument {name} is listed twice"
+        :same_position_as(other) => "monuments {other} and {name} have the same coordinates"
+      })
+    }
+  })
+
+  found
+}
+
+type Row { reader: read csv.Reader }
+
+fn each_row(text: Str, columns: [Str], handle: fn(Row) fails Mistake) {
+  {
+    var reader = csv.named_reader(text, ',')
+    reader.rename_columns(name => unicode.trim(name).lower_ascii())
+    for column in columns {
+      if not reader.names.any(name => name == column) {
+        fail Mistake { row: 1, message: "the header has no {column} column" }
+      }
+    }
+
+    while reader.next() {
+      // A spreadsheet saves an empty row as a line of commas.
+      if not reader.row.all(cell => cell.is_blank()) { handle(Row { reader }) }
+    }
+  } catch csv.ParseError(e) {
+    fail Mistake { row: e.line, message: "{e.kind.message()}" }
+  }
+}
+
+fn Row.record_line(self) -> Line {
+  crew = @name("crew")
+  date = time.Date.read(@cell("date")) else fail @expected("date", "a date such as 1887-06-14")
+  (from, to) = (@name("from"), @name("to"))
+  if from == to { fail @mistake("the line starts and ends at {from}") }
+
+  azimuth = bearing.read(@cell("bearing"))
+    else fail @expected("bearing", "whole degrees and minutes up to 90°, such as N 42°15' E")
+  links = distance.in_links(@whole_number("chains"), @whole_number("links"))
+    else fail @mistake("the distance has to be from 1 to 4,294,967,295 links")
+  Line { row: @reader.line, tag: Tag { crew, date }, from, to, azimuth, links }
+}
+
+fn Row.name(self, column: Str) -> Str {
+  name = @cell(column)
+  if name.is_empty() { fail @expected(column, "a name") }
+  name
+}
+
+fn Row.whole_number(self, column: Str) -> Int {
+  @cell(column).parse_digits(10) else fail @expected(column, "a whole number, 0 or more")
+}
+
+fn Row.coordinate(self, column: Str) -> Coordinate {
+  number = @cell(column).to_float() else fail @expected(column, "a number")
+  Coordinate.of(number) else fail @expected(column, "a number from -1e12 to 1e12")
+}
+
+fn Row.cell(self, column: Str) -> Str {
+  unicode.trim(@reader.get(column) else panic("the header was checked for {column}"))
+}
+
+fn Row.expected(self, column: Str, wanted: Str) -> Mistake {
+  @mistake("{column} is \"{@cell(column)}\", but has to be {wanted}")
+}
+
+fn Row.mistake(self, message: Str) -> Mistake { Mistake { row: @reader.line, message } }

@@ -1,0 +1,53 @@
+import vectors { vec2 }
+import ./helpers { tag }
+
+const header = "crew,date,from,to,bearing,chains,links\n"
+
+test "a record line is read, from columns in any order and among others" {
+  text = "\u{feff}Links, Chains,note,Bearing,To,From,Date,Crew\r\n"
+    + ",,,,,,,\r\n"
+    + "34,12,oak, N 42°15' E ,\"NE, 12\",A,1887-06-14,Hale\r\n"
+  expect read_lines(text)
+    == [Line { row: 3, tag: tag(), from: "A", to: "NE, 12", azimuth: 2535, links: 1234 }]
+}
+
+test "a mistake in a record line gives its row and what's wrong" {
+  for (row, start) in [
+    (",1887-06-14,A,B,N1E,1,0", `crew is "", but has to be a name`),
+    ("Hale,1887-02-30,A,B,N1E,1,0", `date is "1887-02-30", but`),
+    ("Hale,1887-06-14,A, ,N1E,1,0", `to is "", but`),
+    ("Hale,1887-06-14,A,A,N1E,1,0", "the line starts and ends at A"),
+    ("Hale,1887-06-14,A,B,N91E,1,0", `bearing is "N91E", but`),
+    ("Hale,1887-06-14,A,B,N1E,1.5,0", `chains is "1.5", but`),
+    ("Hale,1887-06-14,A,B,N1E,1,-1", `links is "-1", but`),
+    ("Hale,1887-06-14,A,B,N1E,1,", `links is "", but`),
+    ("Hale,1887-06-14,A,B,N1E,0,0", "the distance has to be"),
+    ("Hale,1887-06-14,A,B,N1E,9223372036854775807,0", "the distance has to be"),
+    ("Hale,1887-06-14,A,\"B,N1E,1,0", "a quote isn't closed"),
+  ] {
+    expect read_lines("{header}\n{row}\n") fails Mistake { row: 3, message }
+      and message.starts_with(start)
+  }
+}
+
+test "a file of lines needs its columns, and at least one line" {
+  expect read_lines("") fails Mistake { row: 1, message: "the header has no crew column" }
+  expect read_lines(header) fails Mistake { row: 1, message: "there are no record lines" }
+}
+
+fn read_rows(rows: Str) -> Monuments { read_monuments("name,northing,easting\n{rows}") }
+
+test "monuments are read by name" {
+  expect read_rows("A, 5000.25, -12\n").positions == Map.of_pairs([("A", vec2(5000.25, -12.0))])
+}
+
+test "a mistake in a monument gives its row and what's wrong" {
+  for (row, wanted) in [
+    ("B,NaN,0", `northing is "NaN", but has to be a number`),
+    ("B,0,1e300", `easting is "1e300", but has to be a number from -1e12 to 1e12`),
+    ("A,3,4", "monument A is listed twice"),
+    ("B,1.0,2.00", "monuments A and B have the same coordinates"),
+  ] {
+    expect read_rows("A,1,2\n{row}\n") fails Mistake { row: 3, message } and message == wanted
+  }
+}
