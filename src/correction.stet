@@ -42,6 +42,9 @@ pub fn Correction.apply(self, line: Line) -> Vector {
   in_chains(line).rotate(space.direction(@declination)) * @chain_length
 }
 
+// Returns how far the tie's second monument is from where the corrected line puts it.
+pub fn Correction.residual(self, tie: Tie) -> Vector { tie.ground - @apply(tie.line) }
+
 fn in_chains(line: Line) -> Vector {
   space.direction_from_degrees(F64(line.azimuth) / 60.0) * (F64(line.links) / F64(links_per_chain))
 }

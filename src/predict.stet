@@ -3,7 +3,6 @@ import graph
 import ./correction { Vector }
 import ./fit { Fit }
 import ./monuments { Monuments }
-import ./survey { Line }
 
 // `monument` is where the route to the corner starts, and `links` is that route's record length.
 pub data Location { position: Vector, monument: Text, links: Int }
@@ -24,7 +23,7 @@ pub data Prediction {
 // Error builds up along a route, so each corner is located by its shortest one.
 pub fn predict(fit: Fit, monuments: Monuments) -> Prediction {
   lines = fit.other_lines
-  names = Set.of(lines.flat_map(line => ends(line))).keys()
+  names = Set.of(lines.flat_map(line => line.ends())).keys()
   nodes = Map.of_pairs(List.filled_by(names.size, node => (names[node], node)))
   edges = lines.map(line => (nodes[line.from], nodes[line.to]))
   network = graph.Network.undirected(names.size, edges) else panic("too many lines for a graph")
@@ -72,5 +71,3 @@ pub fn predict(fit: Fit, monuments: Monuments) -> Prediction {
 
   Prediction { lost_corners, outcomes }
 }
-
-fn ends(line: Line) -> List<Text> { [line.from, line.to] }

@@ -1,5 +1,6 @@
 import vectors { vec2 }
 import ./helpers { is_near, record_line, square }
+import ./survey { Line }
 
 // Predicts for a crew whose needle pointed 5° east, and whose chain was 66 long.
 fn predict_lines(lines: [Line]) -> Prediction {

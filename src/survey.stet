@@ -11,6 +11,8 @@ Tag is Ordered
 // `row` is where the line is in the surveyor's file.
 pub data Line { row: Int, tag: Tag, from: Text, to: Text, azimuth: Azimuth, links: Links }
 
+pub fn Line.ends(self) -> List<Text> { [@from, @to] }
+
 // One crew's work on one date. Only this module can make one, so code that takes a Survey can't be
 // given a mix of crews or dates.
 pub type Survey { pub readonly tag: Tag, pub readonly lines: List<Line> }

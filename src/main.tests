@@ -1,0 +1,78 @@
+// These tests run the real main on a simulated machine.
+import server/scenarios { CommandResult, run_command }
+
+const example_lines: Str = embed "../example/lines.csv"
+const example_monuments: Str = embed "../example/monuments.csv"
+const example_report: Str = embed "../example/report.txt"
+
+const header = "crew,date,from,to,bearing,chains,links\n"
+const incomplete = "compass: a survey has no fit, or a corner has no position\n"
+
+fn with_files(lines: Str, scene: fn()) {
+  files = [("lines.csv", lines), ("monuments.csv", example_monuments)]
+  scenarios.run(main, autostart: false, files: files.map(x => (x.0, x.1.bytes)), scene)
+}
+
+fn run_compass() -> CommandResult { run_command("lines.csv monuments.csv") }
+
+test "the example gives its report" with scenarios {
+  with_files(example_lines, () => {
+    expect run_compass() == CommandResult { stdout: example_report }
+  })
+}
+
+test "two dates with a line each are both refused, and unused monuments are named" with scenarios {
+  lines = header
+    + "Hale,1887-06-15,Oak,Pipe,S47-45E,12,34\n"
+    + "Hale,1887-06-14,Stone,Oak,N42-15E,20,0\n"
+    + "Hale,1887-06-14,Oak,axle,N0W,1,0\n"
+  stdout = """
+    Crew         Hale
+    Survey date  1887-06-14
+    No fit       fewer than two independent lines join recovered monuments
+
+    Lines left uncorrected
+    Row  From   To    Record      Links  Joins monuments
+      3  Stone  Oak   N 42°15' E   2000  yes
+      4  Oak    axle  N 0°00' E     100  no
+
+
+    Crew         Hale
+    Survey date  1887-06-15
+    No fit       fewer than two independent lines join recovered monuments
+
+    Lines left uncorrected
+    Row  From  To    Record      Links  Joins monuments
+      2  Oak   Pipe  S 47°45' E   1234  yes
+
+
+    Monuments that no line names
+    Axle
+
+    """
+  with_files(lines, () => {
+    expect run_compass() == CommandResult { exit_code: 1, stdout, stderr: incomplete }
+  })
+}
+
+test "a survey doesn't start from a corner that another survey predicted" with scenarios {
+  with_files(example_lines + "Ward,1902-09-03,Post,Elm,N1E,1,0\n", () => {
+    ran = run_compass()
+    expect (ran.exit_code, ran.stderr) == (1, incomplete)
+    expect ran.stdout.contains("no route from a monument\n")
+    expect ran.stdout.ends_with("Post     unknown   unknown\nElm      unknown   unknown\n")
+  })
+}
+
+test "bad input prints no report, and says where it is" with scenarios {
+  with_files(example_lines + "Ward,1902-09-03,Oak,Oak,N1E,1,0\n", () => {
+    expect run_compass() == CommandResult {
+      exit_code: 2,
+      stderr: "compass: lines.csv:9: the line starts and ends at Oak\n",
+    }
+
+    expect run_command("x monuments.csv")
+      == CommandResult { exit_code: 2, stderr: "compass: x: no such file or folder\n" }
+    expect run_command("lines.csv").exit_code == 2
+  })
+}

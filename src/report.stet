@@ -1,0 +1,154 @@
+// Lays out the fits and predictions as plain text.
+import unicode { Align }
+import extra/space
+import ./bearing
+import ./correction { Correction, Vector }
+import ./fit { Fit, Refusal }
+import ./monuments { Monuments }
+import ./predict { Outcome, Prediction }
+import ./survey { Line, Survey, Tag }
+
+// It's complete if every survey has a fit, and every lost corner a position.
+pub data Report { text: Text, is_complete: Bool }
+
+pub fn Report.of(lines: [Line], monuments: Monuments) -> Report {
+  surveys = survey.split(lines).map(survey => survey_report(survey, monuments))
+  var sections = surveys.map(one => one.text)
+
+  // A misspelled name would otherwise just turn a monument into a lost corner.
+  named = Set.of(lines.flat_map(line => line.ends()))
+  unused = monuments.positions.keys().filter(name => not named.has(name))
+  if not unused.is_empty() {
+    sections.push(titled("Monuments that no line names", unused.map(name => [name]), []))
+  }
+
+  Report { text: sections.join("\n\n"), is_complete: surveys.all(one => one.is_complete) }
+}
+
+fn survey_report(survey: Survey, monuments: Monuments) -> Report {
+  found = Fit.of(survey, monuments) catch refusal {
+    return Report { text: refusal_text(survey, refusal, monuments), is_complete: false }
+  }
+
+  prediction = predict.predict(found, monuments)
+  var parts: List<Text> = [summary(found), ties_table(found)]
+  if not found.other_lines.is_empty() {
+    parts.push(other_lines_table(found, prediction))
+    parts.push(corners_table(prediction))
+  }
+
+  is_complete = prediction.lost_corners.all((_, location) => location is not none)
+  Report { text: parts.join("\n"), is_complete }
+}
+
+fn refusal_text(survey: Survey, refusal: Refusal, monuments: Monuments) -> Text {
+  reason = match refusal {
+    :too_few_lines => "fewer than two independent lines join recovered monuments"
+    :lines_cancel_out => "the lines between recovered monuments contradict each other"
+  }
+
+  var rows: List<List<Text>> = [record_headings + ["Joins monuments"]]
+  for line in survey.lines {
+    rows.push(record_cells(line) + [if fit.is_tied(line, monuments) { "yes" } else { "no" }])
+  }
+
+  heading(survey.tag, [["No fit", reason]])
+    + "\n"
+    + titled("Lines left uncorrected", rows, line_alignments)
+}
+
+fn summary(found: Fit) -> Text {
+  squares = found.ties.sum(tie => found.correction.residual(tie).length_squared())
+  heading(found.tag, [
+    ["Declination", declination_text(found.correction.declination)],
+    ["Chain length", found.correction.chain_length.to_fixed(4)],
+    ["RMS residual", measure((squares / F64(found.ties.size)).sqrt())],
+  ])
+}
+
+fn heading(tag: Tag, facts: List<List<Text>>) -> Text {
+  who: List<List<Text>> = [["Crew", tag.crew], ["Survey date", "{tag.date}"]]
+  unicode.format_table(who + facts, [])
+}
+
+fn ties_table(found: Fit) -> Text {
+  var rows: List<List<Text>> = [record_headings + ["Corrected", "Length", "Resid N", "Resid E"]]
+  for tie in found.ties {
+    residual = found.correction.residual(tie)
+    rows.push(corrected_cells(tie.line, found.correction) + vector_cells(residual))
+  }
+
+  titled("Lines in the fit", rows, line_alignments + [:right, :right, :right])
+}
+
+fn other_lines_table(found: Fit, prediction: Prediction) -> Text {
+  var rows: List<List<Text>> = [record_headings + ["Corrected", "Length", "Result"]]
+  for at, line in found.other_lines {
+    rows.push(corrected_cells(line, found.correction) + [outcome_text(prediction.outcomes[at])])
+  }
+
+  titled("Other lines", rows, line_alignments + [:right])
+}
+
+fn outcome_text(outcome: Outcome) -> Text {
+  match outcome {
+    :locates(corner) => "locates {corner}"
+    :checks(misclosure) => "misclosure N {measure(misclosure.x)} E {measure(misclosure.y)}"
+    :unconnected => "no route from a monument"
+  }
+}
+
+fn corners_table(prediction: Prediction) -> Text {
+  var rows: List<List<Text>> = [["Corner", "Northing", "Easting", "Run from", "Links"]]
+  for name, location in prediction.lost_corners {
+    var row: List<Text> = [name]
+    row += match location {
+      some(found) => vector_cells(found.position) + [found.monument, "{found.links}"]
+      none => ["unknown", "unknown"]
+    }
+
+    rows.push(row)
+  }
+
+  titled("Predicted corners", rows, [:left, :right, :right, :left, :right])
+}
+
+const record_headings: List<Text> = ["Row", "From", "To", "Record", "Links"]
+const line_alignments: List<Align> = [:right, :left, :left, :left, :right, :left]
+
+fn record_cells(line: Line) -> List<Text> {
+  ["{line.row}", line.from, line.to, bearing.write(line.azimuth), "{line.links}"]
+}
+
+fn corrected_cells(line: Line, correction: Correction) -> List<Text> {
+  offset = correction.apply(line)
+  minutes = rounded(space.angle_of(offset).to_degrees() * 60.0).floor_mod(bearing.full_turn)
+  record_cells(line) + [bearing.write(minutes), measure(offset.length())]
+}
+
+fn vector_cells(vector: Vector) -> List<Text> { [measure(vector.x), measure(vector.y)] }
+
+fn titled(title: Str, rows: [List<Text>], alignments: [Align]) -> Text {
+  "{title}\n{unicode.format_table(rows, alignments)}"
+}
+
+// To a tenth of a minute, as in 7°30.5' E.
+fn declination_text(radians: F64) -> Text {
+  signed_tenths = rounded(radians.to_degrees() * 600.0)
+  side = if signed_tenths > 0 { " E" } else if signed_tenths < 0 { " W" } else { "" }
+  tenths = signed_tenths.abs()
+  "{tenths / 600}°{(tenths % 600 / 10).zero_pad(2)}.{tenths % 10}'{side}"
+}
+
+fn rounded(angle: F64) -> Int { angle.round().to_int() else panic("an angle is finite") }
+
+// Rounding first keeps a tiny negative number from printing as -0.000.
+fn measure(number: F64) -> Text { number.round_to(3).to_fixed(3) }
+
+test "rounding a declination carries into the minutes and degrees" {
+  expect declination_text(7.5.to_radians()) == "7°30.0' E"
+  expect declination_text((-7.9999).to_radians()) == "8°00.0' W"
+  expect declination_text(-1e-9) == "0°00.0'"
+}
+
+expect measure(-1e-9) == "0.000"
