@@ -1,0 +1,105 @@
+// These tests make up crews with known errors, and check what the report says about them.
+import ./bearing { Azimuth }
+import ./input
+
+type Tenths = Int where -107_999 <= it <= 107_999    // of a minute of arc
+type Thousandths = Int where 15_000 <= it <= 70_000  // Chains in meters and in feet are both here.
+type Length = Int where 1 <= it <= 8000
+
+data Leg { azimuth: Azimuth, links: Length, is_recorded_backward: Bool }
+
+// The crew runs two lines out from a monument to two others, and then a traverse of lost corners.
+data Crew { declination: Tenths, chain: Thousandths, first: Leg, second: Leg, traverse: List<Leg> }
+
+fn Crew.walk(self, from: (F64, F64), leg: Leg) -> (F64, F64) {
+  angle = (F64(leg.azimuth) / 60.0 + F64(@declination) / 600.0).to_radians()
+  length = F64(leg.links) * F64(@chain) / 100_000.0
+  (from.0 + length * angle.cos(), from.1 + length * angle.sin())
+}
+
+fn Leg.row(self, who: Str, from: Str, to: Str) -> Text {
+  course = if @is_recorded_backward {
+    "{to},{from},{bearing.write((@azimuth + 10_800) % 21_600)}"
+  } else {
+    "{from},{to},{bearing.write(@azimuth)}"
+  }
+
+  "{who},{course},{@links / 100},{@links % 100}\n"
+}
+
+fn report_of(lines: [Text], monuments: Str) -> Report {
+  Report.of(
+    input.read_lines("crew,date,from,to,bearing,chains,links\n{lines.join("")}"),
+    input.read_monuments("name,northing,easting\n{monuments}"),
+  )
+}
+
+// Returns the words after `label`, on the first line that starts with it.
+fn words_after(text: Str, label: Str) -> List<Str> {
+  line = text.lines().first_where(line => line.starts_with(label)) else panic("no {label}")
+  line[label.size..].words().list()
+}
+
+fn is_printed(word: Str, number: F64) -> Bool {
+  word.to_float() is some(printed) and (printed - number).abs() <= 0.000501
+}
+
+test "a crew's true compass, chain and corners are recovered" (crew: Crew) {
+  start = (5000.0, -2000.0)
+  (first, second) = (crew.walk(start, crew.first), crew.walk(start, crew.second))
+  if first == second { return }  // Two monuments can't be in one place.
+
+  who = "Hale,1887-06-14"
+  monuments = "A,5000,-2000\nB,{first.0},{first.1}\nC,{second.0},{second.1}\n"
+  var lines: List<Text> = [crew.first.row(who, "A", "B"), crew.second.row(who, "A", "C")]
+  var corners: List<(F64, F64)> = [start]
+  for at, leg in crew.traverse {
+    lines.push(leg.row(who, if at == 0 { "A" } else { "P{at}" }, "P{at + 1}"))
+    corners.push(crew.walk(corners[at], leg))
+  }
+
+  made = report_of(lines.reversed(), monuments)
+  expect made.is_complete
+  expect words_after(made.text, "Declination").join(" ")
+    == declination_text((F64(crew.declination) / 600.0).to_radians())
+  expect words_after(made.text, "Chain length")[0] == (F64(crew.chain) / 1000.0).to_fixed(4)
+  expect words_after(made.text, "RMS residual")[0] == "0.000"
+  for at in 1..corners.size {
+    words = words_after(made.text, "P{at} ")
+    expect is_printed(words[0], corners[at].0) and is_printed(words[1], corners[at].1)
+  }
+}
+
+type Corner = a | b | c | lost | gone
+type Other = another_crew | another_date
+data Stray { from: Corner, to: Corner, leg: Leg }
+
+fn stray_rows(strays: [Stray], who: Str) -> List<Text> {
+  strays.filter(one => one.from != one.to).map(one => one.leg.row(who, one.from.name, one.to.name))
+}
+
+test "another crew's or date's lines change nothing in a survey's report" (
+  own: List<Stray>,
+  others: List<Stray>,
+  other: Other,
+) {
+  // Naming every monument keeps the list of unused ones out of the report.
+  monuments = "a,0,0\nb,660,10\nc,650,700\n"
+  who = "Hale,1887-06-14"
+  lines = stray_rows(own, who) + ["{who},a,b,N1E,10,0\n", "{who},c,lost,S1E,10,0\n"]
+  other_who = if other is :another_crew { "Ward,1887-06-14" } else { "Hale,1887-06-15" }
+  together = report_of(lines + stray_rows(others, other_who), monuments)
+  expect together.text.split_text("\n\n\n")[0].trim() == report_of(lines, monuments).text.trim()
+}
+
+test "damaged input is reported or refused, and never causes a panic" (at: u16, byte: u8?) {
+  var files = concat([
+    "H,1887-06-14,A,B,N 42°15' E,20,0\nH,1887-06-14,B,C,S1W,1,34\nH,1887-06-14,C,D,N9W,1,1\n",
+    "|A,0,0\nB,1e3,9.5\nC,-7,1e-9\n",
+  ])
+  index = Int(at) % files.size
+  if byte is some(new_byte) { files[index] = new_byte } else { _ = files.remove(index) }
+  (lines, monuments) = files.utf8_lossy().cut('|')
+  text = report_of([lines], monuments else "").text catch _ { return }
+  expect not text.contains("NaN") and not text.contains("Infinity")
+}
