@@ -24,3 +24,22 @@
 5. If a crew's only errors were its compass and its chain, I get back that declination, that chain
    length and the true place of each lost corner.
 6. None of my lines is dropped or guessed at without my being told.
+
+## Other rules
+
+- The fit is by least squares on the lines' north and east residuals, with equal weights. So a long
+  line has more say than a short one, and a line that's entered twice has its say twice.
+- A survey whose lines cancel out exactly, so that no declination is best, gets no fit.
+- A survey's routes start only at recovered monuments, and never at a corner that another survey
+  predicted. A corner that two surveys reach is predicted by each.
+- Due north and south are written with E, as in S 0°00' E, and due east and west with N. Minutes
+  have two digits, and degrees aren't padded.
+- A bearing with seconds or a fraction is refused, and so is a fraction of a chain or a link.
+- Links may be 100 or more. A line is from 1 to 4,294,967,295 links long, between two different
+  corners.
+- A coordinate is from -1e12 to 1e12. Two monuments can't share a name or a position.
+- Names of crews and corners have to match exactly, apart from spaces around them. The report lists
+  monuments that no line names, which shows up many misspellings.
+- The first mistake in a file, or a file with no record lines, stops the run with no report.
+- Surveys are reported by date, and then by crew. Corrected bearings are rounded to the minute only
+  for printing.

@@ -1,4 +1,80 @@
 # compass
 
-Recovers an old survey crew's compass declination and chain length, and predicts where its lost
-corners lie. SPEC.md describes it.
+Works out how an old survey crew measured. For each crew and survey date, it fits a compass
+declination and a chain length to the record lines that join recovered monuments. Then it rotates
+and scales that survey's other lines to predict where its lost corners lie.
+
+## Running it
+
+    stet build
+    tmp/main example/lines.csv example/monuments.csv
+
+Both files are UTF-8 CSV with a header. Columns may be in any order, and others are ignored. The
+first has the record lines:
+
+    crew,date,from,to,bearing,chains,links
+    Hale,1887-06-14,Stone,Oak,N 42°15' E,20,0
+    Hale,1887-06-14,Oak,Pipe,S 47°45' E,12,34
+    Hale,1887-06-14,Pipe,Post,S 42°15' W,20,3
+    Hale,1887-06-14,Post,Stone,N 47°45' W,12,34
+
+A bearing may also be typed as `N42-15E`, `n 42 15 e` or `N 42° E`. The second file has the
+recovered monuments, in any one unit. Every corner that it doesn't list is lost.
+
+    name,northing,easting
+    Stone,5000.00,2000.00
+    Oak,5854.76,3009.35
+    Pipe,5232.08,3536.92
+
+The report has a part like this for each crew and date:
+
+    Crew          Hale
+    Survey date   1887-06-14
+    Declination   7°29.2' E
+    Chain length  66.1336
+    RMS residual  0.122
+
+    Lines in the fit
+    Row  From   To    Record      Links  Corrected     Length  Resid N  Resid E
+      2  Stone  Oak   N 42°15' E   2000  N 49°44' E  1322.672   -0.082    0.040
+      3  Oak    Pipe  S 47°45' E   1234  S 40°16' E   816.089    0.064    0.133
+
+    Other lines
+    Row  From  To     Record      Links  Corrected     Length  Result
+      4  Pipe  Post   S 42°15' W   2003  S 49°44' W  1324.656  misclosure N 1.300 E 1.342
+      5  Post  Stone  N 47°45' W   1234  N 40°16' W   816.089  locates Post
+
+    Predicted corners
+    Corner  Northing   Easting  Run from  Links
+    Post    4377.256  2527.437  Stone      1234
+
+- **Declination** is east if it's added to a record azimuth. It's measured from the north of your
+  coordinates, so on a map grid it includes the grid's convergence.
+- **Chain length** and all other lengths, apart from links, are in your coordinates' unit. A true
+  chain is 66 feet, or 20.1168 meters.
+- A **residual** or a **misclosure** is where a line's end is, less where the corrected line puts it.
+  A poor fit is still reported, so read these before you trust a prediction.
+- **Run from** is the monument with the shortest record route to the corner.
+
+It exits with 0 if all went well, 1 if a survey has no fit or a corner has no position (the rest is
+still reported), 2 for bad input, and 3 if the report couldn't be written.
+
+## What's proved, and what's tested
+
+Proved, for every input:
+
+- A fit is computed from just one crew's lines of one date, namely all of those that join two
+  recovered monuments. The lines that it keeps for prediction are the rest of that same survey.
+- Every fit has two lines that join different pairs of monuments, and a survey is refused for too
+  few lines only when it has no such two.
+- Once a bearing's letters and angle are read, they give the right azimuth, from 0 to 21,599
+  minutes. Writing that back gives the same letters and angle, apart from the one spelling that's
+  chosen for each cardinal direction.
+- Chains and links convert to chains times 100 plus links.
+
+Only tested:
+
+- Reading and writing the characters of a bearing. The round trip is tried on all 21,600 azimuths.
+- The least-squares arithmetic and the predicted coordinates, on made-up crews whose true compass,
+  chain and corners are known, and the choice of routes, against a plain search.
+- Reading the CSV files, and what the report prints.
