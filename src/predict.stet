@@ -28,6 +28,8 @@ pub fn predict(fit: Fit, monuments: Monuments) -> Prediction {
   edges = lines.map(line => (nodes[line.from], nodes[line.to]))
   network = graph.Network.undirected(names.size, edges) else panic("too many lines for a graph")
   starts = names.filter(name => monuments.has(name)).map(name => nodes[name])
+
+  // allow(slow-guard): it looks at each start once, which costs less than the search does.
   routes = network.shortest_paths(starts, lines.map(line => u32(line.links)))
 
   var locations = List<Location?>.filled(names.size, none)
