@@ -1,6 +1,7 @@
 // These tests make up crews with known errors, and check what the report says about them.
 import ./bearing { Azimuth }
 import ./input
+import ./printed { is_printed, table_rows, words_after }
 
 type Tenths = Int where -107_999 <= it <= 107_999    // of a minute of arc
 type Thousandths = Int where 15_000 <= it <= 70_000  // Chains in meters and in feet are both here.
@@ -34,16 +35,6 @@ fn report_of(lines: [Text], monuments: Str) -> Report {
   )
 }
 
-// Returns the words after `label`, on the first line that starts with it.
-fn words_after(text: Str, label: Str) -> List<Str> {
-  line = text.lines().first_where(line => line.starts_with(label)) else panic("no {label}")
-  line[label.size..].words().list()
-}
-
-fn is_printed(word: Str, number: F64) -> Bool {
-  word.to_float() is some(printed) and (printed - number).abs() <= 0.000501
-}
-
 test "a crew's true compass, chain and corners are recovered" (crew: Crew) {
   start = (5000.0, -2000.0)
   (first, second) = (crew.walk(start, crew.first), crew.walk(start, crew.second))
@@ -68,6 +59,32 @@ test "a crew's true compass, chain and corners are recovered" (crew: Crew) {
     words = words_after(made.text, "P{at} ")
     expect is_printed(words[0], corners[at].0) and is_printed(words[1], corners[at].1)
   }
+}
+
+// These figures were worked out separately, with complex numbers.
+test "a fit of four lines that don't quite agree has the right figures" {
+  who = "Hale,1887-06-14"
+  lines: List<Text> = [
+    "{who},A,B,N0E,10,0\n",
+    "{who},B,C,N90E,12,0\n",
+    "{who},C,D,S0E,10,0\n",
+    "{who},A,C,N50-10E,15,60\n",
+  ]
+  expect report_of(lines, "A,0,0\nB,661,58\nC,590,850\nD,-70,790\n").text == """
+    Crew          Hale
+    Survey date   1887-06-14
+    Declination   5°05.6' E
+    Chain length  66.3069
+    RMS residual  0.904
+
+    Lines in the fit
+    Row  From  To  Record      Links  Corrected     Length  Resid N  Resid E
+      2  A     B   N 0°00' E    1000  N 5°06' E    663.069    0.550   -0.872
+      3  B     C   N 90°00' E   1200  S 84°54' E   795.682   -0.353   -0.540
+      4  C     D   S 0°00' E    1000  S 5°06' W    663.069    0.450   -1.128
+      5  A     C   N 50°10' E   1560  N 55°16' E  1034.387    0.559   -0.009
+
+    """
 }
 
 type Corner = a | b | c | lost | gone
