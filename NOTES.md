@@ -29,7 +29,7 @@
 
 - The fit is by least squares on the lines' north and east residuals, with equal weights. So a long
   line has more say than a short one, and a line that's entered twice has its say twice.
-- A survey whose lines cancel out exactly, so that no declination is best, gets no fit.
+- A survey whose lines cancel out, to within a billionth, gets no fit, since no declination is best.
 - A survey's routes start only at recovered monuments, and never at a corner that another survey
   predicted. A corner that two surveys reach is predicted by each.
 - Due north and south are written with E, as in S 0°00' E, and due east and west with N. Minutes

@@ -24,6 +24,20 @@ test "lines that cancel out have no correction" {
   expect least_squares([tie("N 30° E", 100, 66.0, 0.0), tie("S 30° W", 100, 66.0, 0.0)]) is none
 }
 
+test "rounding error isn't taken for a correction, whatever the direction and the size" {
+  (links, north) = (each(1, 4_294_967_295), each(0.001, 2e12))
+  for azimuth in 0..7200 {
+    thirds = [0, 7200, 14_400].map(turn => tie(bearing.write(azimuth + turn), links, north, 0.0))
+    expect least_squares(thirds) is none
+  }
+}
+
+test "lines that miss cancelling out by a minute or a link still have a correction" {
+  first = tie("N 30° E", 100_000_000, 66.0, 0.0)
+  second = each(tie("S 30°01' W", 100_000_000, 66.0, 0.0), tie("S 30° W", 100_000_001, 66.0, 0.0))
+  expect least_squares([first, second]) is not none
+}
+
 data Measured { azimuth: Azimuth, links: u8, north: i8, east: i8 }
 
 fn squared_residuals(correction: Correction, ties: [Tie]) -> F64 {

@@ -55,6 +55,47 @@ test "two dates with a line each are both refused, and unused monuments are name
   })
 }
 
+// The example's first two lines, with the second given a different course.
+fn with_second_course(course: Str) -> Text {
+  "{header}Hale,1887-06-14,Stone,Oak,N42-15E,20,0\nHale,1887-06-14,Oak,Pipe,{course}\n"
+}
+
+test "a poor fit is reported, and isn't an error" with scenarios {
+  // This line is written backward. The figures were worked out separately.
+  with_files(with_second_course("N47-45W,12,34"), () => {
+    ran = run_compass()
+    expect (ran.exit_code, ran.stderr) == (0, "")
+    expect ran.stdout.contains("Chain length  29.6627\nRMS residual  982.224\n")
+  })
+}
+
+test "lines that cancel out are refused for that reason" with scenarios {
+  // The same monuments are tied once each way round, so no declination is better than another.
+  lines = with_second_course("S47-45E,12,34")
+    + "Hale,1887-06-14,Stone,Oak,S42-15W,20,0\n"
+    + "Hale,1887-06-14,Oak,Pipe,N47-45W,12,34\n"
+  stdout = """
+    Crew         Hale
+    Survey date  1887-06-14
+    No fit       the lines between recovered monuments contradict each other
+
+    Lines left uncorrected
+    Row  From   To    Record      Links  Joins monuments
+      2  Stone  Oak   N 42°15' E   2000  yes
+      3  Oak    Pipe  S 47°45' E   1234  yes
+      4  Stone  Oak   S 42°15' W   2000  yes
+      5  Oak    Pipe  N 47°45' W   1234  yes
+
+
+    Monuments that no line names
+    Axle
+
+    """
+  with_files(lines, () => {
+    expect run_compass() == CommandResult { exit_code: 1, stdout, stderr: incomplete }
+  })
+}
+
 test "a survey doesn't start from a corner that another survey predicted" with scenarios {
   with_files(example_lines + "Ward,1902-09-03,Post,Elm,N1E,1,0\n", () => {
     ran = run_compass()
