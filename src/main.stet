@@ -35,6 +35,11 @@ fn stop(exit_code: u8, message: Str) -> u8 {
 }
 
 fn main() -> u8 {
+  claim if result == 0 {
+    cli.report called
+      or any Report.of returned made { made.is_complete and io.printed() == made.text }
+  }
+
   options = cli.read<Options>("compass") catch e { return cli.report(e) }
   made = make_report(options) catch e { return stop(2, e.message) }
   io.write_stdout(made.text) catch e { return stop(3, "the report is cut short: {e}") }

@@ -105,6 +105,22 @@ test "a survey doesn't start from a corner that another survey predicted" with s
   })
 }
 
+test "one survey's trouble gives exit code 1, wherever it comes in the report" with scenarios {
+  // The example's surveys are of 1887 and 1902.
+  who = "Moss,{each(1850, 1890, 1950)}-01-01"
+  one_tie = "{who},Stone,Oak,N42-15E,20,0\n"
+  trouble = each(
+    "",
+    "{who},Oak,Stone,N42-15E,20,0\n{who},Oak,Pipe,N1E,1,0\n{who},Pipe,Oak,N1E,1,0\n",
+    "{who},Oak,Pipe,S47-45E,12,34\n{who},Elm,Ash,N1E,1,0\n{who},Oak,Fir,N1E,1,0\n",
+  )
+  with_files(example_lines + one_tie + trouble, () => {
+    ran = run_compass()
+    expect (ran.exit_code, ran.stderr) == (1, incomplete)
+    for section in example_report.split_text("\n\n\n") { expect ran.stdout.contains(section) }
+  })
+}
+
 test "bad input prints no report, and says where it is" with scenarios {
   with_files(example_lines + "Ward,1902-09-03,Oak,Oak,N1E,1,0\n", () => {
     expect run_compass() == CommandResult {

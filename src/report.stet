@@ -12,6 +12,8 @@ import ./survey { Line, Survey, Tag }
 pub data Report { text: Text, is_complete: Bool }
 
 pub fn Report.of(lines: [Line], monuments: Monuments) -> Report {
+  claim result.is_complete == every one in survey.split(lines) { is_solved(one, monuments) }
+
   surveys = survey.split(lines).map(survey => survey_report(survey, monuments))
   var sections = surveys.map(one => one.text)
 
@@ -25,7 +27,15 @@ pub fn Report.of(lines: [Line], monuments: Monuments) -> Report {
   Report { text: sections.join("\n\n"), is_complete: surveys.all(one => one.is_complete) }
 }
 
+spec fn is_solved(survey: Survey, monuments: Monuments) -> Bool {
+  Fit.of(survey, monuments) returns found
+    and predict.predict(found, monuments) returns _
+    and every _, location in predict.predict(found, monuments).lost_corners { location is not none }
+}
+
 fn survey_report(survey: Survey, monuments: Monuments) -> Report {
+  claim result.is_complete == is_solved(survey, monuments)
+
   found = Fit.of(survey, monuments) catch refusal {
     return Report { text: refusal_text(survey, refusal, monuments), is_complete: false }
   }
