@@ -32,6 +32,26 @@ spec fn joins(line: Line, monuments: Monuments) -> Bool {
   monuments.positions.has(line.from) and monuments.positions.has(line.to)
 }
 
+// The tie's offset runs from its line's first monument to its second.
+spec fn is_measured(tie: Tie, monuments: Monuments) -> Bool {
+  monuments.positions.get(tie.line.from) is some(start)
+    and monuments.positions.get(tie.line.to) is some(end)
+    and identical(tie.ground.x, end.x - start.x)
+    and identical(tie.ground.y, end.y - start.y)
+}
+
+spec fn cover_same_ground(a: Line, b: Line, monuments: Monuments) -> Bool {
+  (is_one_place(a.from, b.from, monuments) and is_one_place(a.to, b.to, monuments))
+    or (is_one_place(a.from, b.to, monuments) and is_one_place(a.to, b.from, monuments))
+}
+
+spec fn is_one_place(a: Str, b: Str, monuments: Monuments) -> Bool {
+  monuments.positions.get(a) is some(at_a)
+    and monuments.positions.get(b) is some(at_b)
+    and at_a.x == at_b.x
+    and at_a.y == at_b.y
+}
+
 pub fn Fit.of(survey: Survey, monuments: Monuments) -> Fit {
   spec joining = survey.lines.filter(line => joins(line, monuments))
   claim (fails :too_few_lines) == not any a in joining {
@@ -42,6 +62,10 @@ pub fn Fit.of(survey: Survey, monuments: Monuments) -> Fit {
   claim if succeeds { result.ties.map(tie => tie.line) == joining }
   claim if succeeds {
     result.other_lines == survey.lines.filter(line => not joins(line, monuments))
+  }
+
+  claim if succeeds {
+    every tie in result.ties { is_measured(tie, monuments) }
   }
 
   tied = survey.lines.filter(line => is_tied(line, monuments))
@@ -55,6 +79,15 @@ pub fn Fit.of(survey: Survey, monuments: Monuments) -> Fit {
   best = correction.least_squares(ties) else fail Refusal.lines_cancel_out
   other_lines = survey.lines.filter(line => not is_tied(line, monuments))
   Fit { tag: survey.tag, ties, other_lines, correction: best }
+}
+
+// Whatever the monuments are called, a fit never rests on just one stretch of ground.
+pub proof fn one_stretch_gives_no_fit(survey: Survey, monuments: Monuments) {
+  claim if Fit.of(survey, monuments) returns found {
+    any a in found.ties {
+      any b in found.ties { not cover_same_ground(a.line, b.line, monuments) }
+    }
+  }
 }
 
 pub fn is_tied(line: Line, monuments: Monuments) -> Bool {

@@ -9,6 +9,18 @@ pub type Monuments {
   pub readonly positions: Map<Text, Vector> = Map(),
   names_by_position: Map<(u64, u64), Text> = Map(),
 }
+  claim every _, at in @positions { is_in_range(at) }
+
+  // No two monuments share a position. As floats are compared, 0 and -0 are the same.
+  claim every a, at_a in @positions {
+    every b, at_b in @positions { a == b or at_a.x != at_b.x or at_a.y != at_b.y }
+  }
+
+  // The second map is an index of the first.
+  claim every name, at in @positions { @names_by_position.get(position_key(at)) == name }
+  claim every key, name in @names_by_position {
+    @positions.get(name) is some(at) and position_key(at) == key
+  }
 
 pub type Conflict = same_name | same_position_as(Text)
 
@@ -16,14 +28,46 @@ pub fn Monuments.new() -> Monuments { Monuments {} }
 
 // A monument can't have two names, or one line to it could pass for two independent ones.
 pub fn Monuments.add(edit self, name: Str, northing: Coordinate, easting: Coordinate) {
+  claim succeeds
+    == (not (old @positions).has(name)
+      and every _, at in old @positions { at.x != northing or at.y != easting })
+  claim if succeeds {
+    @positions.get(name) is some(at) and at.x == northing and at.y == easting
+  }
+
+  claim every other: Text {
+    if fails or other != name {
+      identical(@positions.get(other), (old @positions).get(other))
+    }
+  }
+
   if @has(name) { fail Conflict.same_name }
 
-  // Adding zero turns -0 into 0, so that equal coordinates have equal bits.
-  key = ((northing + 0.0).bits(), (easting + 0.0).bits())
-  if @names_by_position.get(key) is some(other) { fail Conflict.same_position_as(other) }
+  position = vec2(northing, easting)
+  key = position_key(position)
+  if @names_by_position.get(key) is some(other) {
+    proof keys_match_positions(@positions[other], position)
+    fail Conflict.same_position_as(other)
+  }
+
+  prove every _, at in @positions { at.x != northing or at.y != easting } by {
+    prove position_key(at) != key
+    keys_match_positions(at, position)
+  }
+
   @names_by_position[key] = name
-  @positions[name] = vec2(northing, easting)
+  @positions[name] = position
 }
+
+// Adding zero turns -0 into 0, so that equal coordinates have equal bits.
+fn position_key(at: Vector) -> (u64, u64) { ((at.x + 0.0).bits(), (at.y + 0.0).bits()) }
+
+proof fn keys_match_positions(a: Vector, b: Vector) {
+  require is_in_range(a), is_in_range(b)
+  claim (position_key(a) == position_key(b)) == (a.x == b.x and a.y == b.y)
+}
+
+spec fn is_in_range(at: Vector) -> Bool { -1e12 <= at.x <= 1e12 and -1e12 <= at.y <= 1e12 }
 
 pub fn Monuments.has(self, name: Str) -> Bool { @positions.has(name) }
 

@@ -26,6 +26,10 @@ pub fn split(lines: [Line]) -> List<Survey> {
 
   claim every survey in result { survey.lines == lines.filter(line => line.tag == survey.tag) }
 
+  // No survey is empty or comes twice, so no line is reported twice.
+  claim every survey in result { survey.lines.size > 0 }
+  claim result.all_distinct(survey => survey.tag)
+
   var surveys = List<Survey>()
   for tag, group in lines.group_by(line => line.tag) { surveys.push(Survey { tag, lines: group }) }
   surveys.sorted_by(survey => survey.tag)
