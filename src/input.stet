@@ -41,9 +41,12 @@ pub fn read_monuments(text: Str) -> Monuments {
 
 type Row { reader: read csv.Reader }
 
+const hidden_row = "a quote that starts here hides a later row (is it a ditto mark?)"
+
 fn each_row(text: Str, columns: [Str], handle: fn(Row) fails Mistake) {
   {
     var reader = csv.named_reader(text, ',')
+    if hides_a_row(reader.names) { fail Mistake { row: 1, message: hidden_row } }
     reader.rename_columns(name => unicode.trim(name).lower_ascii())
     for column in columns {
       if not reader.names.any(name => name == column) {
@@ -52,12 +55,27 @@ fn each_row(text: Str, columns: [Str], handle: fn(Row) fails Mistake) {
     }
 
     while reader.next() {
+      if hides_a_row(reader.row) { fail Mistake { row: reader.line, message: hidden_row } }
+
       // A spreadsheet saves an empty row as a line of commas.
       if not reader.row.all(cell => cell.is_blank()) { handle(Row { reader }) }
     }
   } catch csv.ParseError(e) {
     fail Mistake { row: e.line, message: "{e.kind.message()}" }
   }
+}
+
+// To CSV, ditto marks (") in two rows are quotes around one cell, and the two rows become one. Such
+// a cell starts with the rest of the first row, and ends with the start of the last.
+fn hides_a_row(cells: [Text]) -> Bool {
+  for before, cell in cells {
+    (first_line, some(_)) = cell.cut('\n') else continue
+    (_, some(last_line)) = cell.cut_last('\n') else continue
+    after = cells.size - 1 - before
+    if first_line.count(",") >= after and last_line.count(",") >= before { return true }
+  }
+
+  false
 }
 
 fn Row.record_line(self) -> Line {

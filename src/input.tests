@@ -51,3 +51,41 @@ test "a mistake in a monument gives its row and what's wrong" {
     expect read_rows("A,1,2\n{row}\n") fails Mistake { row: 3, message } and message == wanted
   }
 }
+
+test "ditto marks can't hide a line or a monument" {
+  expect read_lines("""
+    crew,date,from,to,bearing,chains,links,note
+    Hale,1887-06-14,Stone,Oak,N 42°15' E,20,0,plat 12
+    Hale,1887-06-14,Oak,Pipe,S 47°45' E,12,34,"
+    Hale,1887-06-14,Pipe,Post,S 42°15' W,20,3,"
+    """) fails Mistake { row: 3, message }
+    and message == hidden_row
+  expect read_monuments(
+    "name,kind,northing,easting\nA,stone,1,2\nB,\",3,4\nC,\",5,6\n"
+  ) fails Mistake { row: 3, message: reason } and reason == hidden_row
+}
+
+test "ditto marks are refused in any column, however far apart" {
+  var cells: List<Text> = ["Hale", "1887-06-14", "A", "B", "N1E", "1", "0", "oak"]
+  ending = each("\n", "\r\n")
+  plain = cells.join(",") + ending
+  cells[each(0..8)] = `"`
+  dittoed = cells.join(",") + ending
+  text = header.replace("\n", ",note\n") + dittoed + plain.repeat(each(0, 1, 3)) + dittoed
+  expect read_lines(text) fails Mistake { row: 2, message } and message == hidden_row
+}
+
+test "a quote in the header can't hide a monument" {
+  expect read_monuments("name,northing,easting,\"\nA,1,2,\"\nB,3,4,\n") fails Mistake {
+    row: 1,
+    message,
+  } and message == hidden_row
+}
+
+test "a note may have line breaks and commas" {
+  note = "\"Stone, 6 by 8, marked X, in a mound,\nunder the fence, 12\"\" deep\""
+  expect read_monuments("name,northing,easting,note\nA,1,2,{note}\nB,3,4,\n").positions.size == 2
+  text =
+    "note,{header}\"oak, 12 in.\nblazed\",Hale,1887-06-14,A,B,N1E,1,0\n,Hale,1887-06-14,B,C,N1E,1,0"
+  expect read_lines(text).map(line => line.row) == [2, 4]
+}
