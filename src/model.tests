@@ -118,3 +118,62 @@ test "a survey's report has the model's figures, however poor the fit" (drawn: L
   expect text.contains("No fit") == not has_fit(entries)
   if has_fit(entries) { expect_fit(text, ties_in(entries)) }
 }
+
+// These are in the report's order.
+table Party | crew: Str | date: Str {
+  first     | "Hale"    | "1887-06-14"
+  second    | "hale"    | "1887-06-14"
+  third     | "Hale"    | "1887-06-15"
+}
+
+// A line is sometimes entered twice in a row.
+data Filed { by: Party, entry: Entry, is_repeated: Bool }
+
+// Each of the survey's lines is listed once, in the right table, as it was entered.
+fn expect_listed(text: Str, numbered: [(Int, Entry)]) {
+  is_fitted = has_fit(numbered.map(pair => pair.1))
+  for title in ["Lines in the fit", "Other lines", "Lines left uncorrected"] {
+    wanted = numbered.filter(((_, entry)) => title == table_for(entry, is_fitted))
+    rows = table_rows(text, title)
+    expect rows.size == wanted.size
+    for at, (row, entry) in wanted {
+      course = bearing.write(entry.azimuth)
+      expect rows[at][..5].join("|")
+        == "{row}|{entry.from.name}|{entry.to.name}|{course}|{entry.links}"
+    }
+  }
+}
+
+fn table_for(entry: Entry, is_fitted: Bool) -> Str {
+  if not is_fitted { return "Lines left uncorrected" }
+  if entry.ground() is none { "Other lines" } else { "Lines in the fit" }
+}
+
+test "every line of a mixed file is reported once, under its own crew and date" (
+  drawn: List<Filed>,
+) {
+  var file = List<Filed>()
+  for one in drawn.filter(one => one.entry.from != one.entry.to) {
+    file.grow_by(if one.is_repeated { 2 } else { 1 }, one)
+  }
+
+  if file.is_empty() { return }  // A file with no lines is refused.
+
+  text = report_of(file.map(one => one.entry.row("{one.by.crew},{one.by.date}"))).text
+  sections = text.split_text("\n\n\n").filter(section => section.starts_with("Crew"))
+  parties = Party.all.filter(party => file.any(one => one.by == party))
+  expect sections.size == parties.size
+  for at, party in parties {
+    expect words_after(sections[at], "Crew")[0] == party.crew
+    expect words_after(sections[at], "Survey date")[0] == party.date
+
+    var numbered = List<(Int, Entry)>()
+    for index, one in file {
+      if one.by == party { numbered.push((index + 2, one.entry)) }
+    }
+
+    expect_listed(sections[at], numbered)
+    entries = numbered.map(pair => pair.1)
+    if has_fit(entries) { expect_fit(sections[at], ties_in(entries)) }
+  }
+}

@@ -25,6 +25,10 @@ expect_line "Declination 10°00.0' E"
 expect_line "P200000 0.000 13300000.000 A 20000000"
 [ "$(grep -c '^Chain length  66.5000$' out)" = 10001 ]
 
+# Every row of the file is in the report exactly once.
+awk '$1 ~ /^[0-9]+$/ { print $1 }' out | sort -n > reported
+awk 'NR > 1 { print NR }' lines.csv | cmp - reported
+
 # The shortest lines between the farthest monuments, and then the longest line.
 cat > lines.csv <<'END'
 crew,date,from,to,bearing,chains,links
