@@ -10,11 +10,31 @@ import ./survey { Line, Tag }
 // `row` counts the file's lines, from 1.
 pub data Mistake { row: Int, message: Text }
 
+// The number of rows below the header that have something in them.
+spec fn rows_in(file: [u8]) -> Int {
+  filled_rows(csv.after_records(csv.without_bom(file, true), ',', false, 1))
+}
+
+spec fn filled_rows(text: [u8]) -> Int {
+  csv.table_of(text, ',').count(row => not is_blank_row(row))
+}
+
+spec fn is_blank_row(cells: [List<u8>]) -> Bool {
+  every cell in cells {
+    every n in utf8_chars(cell) { is_blank_char(n) }
+  }
+}
+
 pub fn read_lines(text: Str) -> List<Line> {
+  claim if succeeds { result.size == rows_in(text) }
+
   var lines = List<Line>()
-  each_row(text, ["crew", "date", "from", "to", "bearing", "chains", "links"], row => {
-    lines.push(row.record_line())
-  })
+  var reader = open(text, ["crew", "date", "from", "to", "bearing", "chains", "links"])
+  while next_row(edit reader) {
+    invariant is_plain(reader) and lines.size + filled_rows(reader.remaining()) == rows_in(text)
+
+    lines.push(Row { reader }.record_line())
+  }
 
   if lines.is_empty() {
     fail Mistake { row: 1, message: "there are no record lines" }
@@ -24,8 +44,15 @@ pub fn read_lines(text: Str) -> List<Line> {
 }
 
 pub fn read_monuments(text: Str) -> Monuments {
+  claim if succeeds { result.positions.size == rows_in(text) }
+
   var found = Monuments.new()
-  each_row(text, ["name", "northing", "easting"], row => {
+  var reader = open(text, ["name", "northing", "easting"])
+  while next_row(edit reader) {
+    invariant is_plain(reader)
+    invariant found.positions.size + filled_rows(reader.remaining()) == rows_in(text)
+
+    row = Row { reader }
     name = row.name("name")
     (northing, easting) = (row.coordinate("northing"), row.coordinate("easting"))
     found.add(name, northing, easting) catch conflict {
@@ -34,7 +61,7 @@ pub fn read_monuments(text: Str) -> Monuments {
         :same_position_as(other) => "monuments {other} and {name} have the same coordinates"
       })
     }
-  })
+  }
 
   found
 }
@@ -43,26 +70,52 @@ type Row { reader: read csv.Reader }
 
 const hidden_row = "a quote that starts here hides a later row (is it a ditto mark?)"
 
-fn each_row(text: Str, columns: [Str], handle: fn(Row) fails Mistake) {
-  {
-    var reader = csv.named_reader(text, ',')
-    if hides_a_row(reader.names) { fail Mistake { row: 1, message: hidden_row } }
-    reader.rename_columns(name => unicode.trim(name).lower_ascii())
-    for column in columns {
-      if not reader.names.any(name => name == column) {
-        fail Mistake { row: 1, message: "the header has no {column} column" }
-      }
-    }
+spec fn is_plain(reader: csv.Reader) -> Bool {
+  reader.separator_byte() == ',' and not reader.is_exact()
+}
 
-    while reader.next() {
-      if hides_a_row(reader.row) { fail Mistake { row: reader.line, message: hidden_row } }
-
-      // A spreadsheet saves an empty row as a line of commas.
-      if not reader.row.all(cell => cell.is_blank()) { handle(Row { reader }) }
-    }
-  } catch csv.ParseError(e) {
-    fail Mistake { row: e.line, message: "{e.kind.message()}" }
+// Reads the header, which has to have these columns.
+fn open(text: Str, columns: [Str]) -> csv.Reader {
+  from text
+  claim if succeeds {
+    is_plain(result) and filled_rows(result.remaining()) == rows_in(text)
   }
+
+  var reader = csv.named_reader(text, ',') catch e { fail malformed(e) }
+  if hides_a_row(reader.names) { fail Mistake { row: 1, message: hidden_row } }
+  reader.rename_columns(name => unicode.trim(name).lower_ascii()) catch e { fail malformed(e) }
+  for column in columns {
+    if not reader.names.any(name => name == column) {
+      fail Mistake { row: 1, message: "the header has no {column} column" }
+    }
+  }
+
+  reader
+}
+
+// Moves to the next row that has something in it, or returns false if there's none.
+fn next_row(edit reader: csv.Reader) -> Bool {
+  proved require is_plain(reader)
+  spec left = filled_rows((old reader).remaining())
+  claim is_plain(reader)
+  claim if succeeds {
+    if result { filled_rows(reader.remaining()) == left - 1 } else { left == 0 }
+  }
+
+  while (reader.next() catch e { fail malformed(e) }) {
+    invariant is_plain(reader) and filled_rows(reader.remaining()) == left
+
+    if hides_a_row(reader.row) { fail Mistake { row: reader.line, message: hidden_row } }
+
+    // A spreadsheet saves an empty row as a line of commas.
+    if not reader.row.all(cell => cell.is_blank()) { return true }
+  }
+
+  false
+}
+
+fn malformed(error: csv.ParseError) -> Mistake {
+  Mistake { row: error.line, message: "{error.kind.message()}" }
 }
 
 // To CSV, ditto marks (") in two rows are quotes around one cell, and the two rows become one. Such

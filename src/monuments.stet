@@ -35,6 +35,7 @@ pub fn Monuments.add(edit self, name: Str, northing: Coordinate, easting: Coordi
     @positions.get(name) is some(at) and at.x == northing and at.y == easting
   }
 
+  claim if succeeds { @positions.size == old @positions.size + 1 }
   claim every other: Text {
     if fails or other != name {
       identical(@positions.get(other), (old @positions).get(other))
