@@ -1,4 +1,5 @@
 // Quadrant bearings, such as N 42°15' E, and the azimuths that they stand for.
+part proofs/bearing
 
 const quarter_turn = 90 * 60
 const half_turn = 180 * 60
@@ -55,7 +56,37 @@ pub proof fn writing_back_only_normalizes(text: Str) {
   }
 }
 
+// The normalized text, as in N 42°05' E.
+spec fn spelled(bearing: Bearing) -> [u8] {
+  [if bearing.is_north { 'N' } else { 'S' }, ' ']
+    + decimal(bearing.angle / 60)
+    + "°"
+    + zero_padded(bearing.angle % 60, 2)
+    + ['\'', ' ', if bearing.is_east { 'E' } else { 'W' }]
+}
+
+pub proof fn written_text_reads_back(azimuth: Azimuth) {
+  claim read(write(azimuth)) == azimuth
+
+  text_reads_back(Bearing.of(azimuth), write(azimuth))
+}
+
+// This covers the spellings of a cardinal direction that `write` never gives, too.
+pub proof fn full_spelling_is_accepted(text: Str) {
+  claim every typed: Bearing {
+    if text == spelled(typed) {
+      read(text) is some(azimuth)
+        and azimuth == typed.azimuth()
+        and write(azimuth) == spelled(normalized(typed))
+    }
+  } by {
+    text_reads_back(typed, text)
+  }
+}
+
 fn Bearing.text(self) -> Text {
+  claim result == spelled(self)
+
   meridian = if @is_north { "N" } else { "S" }
   side = if @is_east { "E" } else { "W" }
   "{meridian} {@angle / 60}°{(@angle % 60).zero_pad(2)}' {side}"
