@@ -92,6 +92,51 @@ fn Bearing.text(self) -> Text {
   "{meridian} {@angle / 60}°{(@angle % 60).zero_pad(2)}' {side}"
 }
 
+spec fn is_digit(byte: u8) -> Bool { '0' <= byte <= '9' }
+
+// The value of each run of digits in the text.
+spec fn numbers_in(text: [u8]) -> [Int] {
+  decreases text.size
+
+  if text.size == 0 { return [] }
+  if not is_digit(text[0]) { return numbers_in(text[1..]) }
+  end = text.skip(0, digits)
+  [value_of_digits(text[..end], 10)] + numbers_in(text[end..])
+}
+
+// The text's only numbers are the angle's degrees and then its minutes, which may be left out if 0.
+spec fn states_angle(text: [u8], angle: Int) -> Bool {
+  numbers_in(text) == [angle / 60, angle % 60]
+    or (numbers_in(text) == [angle / 60] and angle % 60 == 0)
+}
+
+spec fn states(text: [u8], bearing: Bearing) -> Bool {
+  text.size >= 2
+    and (if bearing.is_north { text[0] is 'N' | 'n' } else { text[0] is 'S' | 's' })
+    and (if bearing.is_east {
+      text[text.size - 1] is 'E' | 'e'
+    } else {
+      text[text.size - 1] is 'W' | 'w'
+    })
+    and states_angle(text, bearing.angle)
+}
+
+// However a bearing is typed, it's refused or read as what its letters and numbers say.
+pub proof fn no_text_is_misread(text: Str) {
+  claim if read(text) is some(azimuth) {
+    any typed: Bearing {
+      states(text.trim(), typed)
+        and azimuth == typed.azimuth()
+        and write(azimuth) == spelled(normalized(typed))
+    }
+  }
+
+  if parse(text.trim()) is some(typed) {
+    parsed_bearing_is_stated(text.trim())
+    prove Bearing.of(typed.azimuth()) == normalized(typed)
+  }
+}
+
 fn parse(text: Str) -> Bearing? {
   is_north = match try text.bytes.first() {
     'N' | 'n' => true
