@@ -98,6 +98,97 @@ fn expect_fit(text: Str, ties: [Entry]) {
   }
 }
 
+// Returns the record length of the shortest route to each corner from a monument.
+fn routes_from_monuments(entries: [Entry]) -> Map<Corner, Int> {
+  starts = Corner.all.filter(corner => monument(corner) is not none)
+  var lengths = Map<Corner, Int>.of(starts, corner => (corner, 0))
+  for _ in Corner.all {
+    for entry in entries {
+      for (from, to) in [(entry.from, entry.to), (entry.to, entry.from)] {
+        links = (lengths.get(from) else continue) + entry.links
+        if links < (lengths.get(to) else Int.max_value()) { lengths[to] = links }
+      }
+    }
+  }
+
+  lengths
+}
+
+fn is_solved(entries: [Entry]) -> Bool {
+  routes = routes_from_monuments(entries)
+  has_fit(entries) and entries.all(entry => routes.has(entry.from))
+}
+
+fn corner_named(name: Str) -> Corner { Corner.from_name(name) else panic("{name} isn't a corner") }
+
+// Routes can tie, so this follows the lines that the report chose, and checks that they're
+// shortest.
+fn expect_predictions(text: Str, entries: [Entry]) {
+  best = best_setting(ties_in(entries))
+  others = entries.filter(entry => entry.ground() is none)
+  rows = table_rows(text, "Other lines")
+  shortest = routes_from_monuments(entries)
+
+  // Each corner's position, and the monument that it was run from.
+  var places = Map<Corner, (Point, Corner)>()
+  for corner in Corner.all {
+    if monument(corner) is some(position) { places[corner] = (position, corner) }
+  }
+
+  for _ in Corner.all {
+    for at, entry in others {
+      located = corner_named(rows[at][7].strip_prefix("locates ") else continue)
+      (start, sign) = if located == entry.to { (entry.from, 1.0) } else { (entry.to, -1.0) }
+      (from, origin) = places.get(start) else continue
+      expect shortest[located] == shortest[start] + entry.links
+      offset = best.run(entry)
+      position = Point {
+        north: from.north + sign * offset.north,
+        east: from.east + sign * offset.east,
+      }
+
+      places[located] = (position, origin)
+    }
+  }
+
+  expect places.size == shortest.size
+  for at, entry in others {
+    expect_corrected(rows[at], entry, best)
+    words = rows[at][7].words().list()
+    if not shortest.has(entry.from) {
+      expect rows[at][7] == "no route from a monument"
+    } else if words[0] == "locates" {
+      expect words[1] == entry.from.name or words[1] == entry.to.name
+      expect rows.count(row => row[7] == rows[at][7]) == 1
+    } else {
+      misclosure = places[entry.to].0.less(places[entry.from].0).less(best.run(entry))
+      expect words[0] == "misclosure" and misclosure.is_printed_as(words[2], words[4])
+    }
+  }
+
+  ends = Set.of(others.flat_map(entry => [entry.from, entry.to]))
+  corners = table_rows(text, "Predicted corners")
+  expect corners.map(row => corner_named(row[0]))
+    == ends.keys().filter(end => monument(end) is none)
+  for row in corners {
+    corner = corner_named(row[0])
+    if places.get(corner) is some((position, origin)) {
+      expect position.is_printed_as(row[1], row[2])
+      expect row[3..].join(" ") == "{origin.name} {shortest[corner]}"
+    } else {
+      expect row[1..].join(" ") == "unknown unknown"
+    }
+  }
+}
+
+fn expect_figures(text: Str, entries: [Entry]) {
+  expect text.contains("No fit") == not has_fit(entries)
+  if has_fit(entries) {
+    expect_fit(text, ties_in(entries))
+    expect_predictions(text, entries)
+  }
+}
+
 fn report_of(rows: [Text]) -> Report {
   monuments = Corner.all.filter_map(corner => {
     at = try monument(corner)
@@ -114,9 +205,9 @@ test "a survey's report has the model's figures, however poor the fit" (drawn: L
   entries = drawn.filter(entry => entry.from != entry.to)
   if entries.is_empty() { return }  // A file with no lines is refused.
 
-  text = report_of(entries.map(entry => entry.row("Hale,1887-06-14"))).text
-  expect text.contains("No fit") == not has_fit(entries)
-  if has_fit(entries) { expect_fit(text, ties_in(entries)) }
+  made = report_of(entries.map(entry => entry.row("Hale,1887-06-14")))
+  expect_figures(made.text, entries)
+  expect made.is_complete == is_solved(entries)
 }
 
 // These are in the report's order.
@@ -173,7 +264,6 @@ test "every line of a mixed file is reported once, under its own crew and date" 
     }
 
     expect_listed(sections[at], numbered)
-    entries = numbered.map(pair => pair.1)
-    if has_fit(entries) { expect_fit(sections[at], ties_in(entries)) }
+    expect_figures(sections[at], numbered.map(pair => pair.1))
   }
 }

@@ -22,8 +22,19 @@ pub data Prediction {
 
 // Error builds up along a route, so each corner is located by its shortest one.
 pub fn predict(fit: Fit, monuments: Monuments) -> Prediction {
+  claim result.outcomes.size == fit.other_lines.size
+  claim every name: Text {
+    result.lost_corners.has(name)
+      == (not monuments.positions.has(name)
+        and any line in fit.other_lines { line.from == name or line.to == name })
+  }
+
   lines = fit.other_lines
   names = Set.of(lines.flat_map(line => line.ends())).keys()
+  prove every name: Text {
+    names.has(name) == any line in lines { line.from == name or line.to == name }
+  }
+
   nodes = Map.of_pairs(List.filled_by(names.size, node => (names[node], node)))
   edges = lines.map(line => (nodes[line.from], nodes[line.to]))
   network = graph.Network.undirected(names.size, edges) else panic("too many lines for a graph")
@@ -68,6 +79,10 @@ pub fn predict(fit: Fit, monuments: Monuments) -> Prediction {
 
   var lost_corners = Map<Text, Location?>()
   for node, name in names {
+    invariant every corner: Text {
+      lost_corners.has(corner) == (names[..node].has(corner) and not monuments.has(corner))
+    }
+
     if not monuments.has(name) { lost_corners[name] = locations[node] }
   }
 
