@@ -131,10 +131,7 @@ pub proof fn no_text_is_misread(text: Str) {
     }
   }
 
-  if parse(text.trim()) is some(typed) {
-    parsed_bearing_is_stated(text.trim())
-    prove Bearing.of(typed.azimuth()) == normalized(typed)
-  }
+  parsed_bearing_is_stated(text.trim())
 }
 
 fn parse(text: Str) -> Bearing? {

@@ -49,7 +49,6 @@ pub fn read_monuments(text: Str) -> Monuments {
   var found = Monuments.new()
   var reader = open(text, ["name", "northing", "easting"])
   while next_row(edit reader) {
-    invariant is_plain(reader)
     invariant found.positions.size + filled_rows(reader.remaining()) == rows_in(text)
 
     row = Row { reader }

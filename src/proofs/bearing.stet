@@ -6,9 +6,6 @@ proof fn minutes_read_back(minutes: Int, text: Str) {
   claim parse_minutes(text) == minutes
 
   number_reads_back(minutes, 2)
-  prove text.bytes.skip(0, digits) == text.size - 1
-  prove text.bytes[..text.size - 1] == zero_padded(minutes, 2)
-  prove text.bytes[text.size - 1..] == "'"
 }
 
 proof fn angle_reads_back(angle: Angle, text: Str) {
@@ -31,11 +28,6 @@ proof fn text_reads_back(bearing: Bearing, text: Str) {
   require text == spelled(bearing)
   claim parse(text.trim()) == bearing
 
-  number_reads_back(bearing.angle % 60, 2)
-  inner = decimal(bearing.angle / 60) + "°" + zero_padded(bearing.angle % 60, 2) + "'"
-  prove text.trim() == text
-  prove text.bytes[1..text.size - 1] == " " + inner + " "
-  prove text[1..text.size - 1].trim() == inner
   angle_reads_back(bearing.angle, text[1..text.size - 1].trim())
 }
 
@@ -52,16 +44,10 @@ proof fn trailing_marks_are_no_numbers(text: [u8], end: Int) {
   decreases end
   claim numbers_in(text) == numbers_in(text[..end])
 
-  if end == 0 {
-    leading_marks_are_no_numbers(text, text.size)
-  } else if is_digit(text[0]) {
+  if end > 0 and is_digit(text[0]) {
     run = text.skip(0, digits)
-    prove run <= end and text[..end].skip(0, digits) == run
-    prove text[..end][..run] == text[..run]
-    prove text[..end][run..] == text[run..][..end - run]
     trailing_marks_are_no_numbers(text[run..], end - run)
-  } else {
-    prove text[..end][1..] == text[1..][..end - 1]
+  } else if end > 0 {
     trailing_marks_are_no_numbers(text[1..], end - 1)
   }
 }
@@ -73,7 +59,6 @@ proof fn trimming_keeps_numbers(text: [u8]) {
   end = start + text.trim().size
   prove end <= text.size and text.trim() == text[..end][start..]
   trailing_marks_are_no_numbers(text, end)
-  leading_marks_are_no_numbers(text[..end], start)
 }
 
 proof fn stripping_keeps_numbers(text: Str, marks: [Str]) {
@@ -84,8 +69,6 @@ proof fn stripping_keeps_numbers(text: Str, marks: [Str]) {
   claim numbers_in(strip_mark(text, marks)) == numbers_in(text)
 
   rest = strip_mark(text, marks)
-  prove rest.size <= text.size and rest == text.bytes[text.size - rest.size..]
-  prove every at in 0..text.size - rest.size { not is_digit(text[at]) }
   leading_marks_are_no_numbers(text, text.size - rest.size)
 }
 
@@ -98,7 +81,6 @@ proof fn leading_number_is_first(text: Str) {
 proof fn parsed_minutes_are_stated(text: Str) {
   claim if parse_minutes(text) is some(minutes) { minutes >= 0 and numbers_in(text) == [minutes] }
 
-  leading_number_is_first(text)
   if leading_number(text) is some((_, rest)) { stripping_keeps_numbers(rest, ["'", "′", "’"]) }
 }
 
@@ -118,8 +100,6 @@ proof fn parsed_bearing_is_stated(text: Str) {
   if parse(text) is not none {
     end = text.size - 1
     trailing_marks_are_no_numbers(text, end)
-    leading_marks_are_no_numbers(text.bytes[..end], 1)
-    prove text.bytes[..end][1..] == text.bytes[1..end]
     trimming_keeps_numbers(text.bytes[1..end])
     parsed_angle_is_stated(text[1..end].trim())
   }
