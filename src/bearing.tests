@@ -50,6 +50,7 @@ test "what isn't a quadrant bearing is refused" {
     "N 42°-15' E",
     "N 42.5° E",
     "N 42°15'30\" E",
+    "N 42°15\" E",
     "N 42 15 30 E",
     "N 15' E",
     "N 4215 E",

@@ -45,6 +45,10 @@ test "a mistake in a monument gives its row and what's wrong" {
   for (row, wanted) in [
     ("B,NaN,0", `northing is "NaN", but has to be a number`),
     ("B,0,1e300", `easting is "1e300", but has to be a number from -1e12 to 1e12`),
+    (
+      "B,-1000000000001,0",
+      `northing is "-1000000000001", but has to be a number from -1e12 to 1e12`,
+    ),
     ("A,3,4", "monument A is listed twice"),
     ("B,1.0,2.00", "monuments A and B have the same coordinates"),
   ] {
@@ -88,4 +92,14 @@ test "a note may have line breaks and commas" {
   text =
     "note,{header}\"oak, 12 in.\nblazed\",Hale,1887-06-14,A,B,N1E,1,0\n,Hale,1887-06-14,B,C,N1E,1,0"
   expect read_lines(text).map(line => line.row) == [2, 4]
+}
+
+test "a note isn't taken for two rows if it's one comma short" {
+  expect read_monuments("name,northing,easting,note\nA,1,2,\"oak\nB,3,4\"\n").positions.size == 1
+  expect read_monuments("note,name,northing,easting\n\"oak,A,1\nash\",B,3,4\n").positions.size == 1
+}
+
+test "a pasted no-break space doesn't make a different crew or corner" {
+  [line] = read_lines("{header}Hale\u{a0},1887-06-14,\u{a0}A,B,N1E,1,0\n") else panic("one line")
+  expect (line.tag, line.from) == (tag(), "A")
 }

@@ -128,6 +128,11 @@ test "bad input prints no report, and says where it is" with scenarios {
       stderr: "compass: lines.csv:9: the line starts and ends at Oak\n",
     }
 
+    expect run_command("monuments.csv lines.csv") == CommandResult {
+      exit_code: 2,
+      stderr: "compass: monuments.csv:1: the header has no crew column\n",
+    }
+
     expect run_command("x monuments.csv")
       == CommandResult { exit_code: 2, stderr: "compass: x: no such file or folder\n" }
     expect run_command("lines.csv").exit_code == 2

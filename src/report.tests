@@ -166,3 +166,8 @@ test "a row that's partly filled in, or spoiled, is refused and not skipped" {
     expect report_of(lines, "A,0,0\n") fails input.Mistake { row: 3, .. }
   }
 }
+
+test "every monument that no line names is listed" {
+  text = report_of(["Hale,1887-06-14,B,D,N1E,1,0\n"], "A,0,0\nB,1,0\nC,2,0\nD,3,0\nb,4,0\n").text
+  expect text.ends_with("Monuments that no line names\nA\nC\nb\n")
+}
