@@ -63,18 +63,35 @@ still reported), 2 for bad input, and 3 if the report couldn't be written.
 
 Proved, for every input:
 
-- A fit is computed from just one crew's lines of one date, namely all of those that join two
-  recovered monuments. The lines that it keeps for prediction are the rest of that same survey.
-- Every fit has two lines that join different pairs of monuments, and a survey is refused for too
-  few lines only when it has no such two.
-- Once a bearing's letters and angle are read, they give the right azimuth, from 0 to 21,599
-  minutes. Writing that back gives the same letters and angle, apart from the one spelling that's
-  chosen for each cardinal direction.
-- Chains and links convert to chains times 100 plus links.
+- **No mixing.** A fit is computed from just one crew's lines of one date, namely all of those that
+  join two recovered monuments. Each is set against the offset from its own first monument to its
+  second. The lines that it keeps for prediction are the rest of that same survey.
+- **Two independent lines.** Every fit has two lines that join different pairs of monuments, and a
+  survey is refused for too few lines only when it has no such two. No two monuments have the same
+  coordinates, so those lines also join different places.
+- **Bearings.** A text is either refused, or read as the azimuth, from 0 to 21,599 minutes, that its
+  first and last letters and its degrees and minutes give. No other number in it is passed over.
+  Writing that back gives the normalized text, and a normalized text is always accepted. Which other
+  marks and spaces are accepted or refused is only tested.
+- **Distances.** Chains and links convert to chains times 100 plus links.
+- **Nothing dropped.** A file that's accepted gives as many lines, or monuments, as it has CSV rows
+  below its header that aren't blank. Each line goes into exactly one survey. A survey with a fit
+  has an entry for each of its lost corners, located or not. That each cell ends up in the right
+  field, that each line and corner is printed, and that ditto marks can't join two rows into one,
+  are only tested.
+- **Exit code 0** means that every survey has a fit, every lost corner has a position, and the whole
+  report was written, unless you only asked for help. That a good run does exit with 0, and the
+  other codes, are only tested.
+
+The proofs rely on what Stet's libraries claim. They don't rule out a panic, or running out of
+memory, except in converting a distance.
 
 Only tested:
 
-- Reading and writing the characters of a bearing. The round trip is tried on all 21,600 azimuths.
 - The least-squares arithmetic and the predicted coordinates, on made-up crews whose true compass,
-  chain and corners are known, and the choice of routes, against a plain search.
-- Reading the CSV files, and what the report prints.
+  chain and corners are known.
+- Every figure in the report, and the choice of routes, against a plain model (src/model.tests), on
+  generated surveys whose lines disagree.
+- That a poor fit is still reported, and that lines which cancel out are refused.
+- That valid files are accepted, the messages for invalid ones, and the report's layout and order.
+- That damaged files and extreme numbers cause no panic, and a file of 220,000 lines (test/run.sh).
