@@ -79,6 +79,26 @@ test "ditto marks are refused in any column, however far apart" {
   expect read_lines(text) fails Mistake { row: 2, message } and message == hidden_row
 }
 
+test "three columns of ditto marks can't hide a line" {
+  expect read_lines("""
+    crew,date,from,to,bearing,chains,links,township,range,section
+    Hale,1887-06-14,Oak,Pipe,S 47°45' E,12,34,4N,2W,12
+    Hale,1887-06-14,Pipe,Post,S 42°15' W,20,3,",","
+    Hale,1887-06-14,Post,Stone,N 47°45' W,12,34,",","
+    """) fails Mistake { row: 3, message }
+    and message == hidden_row
+}
+
+test "a ditto mark can't hide a monument whose last cell was left off" {
+  expect read_monuments("""
+    name,northing,easting,kind,found by
+    A,1,2,stone,Lee
+    B,3,4,oak,"
+    C,5,6,"
+    """) fails Mistake { row: 3, message }
+    and message == hidden_row
+}
+
 test "a quote in the header can't hide a monument" {
   expect read_monuments("name,northing,easting,\"\nA,1,2,\"\nB,3,4,\n") fails Mistake {
     row: 1,
