@@ -99,6 +99,42 @@ test "a ditto mark can't hide a monument whose last cell was left off" {
     and message == hidden_row
 }
 
+// Every way to type up to three cells of notes, with ditto marks, inch marks and proper quotes.
+fn typed_notes() -> List<List<Text>> {
+  var rows: List<List<Text>> = [[]]
+  for size in 0..3 {
+    for row in rows.filter(row => row.size == size) {
+      for cell in ["oak", "", `"`, `" `, `12"`, `"oak, ash"`] { rows.push(row + ["{cell}"]) }
+    }
+  }
+
+  rows
+}
+
+fn among(notes: [Text], at: Int, cells: Str) -> Text {
+  (notes[..at] + ["{cells}"] + notes[at..]).join(",")
+}
+
+test "however notes are typed, every monument is read or the file is refused" {
+  at = each(0..=3)
+  ending = each("\n", "\r\n")
+  header_row = among(["x", "y", "z"], at, "name,northing,easting")
+  choices = typed_notes().filter(notes => notes.size >= at)
+  for first in choices {
+    for second in choices {
+      text = [header_row, among(first, at, "A,1,2"), among(second, at, "B,3,4")].join(ending)
+      found = read_monuments(text) catch _ {
+        // A refusal needs a short row or a stray quote.
+        notes = first + second
+        expect notes.size < 6 or notes.any(cell => cell.count(`"`) == 1)
+        continue
+      }
+
+      expect found.positions.keys() == ["A", "B"]
+    }
+  }
+}
+
 test "a quote in the header can't hide a monument" {
   expect read_monuments("name,northing,easting,\"\nA,1,2,\"\nB,3,4,\n") fails Mistake {
     row: 1,
