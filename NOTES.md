@@ -40,8 +40,9 @@
 - A coordinate is from -1e12 to 1e12. Two monuments can't share a name or a position.
 - Names of crews and corners have to match exactly, apart from spaces around them. The report lists
   monuments that no line names, which shows up many misspellings.
-- A quoted cell may have line breaks, unless its first and last lines have enough commas to be two
-  rows. That's refused, since it's how ditto marks (") in two rows read.
+- A quoted cell may have line breaks, unless it starts with a line break or a comma, or its first
+  and last lines have enough commas to be two rows. Those are refused, since they're how ditto marks
+  (") or other stray quotes in two rows read.
 - The first mistake in a file, or a file with no record lines, stops the run with no report.
 - Surveys are reported by date, and then by crew. Corrected bearings are rounded to the minute only
   for printing.

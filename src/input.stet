@@ -117,11 +117,16 @@ fn malformed(error: csv.ParseError) -> Mistake {
   Mistake { row: error.line, message: "{error.kind.message()}" }
 }
 
-// To CSV, ditto marks (") in two rows are quotes around one cell, and the two rows become one. Such
-// a cell starts with the rest of the first row, and ends with the start of the last.
+// To CSV, stray quotes in two rows go around one cell, and the two rows become one. Such a cell
+// starts with the rest of the first row, and ends with the start of the last.
 fn hides_a_row(cells: [Text]) -> Bool {
   for before, cell in cells {
     (first_line, some(_)) = cell.cut('\n') else continue
+
+    // The opening quote was all that its column had, so it's a ditto mark.
+    if first_line.cut(',').0.is_blank() { return true }
+
+    // Any other quote is stray if the first and last lines have commas enough for whole rows.
     (_, some(last_line)) = cell.cut_last('\n') else continue
     after = cells.size - 1 - before
     if first_line.count(",") >= after and last_line.count(",") >= before { return true }
