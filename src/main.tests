@@ -121,6 +121,22 @@ test "one survey's trouble gives exit code 1, wherever it comes in the report" w
   })
 }
 
+test "two crews' dittoed lines aren't fitted together" with scenarios {
+  // This is how a spreadsheet saves a cell that holds a ditto mark.
+  ditto = `""""`
+  lines = header
+    + "Hale,1887-06-14,Stone,Oak,N42-15E,20,0\n"
+    + "{ditto},1887-06-14,Oak,Pipe,S47-45E,12,34\n"
+    + "Ward,1887-06-14,Oak,Axle,N10-30W,15,50\n"
+    + "{ditto},1887-06-14,Axle,Pipe,S26-25E,26,54\n"
+  with_files(lines, () => {
+    expect run_compass() == CommandResult {
+      exit_code: 2,
+      stderr: "compass: lines.csv:3: crew is a ditto mark, but has to be written out\n",
+    }
+  })
+}
+
 test "bad input prints no report, and says where it is" with scenarios {
   with_files(example_lines + "Ward,1902-09-03,Oak,Oak,N1E,1,0\n", () => {
     expect run_compass() == CommandResult {
