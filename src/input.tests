@@ -135,6 +135,52 @@ test "however notes are typed, every monument is read or the file is refused" {
   }
 }
 
+// A ditto as a spreadsheet saves it, as autocorrect changes it, and as old plats write it.
+const dittos: List<Text> = [
+  `""""`,
+  `" "" "`,
+  "''",
+  "“",
+  "”",
+  "„",
+  "‘’",
+  "\u{2033}",
+  "\u{3003}",
+  "ditto",
+  "Ditto",
+  "do.",
+  "Do.",
+]
+
+test "a ditto is refused in every column that's read, and ignored in others" {
+  column = each(0..8)
+  for ditto in dittos {
+    var cells: List<Text> = ["oak", "Hale", "1887-06-14", "A", "B", "N1E", "1", "0"]
+    above = "note,{header}{cells.join(",")}\n"
+    cells[column] = ditto
+    text = above + cells.join(",")
+    if column == 0 {
+      expect read_lines(text).size == 2
+    } else {
+      expect read_lines(text) fails Mistake { row: 3, .. }
+    }
+  }
+}
+
+test "a ditto isn't a monument's name or coordinate" {
+  for ditto in dittos {
+    for row in ["{ditto},3,4", "B,{ditto},4", "B,3,{ditto}"] {
+      expect read_rows("A,1,2\n{row}\n") fails Mistake { row: 3, .. }
+    }
+  }
+}
+
+test "a name may have a quote mark in it, or start like a ditto" {
+  for name in ["O'Hara", "A'", "A''", "“Big” oak", "Do", "Dittoe"] {
+    expect read_rows("{name},1,2\n").positions.keys() == [name]
+  }
+}
+
 test "a quote in the header can't hide a monument" {
   expect read_monuments("name,northing,easting,\"\nA,1,2,\"\nB,3,4,\n") fails Mistake {
     row: 1,
