@@ -40,6 +40,8 @@
 - A coordinate is from -1e12 to 1e12. Two monuments can't share a name or a position.
 - Names of crews and corners have to match exactly, apart from spaces around them. The report lists
   monuments that no line names, which shows up many misspellings.
+- A ditto is never filled in from the row above. A name that's just quote marks, `ditto` or `do.` is
+  refused.
 - A quoted cell may have line breaks, unless it starts with a line break or a comma, or its first
   and last lines have enough commas to be two rows. Those are refused, since they're how ditto marks
   (") or other stray quotes in two rows read.

@@ -151,7 +151,19 @@ fn Row.record_line(self) -> Line {
 fn Row.name(self, column: Str) -> Str {
   name = @cell(column)
   if name.is_empty() { fail @expected(column, "a name") }
+  if is_ditto(name) {
+    fail @mistake("{column} is a ditto mark, but has to be written out")
+  }
+
   name
+}
+
+// Straight and curly quotes, primes, and Unicode's own ditto mark.
+const ditto_marks = "\"'“”„‘’\u{2032}\u{2033}\u{3003}"
+
+// Taken as a name, a ditto would make one crew, or one corner, of all that it stands for.
+fn is_ditto(name: Str) -> Bool {
+  name.chars.all(mark => ditto_marks.chars.has(mark)) or name.lower_ascii() is "ditto" | "do."
 }
 
 fn Row.whole_number(self, column: Str) -> Int {
