@@ -11,6 +11,11 @@ test "a record line is read, from columns in any order and among others" {
     == [Line { row: 3, tag: tag(), from: "A", to: "NE, 12", azimuth: 2535, links: 1234 }]
 }
 
+test "two columns that aren't read may have the same name" {
+  expect read_monuments("name,northing,error,easting,error\nA,1,0.02,2,0.03\n").positions
+    == Map.of_pairs([("A", vec2(1.0, 2.0))])
+}
+
 test "a mistake in a record line gives its row and what's wrong" {
   for (row, start) in [
     (",1887-06-14,A,B,N1E,1,0", `crew is "", but has to be a name`),
