@@ -16,6 +16,34 @@ test "two columns that aren't read may have the same name" {
     == Map.of_pairs([("A", vec2(1.0, 2.0))])
 }
 
+table Heading  | typed: Str | cell: Str {
+  northing     | "northing" | "1"
+  easting      | "Easting"  | "2"
+  named        | " name"    | "A"
+  renamed      | "NAME"     | "A"
+  note         | "note"     | "oak"
+  capital_note | "Note"     | "7"
+  spaced       | " "        | "8"
+  empty        | ""         | ""
+}
+
+// Each extra column goes in at some place among the three that are needed.
+test "a header is accepted unless it repeats a column that's read" (extras: List<(Heading, u8)>) {
+  var columns: List<Heading> = [:named, :northing, :easting]
+  var is_repeated = false
+  for (heading, place) in extras {
+    columns.insert(Int(place) % (columns.size + 1), heading)
+    if heading is :northing | :easting | :named | :renamed { is_repeated = true }
+
+    text = "{columns.map(one => one.typed).join(",")}\n{columns.map(one => one.cell).join(",")}\n"
+    if is_repeated {
+      expect read_monuments(text) fails Mistake { row: 1, .. }
+    } else {
+      expect read_monuments(text).positions == Map.of_pairs([("A", vec2(1.0, 2.0))])
+    }
+  }
+}
+
 test "a mistake in a record line gives its row and what's wrong" {
   for (row, start) in [
     (",1887-06-14,A,B,N1E,1,0", `crew is "", but has to be a name`),
