@@ -29,11 +29,11 @@ pub fn read_lines(text: Str) -> List<Line> {
   claim if succeeds { result.size == rows_in(text) }
 
   var lines = List<Line>()
-  var reader = open(text, ["crew", "date", "from", "to", "bearing", "chains", "links"])
-  while next_row(edit reader) {
-    invariant is_plain(reader) and lines.size + filled_rows(reader.remaining()) == rows_in(text)
+  var sheet = open(text, ["crew", "date", "from", "to", "bearing", "chains", "links"])
+  while sheet.next_row() {
+    invariant sheet.is_plain() and lines.size + sheet.rows_left() == rows_in(text)
 
-    lines.push(Row { reader }.record_line())
+    lines.push(sheet.record_line())
   }
 
   if lines.is_empty() {
@@ -47,15 +47,14 @@ pub fn read_monuments(text: Str) -> Monuments {
   claim if succeeds { result.positions.size == rows_in(text) }
 
   var found = Monuments.new()
-  var reader = open(text, ["name", "northing", "easting"])
-  while next_row(edit reader) {
-    invariant found.positions.size + filled_rows(reader.remaining()) == rows_in(text)
+  var sheet = open(text, ["name", "northing", "easting"])
+  while sheet.next_row() {
+    invariant found.positions.size + sheet.rows_left() == rows_in(text)
 
-    row = Row { reader }
-    name = row.name("name")
-    (northing, easting) = (row.coordinate("northing"), row.coordinate("easting"))
+    name = sheet.name("name")
+    (northing, easting) = (sheet.coordinate("northing"), sheet.coordinate("easting"))
     found.add(name, northing, easting) catch conflict {
-      fail row.mistake(match conflict {
+      fail sheet.mistake(match conflict {
         :same_name => "monument {name} is listed twice"
         :same_position_as(other) => "monuments {other} and {name} have the same coordinates"
       })
@@ -65,49 +64,57 @@ pub fn read_monuments(text: Str) -> Monuments {
   found
 }
 
-type Row { reader: read csv.Reader }
+// A file that's being read, a row at a time. The header is kept here because the library's
+// `named_reader` refuses any repeated heading, even one that's never read.
+type Sheet { reader: csv.Reader, headings: List<Text> }
 
 const hidden_row = "a quote that starts here hides a later row (is it a ditto mark?)"
 
-spec fn is_plain(reader: csv.Reader) -> Bool {
-  reader.separator_byte() == ',' and not reader.is_exact()
-}
+spec fn Sheet.is_plain(self) -> Bool { @reader.separator_byte() == ',' and not @reader.is_exact() }
 
-// Reads the header, which has to have these columns.
-fn open(text: Str, columns: [Str]) -> csv.Reader {
+spec fn Sheet.rows_left(self) -> Int { filled_rows(@reader.remaining()) }
+
+// Reads the header, which has to have each of these columns once.
+fn open(text: Str, columns: [Str]) -> Sheet {
   from text
-  claim if succeeds {
-    is_plain(result) and filled_rows(result.remaining()) == rows_in(text)
-  }
+  claim if succeeds { result.is_plain() and result.rows_left() == rows_in(text) }
 
-  var reader = csv.named_reader(text, ',') catch e { fail malformed(e) }
-  if hides_a_row(reader.names) { fail Mistake { row: 1, message: hidden_row } }
-  reader.rename_columns(name => unicode.trim(name).lower_ascii()) catch e { fail malformed(e) }
+  var reader = csv.reader(text, ',')
+  _ = reader.next() catch e { fail malformed(e) }
+  if hides_a_row(reader.row) { fail Mistake { row: 1, message: hidden_row } }
+
+  headings = reader.row.map(cell => unicode.trim(cell).lower_ascii())
   for column in columns {
-    if not reader.names.any(name => name == column) {
-      fail Mistake { row: 1, message: "the header has no {column} column" }
+    match headings.count(heading => heading == column) {
+      0 => fail Mistake { row: 1, message: "the header has no {column} column" }
+      1 => {}
+      else => fail Mistake { row: 1, message: "the header has more than one {column} column" }
     }
   }
 
-  reader
+  Sheet { reader, headings }
 }
 
 // Moves to the next row that has something in it, or returns false if there's none.
-fn next_row(edit reader: csv.Reader) -> Bool {
-  proved require is_plain(reader)
-  spec left = filled_rows((old reader).remaining())
-  claim is_plain(reader)
+fn Sheet.next_row(edit self) -> Bool {
+  proved require @is_plain()
+  spec left = (old self).rows_left()
+  claim @is_plain()
   claim if succeeds {
-    if result { filled_rows(reader.remaining()) == left - 1 } else { left == 0 }
+    if result { @rows_left() == left - 1 } else { left == 0 }
   }
 
-  while (reader.next() catch e { fail malformed(e) }) {
-    invariant is_plain(reader) and filled_rows(reader.remaining()) == left
+  while (@reader.next() catch e { fail malformed(e) }) {
+    invariant @is_plain() and @rows_left() == left
 
-    if hides_a_row(reader.row) { fail Mistake { row: reader.line, message: hidden_row } }
+    if @reader.row.size != @headings.size {
+      fail @mistake("a row has a different number of cells than the header")
+    }
+
+    if hides_a_row(@reader.row) { fail @mistake(hidden_row) }
 
     // A spreadsheet saves an empty row as a line of commas.
-    if not reader.row.all(cell => cell.is_blank()) { return true }
+    if not @reader.row.all(cell => cell.is_blank()) { return true }
   }
 
   false
@@ -135,7 +142,7 @@ fn hides_a_row(cells: [Text]) -> Bool {
   false
 }
 
-fn Row.record_line(self) -> Line {
+fn Sheet.record_line(self) -> Line {
   crew = @name("crew")
   date = time.Date.read(@cell("date")) else fail @expected("date", "a date such as 1887-06-14")
   (from, to) = (@name("from"), @name("to"))
@@ -148,7 +155,7 @@ fn Row.record_line(self) -> Line {
   Line { row: @reader.line, tag: Tag { crew, date }, from, to, azimuth, links }
 }
 
-fn Row.name(self, column: Str) -> Str {
+fn Sheet.name(self, column: Str) -> Str {
   name = @cell(column)
   if name.is_empty() { fail @expected(column, "a name") }
   if is_ditto(name) {
@@ -166,21 +173,23 @@ fn is_ditto(name: Str) -> Bool {
   name.chars.all(mark => ditto_marks.chars.has(mark)) or name.lower_ascii() is "ditto" | "do."
 }
 
-fn Row.whole_number(self, column: Str) -> Int {
+fn Sheet.whole_number(self, column: Str) -> Int {
   @cell(column).parse_digits(10) else fail @expected(column, "a whole number, 0 or more")
 }
 
-fn Row.coordinate(self, column: Str) -> Coordinate {
+fn Sheet.coordinate(self, column: Str) -> Coordinate {
   number = @cell(column).to_float() else fail @expected(column, "a number")
   Coordinate.of(number) else fail @expected(column, "a number from -1e12 to 1e12")
 }
 
-fn Row.cell(self, column: Str) -> Str {
-  unicode.trim(@reader.get(column) else panic("the header was checked for {column}"))
+fn Sheet.cell(self, column: Str) -> Str {
+  at = @headings.find_where(heading => heading == column)
+    else panic("the header was checked for {column}")
+  unicode.trim(@reader.row[at])
 }
 
-fn Row.expected(self, column: Str, wanted: Str) -> Mistake {
+fn Sheet.expected(self, column: Str, wanted: Str) -> Mistake {
   @mistake("{column} is \"{@cell(column)}\", but has to be {wanted}")
 }
 
-fn Row.mistake(self, message: Str) -> Mistake { Mistake { row: @reader.line, message } }
+fn Sheet.mistake(self, message: Str) -> Mistake { Mistake { row: @reader.line, message } }
