@@ -68,6 +68,10 @@ test "a file of lines needs its columns, and at least one line" {
   expect read_lines(header) fails Mistake { row: 1, message: "there are no record lines" }
 }
 
+test "a missing column is reported at the header's own row" {
+  expect read_lines("\n\ncrew,date\n") fails Mistake { row: 3, .. }
+}
+
 fn read_rows(rows: Str) -> Monuments { read_monuments("name,northing,easting\n{rows}") }
 
 test "monuments are read by name" {
