@@ -93,6 +93,23 @@ test "a mistake in a monument gives its row and what's wrong" {
   }
 }
 
+test "blank lines at the top move any mistake down by as many rows" (blanks: u8) {
+  top = each("\n", "\r\n").repeat(Int(blanks))
+  for (text, at) in [
+    ("name,northing\n", 1),
+    ("name,northing,easting,name\n", 1),
+    ("name,northing,easting,\"\n", 1),
+    ("name,northing,easting,\"\nA,1,2,\"\n", 1),
+    ("name,northing,easting\nA,1\n", 2),
+    ("name,northing,easting\nA,1,x\n", 2),
+    ("name,northing,easting\nA,1,2\nA,3,4\n", 3),
+  ] {
+    expect read_monuments(top + text) fails Mistake { row, .. } and row == at + Int(blanks)
+  }
+
+  expect read_lines(top + header) fails Mistake { row, .. } and row == 1 + Int(blanks)
+}
+
 test "ditto marks can't hide a line or a monument" {
   expect read_lines("""
     crew,date,from,to,bearing,chains,links,note
