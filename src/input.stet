@@ -30,6 +30,7 @@ pub fn read_lines(text: Str) -> List<Line> {
 
   var lines = List<Line>()
   var sheet = open(text, ["crew", "date", "from", "to", "bearing", "chains", "links"])
+  header_row = sheet.reader.line
   while sheet.next_row() {
     invariant sheet.is_plain() and lines.size + sheet.rows_left() == rows_in(text)
 
@@ -37,7 +38,7 @@ pub fn read_lines(text: Str) -> List<Line> {
   }
 
   if lines.is_empty() {
-    fail Mistake { row: 1, message: "there are no record lines" }
+    fail Mistake { row: header_row, message: "there are no record lines" }
   }
 
   lines
@@ -81,18 +82,18 @@ fn open(text: Str, columns: [Str]) -> Sheet {
 
   var reader = csv.reader(text, ',')
   _ = reader.next() catch e { fail malformed(e) }
-  if hides_a_row(reader.row) { fail Mistake { row: 1, message: hidden_row } }
-
   headings = reader.row.map(cell => unicode.trim(cell).lower_ascii())
+  sheet = Sheet { reader, headings }
+  if hides_a_row(sheet.reader.row) { fail sheet.mistake(hidden_row) }
   for column in columns {
-    match headings.count(heading => heading == column) {
-      0 => fail Mistake { row: 1, message: "the header has no {column} column" }
+    match sheet.headings.count(heading => heading == column) {
+      0 => fail sheet.mistake("the header has no {column} column")
       1 => {}
-      else => fail Mistake { row: 1, message: "the header has more than one {column} column" }
+      else => fail sheet.mistake("the header has more than one {column} column")
     }
   }
 
-  Sheet { reader, headings }
+  sheet
 }
 
 // Moves to the next row that has something in it, or returns false if there's none.
