@@ -36,8 +36,14 @@ fn stop(exit_code: u8, message: Str) -> u8 {
 
 fn main() -> u8 {
   claim if result == 0 {
-    cli.report called
+    cli.report returned 0
       or any Report.of returned made { made.is_complete and io.printed() == made.text }
+  }
+
+  // The report is made from all that was read.
+  claim before Report.of(lines, monuments) {
+    any input.read_lines returned read { read == lines }
+      and any input.read_monuments returned found { identical(found, monuments) }
   }
 
   options = cli.read<Options>("compass") catch e { return cli.report(e) }
