@@ -9,9 +9,25 @@
    recovered monument at each end goes into a fit.
 3. **Which position is predicted when several routes reach a lost corner?** Here it's the one by the
    shortest record distance from a recovered monument. The lines left over show their misclosure,
-   and nothing is adjusted or proportioned.
+   and nothing is adjusted or proportioned. If two routes are equally long, as they are to a quarter
+   corner, the order of the rows decides, so sorting the file can move the corner by the whole
+   misclosure. The other choice is to proportion between them.
 4. **Is a survey date a day?** Here it is, as in 1887-06-14. Lines that were run over several days
    are fitted together only if the surveyor gives them all one date.
+5. **Should a very poor fit be refused, or flagged?** Here it's reported with exit code 0, and only
+   its figures give it away. Swapping northings and eastings for the example's first crew gives a
+   chain of 29.66 feet and an RMS residual of 982. A limit would have to come from the owner.
+6. **How close can two monuments be?** Here any difference will do. One stone that's listed under
+   two names, 0.01 apart, lets one line pass for two independent ones. The other choice is a least
+   distance.
+7. **Are `oak` and `Oak` one corner?** Here they aren't. If only some lines misspell a monument, the
+   misspelling is predicted as a lost corner, with exit code 0, and those lines stay out of the fit.
+   The other choice is to refuse names that differ only in case.
+8. **Should a quoted cell be allowed to run over several lines?** Here it is, unless it looks like
+   rows that stray quotes have joined (see below). That refuses some real notes, such as a
+   monument's whose last line has three commas. It also misses a row that's hidden by an unclosed
+   quote, as in `"Big oak`, and a later inch mark, if either row has too few cells. Refusing every
+   line break in a cell would close that gap, and refuse more notes.
 
 ## Rules that must always hold
 
@@ -40,6 +56,7 @@
 - A coordinate is from -1e12 to 1e12. Two monuments can't share a name or a position.
 - Names of crews and corners have to match exactly, apart from spaces around them. The report lists
   monuments that no line names, which shows up many misspellings.
+- A column that's read can't be in the header twice. Other columns can.
 - A ditto is never filled in from the row above. A name that's just quote marks, `ditto` or `do.` is
   refused.
 - A quoted cell may have line breaks, unless it starts with a line break or a comma, or its first

@@ -65,7 +65,8 @@ Proved, for every input:
 
 - **No mixing.** A fit is computed from just one crew's lines of one date, namely all of those that
   join two recovered monuments. Each is set against the offset from its own first monument to its
-  second. The lines that it keeps for prediction are the rest of that same survey.
+  second. The lines that it keeps for prediction are the rest of that same survey. Crews are told
+  apart by name. That a ditto is refused as a name is only tested.
 - **Two independent lines.** Every fit has two lines that join different pairs of monuments, and a
   survey is refused for too few lines only when it has no such two. No two monuments have the same
   coordinates, so those lines also join different places.
@@ -75,10 +76,10 @@ Proved, for every input:
   marks and spaces are accepted or refused is only tested.
 - **Distances.** Chains and links convert to chains times 100 plus links.
 - **Nothing dropped.** A file that's accepted gives as many lines, or monuments, as it has CSV rows
-  below its header that aren't blank. Each line goes into exactly one survey. A survey with a fit
-  has an entry for each of its lost corners, located or not. That each cell ends up in the right
-  field, that each line and corner is printed, and that ditto marks can't join two rows into one,
-  are only tested.
+  below its header that aren't blank. The report is made from all of them, and each line goes into
+  exactly one survey. A survey with a fit has an entry for each of its lost corners, located or not.
+  That each cell ends up in the right field, that each line and corner is printed, and that ditto
+  marks can't join two rows into one, are only tested.
 - **Exit code 0** means that every survey has a fit, every lost corner has a position, and the whole
   report was written, unless you only asked for help. That a good run does exit with 0, and the
   other codes, are only tested.
