@@ -8,8 +8,10 @@ const example_report: Str = embed "../example/report.txt"
 const header = "crew,date,from,to,bearing,chains,links\n"
 const incomplete = "compass: a survey has no fit, or a corner has no position\n"
 
-fn with_files(lines: Str, scene: fn()) {
-  files = [("lines.csv", lines), ("monuments.csv", example_monuments)]
+fn with_files(lines: Str, scene: fn()) { with_both_files(lines, example_monuments, scene) }
+
+fn with_both_files(lines: Str, monuments: Str, scene: fn()) {
+  files = [("lines.csv", lines), ("monuments.csv", monuments)]
   scenarios.run(main, autostart: false, files: files.map(x => (x.0, x.1.bytes)), scene)
 }
 
@@ -152,5 +154,66 @@ test "bad input prints no report, and says where it is" with scenarios {
     expect run_command("x monuments.csv")
       == CommandResult { exit_code: 2, stderr: "compass: x: no such file or folder\n" }
     expect run_command("lines.csv").exit_code == 2
+  })
+}
+
+const hale_lines = """
+  crew,date,from,to,bearing,chains,links
+  Hale,1887-06-14,Stone,Oak,N 42°15' E,20,0
+  Hale,1887-06-14,Oak,Pipe,S 47°45' E,12,34
+  Hale,1887-06-14,Pipe,Post,S 42°15' W,20,3
+  Hale,1887-06-14,Post,Stone,N 47°45' W,12,34
+
+  """
+
+const hale_monuments = """
+  name,northing,easting
+  Stone,5000.00,2000.00
+  Oak,5854.76,3009.35
+  Pipe,5232.08,3536.92
+
+  """
+
+fn expect_refusal(lines: Str, monuments: Str, message: Str) {
+  with_both_files(lines, monuments, () => {
+    expect run_compass() == CommandResult { exit_code: 2, stderr: "compass: {message}\n" }
+  })
+}
+
+const line_break = "a cell has a line break in it, which a stray quote or a ditto mark can cause"
+
+test "an unclosed quote and a later inch mark can't hide a monument" with scenarios {
+  monuments = """
+    name,northing,easting,note,by
+    Stone,5000.00,2000.00,,
+    Oak,5854.76,3009.35,,
+    Pipe,5232.08,3536.92,"Big oak
+    Post,4377.00,2527.00,cap 2",JB
+
+    """
+  expect_refusal(hale_lines, monuments, "monuments.csv:4: {line_break}")
+}
+
+test "a note of two lines is refused, at the row where it starts" with scenarios {
+  lines = """
+    crew,date,from,to,bearing,chains,links,note
+    Hale,1887-06-14,Stone,Oak,N 42°15' E,20,0,
+    Hale,1887-06-14,Oak,Pipe,S 47°45' E,12,34,"crosses creek
+    then rises"
+    Hale,1887-06-14,Pipe,Post,S 42°15' W,20,3,
+    Hale,1887-06-14,Post,Stone,N 47°45' W,12,34,
+
+    """
+  expect_refusal(lines, hale_monuments, "lines.csv:3: {line_break}")
+}
+
+test "quoted notes on one line, in a CRLF file, change nothing" with scenarios {
+  monuments = "name,northing,easting,note\r\n"
+    + "Stone,5000.00,2000.00,\"sandstone, 12 in, marked X, firm\"\r\n"
+    + "Oak,5854.76,3009.35,\"24\"\" oak\"\r\n"
+    + "Pipe,5232.08,3536.92,\r\n"
+  hale_report = example_report.split_text("\n\n\n")[0]
+  with_both_files(hale_lines, monuments, () => {
+    expect run_compass() == CommandResult { stdout: "{hale_report}\n" }
   })
 }
