@@ -25,8 +25,16 @@ spec fn is_blank_row(cells: [List<u8>]) -> Bool {
   }
 }
 
+// No cell has a line break in it, so no row has swallowed another.
+spec fn has_one_line_rows(text: [u8]) -> Bool {
+  every row in csv.table_of(text, ',') {
+    every cell in row { not cell.has('\n') and not cell.has('\r') }
+  }
+}
+
 pub fn read_lines(text: Str) -> List<Line> {
   claim if succeeds { result.size == rows_in(text) }
+  claim if succeeds { has_one_line_rows(csv.without_bom(text, true)) }
 
   var lines = List<Line>()
   var sheet = open(text, ["crew", "date", "from", "to", "bearing", "chains", "links"])
@@ -46,6 +54,7 @@ pub fn read_lines(text: Str) -> List<Line> {
 
 pub fn read_monuments(text: Str) -> Monuments {
   claim if succeeds { result.positions.size == rows_in(text) }
+  claim if succeeds { has_one_line_rows(csv.without_bom(text, true)) }
 
   var found = Monuments.new()
   var sheet = open(text, ["name", "northing", "easting"])

@@ -158,7 +158,9 @@ fn typed_notes() -> List<List<Text>> {
   var rows: List<List<Text>> = [[]]
   for size in 0..3 {
     for row in rows.filter(row => row.size == size) {
-      for cell in ["oak", "", `"`, `" `, `12"`, `"oak, ash"`] { rows.push(row + ["{cell}"]) }
+      for cell in ["oak", "", `"`, `" `, `"oak`, `12"`, `"oak, ash"`] {
+        rows.push(row + ["{cell}"])
+      }
     }
   }
 
@@ -187,6 +189,85 @@ test "however notes are typed, every monument is read or the file is refused" {
       expect found.positions.keys() == ["A", "B"]
     }
   }
+}
+
+table Note | typed: Str {
+  left_off | ""
+  empty    | ","
+  word     | ",oak"
+  quoted   | `,"oak, 12"" ash"`
+  ditto    | `,"`
+  unclosed | `,"Big oak`
+  inches   | `,cap 2"`
+}
+
+type Typed = blank | empty_row | filled(Note, Note)
+
+// `cells` is what a filled row has before its two notes.
+fn Typed.text(self, cells: Str) -> Text {
+  match self {
+    :blank => ""
+    :empty_row => ",".repeat(cells.count(",") + 2)
+    :filled(first, second) => "{cells}{first.typed}{second.typed}"
+  }
+}
+
+test "each filled line of text in an accepted file is one line or monument" (drawn: List<Typed>) {
+  ending = each("\n", "\r\n")
+
+  // A long file nearly always has a mistake, so this tries each short stretch of it.
+  for start in 0..drawn.size {
+    var lines = "crew,date,from,to,bearing,chains,links,note,by"
+    var monuments = "name,northing,easting,note,by"
+    var filled = List<Int>()
+    for at, typed in drawn[start..].first_items(4) {
+      row = at + 2
+      lines += ending + typed.text("Hale,1887-06-14,A,B,N1E,1,0")
+      monuments += ending + typed.text("M{row},{row},0")
+      if typed is :filled(_, _) { filled.push(row) }
+
+      expect (read_lines(lines).map(line => line.row) catch _ { filled }) == filled
+      found = read_monuments(monuments) catch _ { continue }
+      expect found.positions.keys() == filled.map(number => "M{number}")
+    }
+  }
+}
+
+// Returns the file with a line break in one cell, before, inside or after its text.
+fn with_break(rows: [Str], row: Int, column: Int) -> Text {
+  var sheet = rows.map(one => one.split(',').map(cell => "{cell}"))
+  cell = sheet[row][column]
+  at = min(each(0, 1, 99), cell.size)
+  (quote, mark) = each((`"`, "\n"), (`"`, "\r\n"), (`"`, "\r"), ("", "\r "), ("", "\r\r "))
+  sheet[row][column] = "{quote}{cell[..at]}{mark}{cell[at..]}{quote}"
+  sheet.map(cells => cells.join(",")).join(each("\n", "\r\n"))
+}
+
+fn is_line_break(message: Str) -> Bool {
+  ["line break", "stray quote", "ditto mark"].all(words => message.contains(words))
+}
+
+test "a line break in any cell of the lines is refused at its row" {
+  rows = ["crew,date,from,to,bearing,chains,links,note", ",,,,,,,", "H,1887-06-14,A,B,N1E,1,0,oak"]
+  at = each(0..3)
+  expect read_lines(with_break(rows, at, each(0..8))) fails Mistake { row, message }
+    and row == at + 1
+    and is_line_break(message)
+}
+
+test "a line break in any cell of the monuments is refused at its row" {
+  rows = ["note,name,northing,easting", ",,,", "oak,Oak,10,20"]
+  at = each(0..3)
+  expect read_monuments(with_break(rows, at, each(0..4))) fails Mistake { row, message }
+    and row == at + 1
+    and is_line_break(message)
+}
+
+test "a row with two line breaks is refused where it starts" {
+  expect read_monuments("name,northing,easting,note,by\nA,1,2,\"a\nb\",c\rd\n") fails Mistake {
+    row: 2,
+    message,
+  } and is_line_break(message)
 }
 
 // A ditto as a spreadsheet saves it, as autocorrect changes it, and as old plats write it.
