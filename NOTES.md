@@ -23,11 +23,6 @@
 7. **Are `oak` and `Oak` one corner?** Here they aren't. If only some lines misspell a monument, the
    misspelling is predicted as a lost corner, with exit code 0, and those lines stay out of the fit.
    The other choice is to refuse names that differ only in case.
-8. **Should a quoted cell be allowed to run over several lines?** Here it is, unless it looks like
-   rows that stray quotes have joined (see below). That refuses some real notes, such as a
-   monument's whose last line has three commas. It also misses a row that's hidden by an unclosed
-   quote, as in `"Big oak`, and a later inch mark, if either row has too few cells. Refusing every
-   line break in a cell would close that gap, and refuse more notes.
 
 ## Rules that must always hold
 
@@ -40,6 +35,8 @@
 5. If a crew's only errors were its compass and its chain, I get back that declination, that chain
    length and the true place of each lost corner.
 6. None of my lines is dropped or guessed at without my being told.
+7. In a file that's accepted, each line of text below the header that isn't blank or an empty row is
+   one record line or one monument.
 
 ## Other rules
 
@@ -59,9 +56,9 @@
 - A column that's read can't be in the header twice. Other columns can.
 - A ditto is never filled in from the row above. A name that's just quote marks, `ditto` or `do.` is
   refused.
-- A quoted cell may have line breaks, unless it starts with a line break or a comma, or its first
-  and last lines have enough commas to be two rows. Those are refused, since they're how ditto marks
-  (") or other stray quotes in two rows read.
+- A cell with a line break (LF or CR) is refused, in any column and in the header, even if it's a
+  real note. The message gives the row on which that cell's row starts, unless the row is refused
+  for something else, such as text after a closing quote.
 - The first mistake in a file, or a file with no record lines, stops the run with no report.
 - Surveys are reported by date, and then by crew. Corrected bearings are rounded to the minute only
   for printing.

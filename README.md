@@ -59,6 +59,11 @@ The report has a part like this for each crew and date:
 It exits with 0 if all went well, 1 if a survey has no fit or a corner has no position (the rest is
 still reported), 2 for bad input, and 3 if the report couldn't be written.
 
+## Limits
+
+- **A note stays on one line.** Any cell with a line break is refused, since that's also how two
+  rows read when a stray quote or a ditto mark has joined them.
+
 ## What's proved, and what's tested
 
 Proved, for every input:
@@ -75,11 +80,11 @@ Proved, for every input:
   Writing that back gives the normalized text, and a normalized text is always accepted. Which other
   marks and spaces are accepted or refused is only tested.
 - **Distances.** Chains and links convert to chains times 100 plus links.
-- **Nothing dropped.** A file that's accepted gives as many lines, or monuments, as it has CSV rows
-  below its header that aren't blank. The report is made from all of them, and each line goes into
-  exactly one survey. A survey with a fit has an entry for each of its lost corners, located or not.
-  That each cell ends up in the right field, that each line and corner is printed, and that ditto
-  marks can't join two rows into one, are only tested.
+- **Nothing dropped.** A file that's accepted has no line break in any cell, and gives as many
+  lines, or monuments, as it has CSV rows below its header that aren't blank. The report is made
+  from all of them, and each line goes into exactly one survey. A survey with a fit has an entry for
+  each of its lost corners, located or not. That each of those rows is one line of text, that each
+  cell ends up in the right field, and that each line and corner is printed, are only tested.
 - **Exit code 0** means that every survey has a fit, every lost corner has a position, and the whole
   report was written, unless you only asked for help. That a good run does exit with 0, and the
   other codes, are only tested.

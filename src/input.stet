@@ -41,6 +41,7 @@ pub fn read_lines(text: Str) -> List<Line> {
   header_row = sheet.reader.line
   while sheet.next_row() {
     invariant sheet.is_plain() and lines.size + sheet.rows_left() == rows_in(text)
+    invariant sheet.has_passed_no_break(text)
 
     lines.push(sheet.record_line())
   }
@@ -60,6 +61,7 @@ pub fn read_monuments(text: Str) -> Monuments {
   var sheet = open(text, ["name", "northing", "easting"])
   while sheet.next_row() {
     invariant found.positions.size + sheet.rows_left() == rows_in(text)
+    invariant sheet.has_passed_no_break(text)
 
     name = sheet.name("name")
     (northing, easting) = (sheet.coordinate("northing"), sheet.coordinate("easting"))
@@ -78,22 +80,27 @@ pub fn read_monuments(text: Str) -> Monuments {
 // `named_reader` refuses any repeated heading, even one that's never read.
 type Sheet { reader: csv.Reader, headings: List<Text> }
 
-const hidden_row = "a quote that starts here hides a later row (is it a ditto mark?)"
+const line_break = "a cell has a line break in it, which a stray quote or a ditto mark can cause"
 
 spec fn Sheet.is_plain(self) -> Bool { @reader.separator_byte() == ',' and not @reader.is_exact() }
 
 spec fn Sheet.rows_left(self) -> Int { filled_rows(@reader.remaining()) }
 
+// If any cell of the file has a line break, one that's still to be read does.
+spec fn Sheet.has_passed_no_break(self, file: [u8]) -> Bool {
+  has_one_line_rows(@reader.remaining()) == has_one_line_rows(csv.without_bom(file, true))
+}
+
 // Reads the header, which has to have each of these columns once.
 fn open(text: Str, columns: [Str]) -> Sheet {
   from text
   claim if succeeds { result.is_plain() and result.rows_left() == rows_in(text) }
+  claim if succeeds { result.has_passed_no_break(text) }
 
   var reader = csv.reader(text, ',')
-  _ = reader.next() catch e { fail malformed(e) }
+  _ = read_row(edit reader)
   headings = reader.row.map(cell => unicode.trim(cell).lower_ascii())
   sheet = Sheet { reader, headings }
-  if hides_a_row(sheet.reader.row) { fail sheet.mistake(hidden_row) }
   for column in columns {
     match sheet.headings.count(heading => heading == column) {
       0 => fail sheet.mistake("the header has no {column} column")
@@ -109,19 +116,23 @@ fn open(text: Str, columns: [Str]) -> Sheet {
 fn Sheet.next_row(edit self) -> Bool {
   proved require @is_plain()
   spec left = (old self).rows_left()
+  spec is_unbroken = has_one_line_rows((old @reader).remaining())
   claim @is_plain()
+  claim if succeeds {
+    is_unbroken == (not result or has_one_line_rows(@reader.remaining()))
+  }
+
   claim if succeeds {
     if result { @rows_left() == left - 1 } else { left == 0 }
   }
 
-  while (@reader.next() catch e { fail malformed(e) }) {
+  while read_row(edit @reader) {
     invariant @is_plain() and @rows_left() == left
+    invariant has_one_line_rows(@reader.remaining()) == is_unbroken
 
     if @reader.row.size != @headings.size {
       fail @mistake("a row has a different number of cells than the header")
     }
-
-    if hides_a_row(@reader.row) { fail @mistake(hidden_row) }
 
     // A spreadsheet saves an empty row as a line of commas.
     if not @reader.row.all(cell => cell.is_blank()) { return true }
@@ -130,26 +141,22 @@ fn Sheet.next_row(edit self) -> Bool {
   false
 }
 
-fn malformed(error: csv.ParseError) -> Mistake {
-  Mistake { row: error.line, message: "{error.kind.message()}" }
-}
+// To CSV, stray quotes in two rows go around one cell, and the two rows become one. That can't be
+// told from a real note of two lines, so no cell may have a line break.
+fn read_row(edit reader: csv.Reader) -> Bool {
+  has_row = reader.next() catch e {
+    if e.kind is :bare_cr {
+      fail Mistake { row: reader.line, message: "{e.kind.message()}, so {line_break}" }
+    }
 
-// To CSV, stray quotes in two rows go around one cell, and the two rows become one. Such a cell
-// starts with the rest of the first row, and ends with the start of the last.
-fn hides_a_row(cells: [Text]) -> Bool {
-  for before, cell in cells {
-    (first_line, some(_)) = cell.cut('\n') else continue
-
-    // The opening quote was all that its column had, so it's a ditto mark.
-    if first_line.cut(',').0.is_blank() { return true }
-
-    // Any other quote is stray if the first and last lines have commas enough for whole rows.
-    (_, some(last_line)) = cell.cut_last('\n') else continue
-    after = cells.size - 1 - before
-    if first_line.count(",") >= after and last_line.count(",") >= before { return true }
+    fail Mistake { row: e.line, message: "{e.kind.message()}" }
   }
 
-  false
+  if has_row and reader.row.any(cell => cell.has('\n') or cell.has('\r')) {
+    fail Mistake { row: reader.line, message: line_break }
+  }
+
+  has_row
 }
 
 fn Sheet.record_line(self) -> Line {

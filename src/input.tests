@@ -117,10 +117,10 @@ test "ditto marks can't hide a line or a monument" {
     Hale,1887-06-14,Oak,Pipe,S 47°45' E,12,34,"
     Hale,1887-06-14,Pipe,Post,S 42°15' W,20,3,"
     """) fails Mistake { row: 3, message }
-    and message == hidden_row
+    and message == line_break
   expect read_monuments(
     "name,kind,northing,easting\nA,stone,1,2\nB,\",3,4\nC,\",5,6\n"
-  ) fails Mistake { row: 3, message: reason } and reason == hidden_row
+  ) fails Mistake { row: 3, message: reason } and reason == line_break
 }
 
 test "ditto marks are refused in any column, however far apart" {
@@ -130,7 +130,7 @@ test "ditto marks are refused in any column, however far apart" {
   cells[each(0..8)] = `"`
   dittoed = cells.join(",") + ending
   text = header.replace("\n", ",note\n") + dittoed + plain.repeat(each(0, 1, 3)) + dittoed
-  expect read_lines(text) fails Mistake { row: 2, message } and message == hidden_row
+  expect read_lines(text) fails Mistake { row: 2, message } and message == line_break
 }
 
 test "three columns of ditto marks can't hide a line" {
@@ -140,7 +140,7 @@ test "three columns of ditto marks can't hide a line" {
     Hale,1887-06-14,Pipe,Post,S 42°15' W,20,3,",","
     Hale,1887-06-14,Post,Stone,N 47°45' W,12,34,",","
     """) fails Mistake { row: 3, message }
-    and message == hidden_row
+    and message == line_break
 }
 
 test "a ditto mark can't hide a monument whose last cell was left off" {
@@ -150,7 +150,7 @@ test "a ditto mark can't hide a monument whose last cell was left off" {
     B,3,4,oak,"
     C,5,6,"
     """) fails Mistake { row: 3, message }
-    and message == hidden_row
+    and message == line_break
 }
 
 // Every way to type up to three cells of notes, with ditto marks, inch marks and proper quotes.
@@ -320,20 +320,27 @@ test "a quote in the header can't hide a monument" {
   expect read_monuments("name,northing,easting,\"\nA,1,2,\"\nB,3,4,\n") fails Mistake {
     row: 1,
     message,
-  } and message == hidden_row
+  } and message == line_break
 }
 
-test "a note may have line breaks and commas" {
+test "a real note is refused too, if it has a line break" {
   note = "\"Stone, 6 by 8, marked X, in a mound,\nunder the fence, 12\"\" deep\""
-  expect read_monuments("name,northing,easting,note\nA,1,2,{note}\nB,3,4,\n").positions.size == 2
-  text =
+  for text in [
+    "name,northing,easting,note\nA,1,2,{note}\nB,3,4,\n",
+    "name,northing,easting,note\nA,1,2,\"oak\nB,3,4\"\n",
+    "note,name,northing,easting\n\"oak,A,1\nash\",B,3,4\n",
+  ] {
+    expect read_monuments(text) fails Mistake { row: 2, message } and message == line_break
+  }
+
+  lines =
     "note,{header}\"oak, 12 in.\nblazed\",Hale,1887-06-14,A,B,N1E,1,0\n,Hale,1887-06-14,B,C,N1E,1,0"
-  expect read_lines(text).map(line => line.row) == [2, 4]
+  expect read_lines(lines) fails Mistake { row: 2, message } and message == line_break
 }
 
-test "a note isn't taken for two rows if it's one comma short" {
-  expect read_monuments("name,northing,easting,note\nA,1,2,\"oak\nB,3,4\"\n").positions.size == 1
-  expect read_monuments("note,name,northing,easting\n\"oak,A,1\nash\",B,3,4\n").positions.size == 1
+test "a file whose rows end in a CR alone is told so" {
+  expect read_monuments("name,northing,easting\rA,1,2\r") fails Mistake { row: 1, message }
+    and message == "a CR isn't followed by an LF, so {line_break}"
 }
 
 test "a pasted no-break space doesn't make a different crew or corner" {
