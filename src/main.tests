@@ -217,3 +217,103 @@ test "quoted notes on one line, in a CRLF file, change nothing" with scenarios {
     expect run_compass() == CommandResult { stdout: "{hale_report}\n" }
   })
 }
+
+const warning = "Warning       poor fit, so check the lines and monuments"
+const poor = "compass: a survey has a poor fit\n"
+
+test "swapped northings and eastings are reported in full, as a poor fit" with scenarios {
+  stdout = """
+    Crew          Hale
+    Survey date   1887-06-14
+    Declination   2°00.0' W
+    Chain length  29.6627
+    RMS residual  982.224
+    Warning       poor fit, so check the lines and monuments
+
+    Lines in the fit
+    Row  From   To    Record      Links  Corrected    Length  Resid N   Resid E
+      2  Stone  Oak   N 42°15' E   2000  N 40°15' E  593.255  556.564   471.437
+      3  Oak    Pipe  S 47°45' E   1234  S 49°45' E  366.038  764.080  -902.049
+
+    Other lines
+    Row  From  To     Record      Links  Corrected    Length  Result
+      4  Pipe  Post   S 42°15' W   2003  S 40°15' W  594.145  misclosure N -1319.965 E 431.186
+      5  Post  Stone  N 47°45' W   1234  N 49°45' W  366.038  locates Post
+
+    Predicted corners
+    Corner  Northing   Easting  Run from  Links
+    Post    1763.490  5279.369  Stone      1234
+
+    """
+  with_both_files(
+    hale_lines,
+    hale_monuments.replace("northing,easting", "easting,northing"),
+    () => {
+      expect run_compass() == CommandResult { exit_code: 1, stdout, stderr: poor }
+    },
+  )
+}
+
+const due_north = """
+  crew,date,from,to,bearing,chains,links
+  Hale,1887-06-14,Stone,Oak,N 0°00' E,10,0
+  Hale,1887-06-14,Oak,Pipe,N 0°00' E,10,0
+
+  """
+
+test "a fit just inside the limit has no warning" with scenarios {
+  stdout = """
+    Crew          Hale
+    Survey date   1887-06-14
+    Declination   0°00.0'
+    Chain length  66.0000
+    RMS residual  13.100
+
+    Lines in the fit
+    Row  From   To    Record     Links  Corrected   Length  Resid N  Resid E
+      2  Stone  Oak   N 0°00' E   1000  N 0°00' E  660.000   13.100    0.000
+      3  Oak    Pipe  N 0°00' E   1000  N 0°00' E  660.000  -13.100    0.000
+
+    """
+  with_both_files(due_north, "name,northing,easting\nStone,0,0\nOak,673.1,0\nPipe,1320,0\n", () => {
+    expect run_compass() == CommandResult { stdout }
+  })
+}
+
+test "only the survey that's just outside the limit has a warning" with scenarios {
+  lines = due_north
+    + "Ward,1887-06-14,Axle,Cairn,N 0°00' E,10,0\n"
+    + "Ward,1887-06-14,Cairn,Elm,N 0°00' E,10,0\n"
+  monuments = "name,northing,easting\n"
+    + "Stone,0,0\nOak,673.3,0\nPipe,1320,0\n"
+    + "Axle,0,500\nCairn,673.1,500\nElm,1320,500\n"
+  stdout = """
+    Crew          Hale
+    Survey date   1887-06-14
+    Declination   0°00.0'
+    Chain length  66.0000
+    RMS residual  13.300
+    Warning       poor fit, so check the lines and monuments
+
+    Lines in the fit
+    Row  From   To    Record     Links  Corrected   Length  Resid N  Resid E
+      2  Stone  Oak   N 0°00' E   1000  N 0°00' E  660.000   13.300    0.000
+      3  Oak    Pipe  N 0°00' E   1000  N 0°00' E  660.000  -13.300    0.000
+
+
+    Crew          Ward
+    Survey date   1887-06-14
+    Declination   0°00.0'
+    Chain length  66.0000
+    RMS residual  13.100
+
+    Lines in the fit
+    Row  From   To     Record     Links  Corrected   Length  Resid N  Resid E
+      4  Axle   Cairn  N 0°00' E   1000  N 0°00' E  660.000   13.100    0.000
+      5  Cairn  Elm    N 0°00' E   1000  N 0°00' E  660.000  -13.100    0.000
+
+    """
+  with_both_files(lines, monuments, () => {
+    expect run_compass() == CommandResult { exit_code: 1, stdout, stderr: poor }
+  })
+}
