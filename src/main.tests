@@ -317,3 +317,33 @@ test "only the survey that's just outside the limit has a warning" with scenario
     expect run_compass() == CommandResult { exit_code: 1, stdout, stderr: poor }
   })
 }
+
+test "the limit holds in any unit, is before rounding, and can be met exactly" with scenarios {
+  // Each corrected line is 500 units long, so the limit is 10.
+  unit = each(1.0, 1.0 / 65_536.0, 65_536.0)
+  (oak, is_poor) = each((509.9999, false), (510.0, false), (510.0001, true), (489.9999, true))
+  monuments = "name,northing,easting\nStone,0,0\nOak,{oak * unit},0\nPipe,{1000.0 * unit},0\n"
+  with_both_files(due_north, monuments, () => {
+    ran = run_compass()
+    expect ran.stdout.contains(warning) == is_poor
+    expect (ran.exit_code, ran.stderr) == if is_poor { (1, poor) } else { (0, "") }
+  })
+}
+
+test "a poor fit anywhere gives exit code 1, and hides no other trouble" with scenarios {
+  // The example's surveys are of 1887 and 1902.
+  who = "Moss,{each(1850, 1890, 1950)}-01-01"
+  both = poor + incomplete
+  (trouble, stderr) = each(
+    ("", poor),
+    ("{who},Elm,Ash,N1E,1,0\n", both),
+    ("Lee,1895-01-01,Stone,Oak,N42-15E,20,0\n", both),
+  )
+  lines = example_lines + "{who},Stone,Oak,N42-15E,20,0\n{who},Oak,Pipe,N47-45W,12,34\n" + trouble
+  with_files(lines, () => {
+    ran = run_compass()
+    expect (ran.exit_code, ran.stderr) == (1, stderr)
+    expect ran.stdout.count(warning) == 1
+    for section in example_report.split_text("\n\n\n") { expect ran.stdout.contains(section) }
+  })
+}

@@ -70,6 +70,12 @@ fn has_fit(entries: [Entry]) -> Bool {
   pairs.size >= 2 and best_setting(ties).chain > 1e-9
 }
 
+// Both means are over the same lines, so their count cancels, and a fiftieth squared is 1/2500.
+fn is_poor(ties: [Entry]) -> Bool {
+  best = best_setting(ties)
+  2500.0 * ties.sum(tie => best.miss(tie).squared()) > ties.sum(tie => best.run(tie).squared())
+}
+
 fn is_same_direction(minutes: F64, radians: F64, within_minutes: F64) -> Bool {
   apart = (minutes / 60.0).to_radians() - radians
   apart.sin().atan2(apart.cos()).abs().to_degrees() * 60.0 <= within_minutes + 1e-6
@@ -89,6 +95,10 @@ fn expect_fit(text: Str, ties: [Entry]) {
 
   mean_square = ties.sum(tie => best.miss(tie).squared()) / F64(ties.size)
   expect is_printed(words_after(text, "RMS residual")[0], mean_square.sqrt())
+
+  // The RMS residual is on the fifth line.
+  warning = "Warning       poor fit, so check the lines and monuments"
+  expect text.lines()[5] == if is_poor(ties) { warning } else { "" }
 
   rows = table_rows(text, "Lines in the fit")
   expect rows.size == ties.size
@@ -208,6 +218,27 @@ test "a survey's report has the model's figures, however poor the fit" (drawn: L
   made = report_of(entries.map(entry => entry.row("Hale,1887-06-14")))
   expect_figures(made.text, entries)
   expect made.is_complete == is_solved(entries)
+}
+
+type Minutes = Int where -120 <= it <= 120
+type PerMille = Int where -35 <= it <= 35
+
+// A line between monuments is nearly right, and any other is as it was drawn.
+data Sloppy { entry: Entry, turn: Minutes, stretch: PerMille }
+
+fn Sloppy.recorded(self) -> Entry {
+  ground = @entry.ground() else return @entry
+  minutes = (ground.east.atan2(ground.north).to_degrees() * 60.0).to_int() else panic("finite")
+  links = (ground.squared().sqrt() / 660.0 * F64(1000 + @stretch)).to_int() else panic("finite")
+  Entry { ..@entry, azimuth: (minutes + @turn).floor_mod(21_600), links }
+}
+
+// Lines that are drawn freely nearly always fit poorly. These fall on both sides of the limit.
+test "a fit near the limit has a warning just when the model calls it poor" (drawn: List<Sloppy>) {
+  entries = drawn.filter(one => one.entry.from != one.entry.to).map(one => one.recorded())
+  if entries.is_empty() { return }  // A file with no lines is refused.
+
+  expect_figures(report_of(entries.map(entry => entry.row("Hale,1887-06-14"))).text, entries)
 }
 
 // These are in the report's order.
