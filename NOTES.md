@@ -14,9 +14,6 @@
    misclosure. The other choice is to proportion between them.
 4. **Is a survey date a day?** Here it is, as in 1887-06-14. Lines that were run over several days
    are fitted together only if the surveyor gives them all one date.
-5. **Should a very poor fit be refused, or flagged?** Here it's reported with exit code 0, and only
-   its figures give it away. Swapping northings and eastings for the example's first crew gives a
-   chain of 29.66 feet and an RMS residual of 982. A limit would have to come from the owner.
 6. **How close can two monuments be?** Here any difference will do. One stone that's listed under
    two names, 0.01 apart, lets one line pass for two independent ones. The other choice is a least
    distance.
@@ -37,11 +34,16 @@
 6. None of my lines is dropped or guessed at without my being told.
 7. In a file that's accepted, each line of text below the header that isn't blank or an empty row is
    one record line or one monument.
+8. Exit code 0 means that every survey has a fit, no fit is poor, every lost corner has a position,
+   and the whole report was written.
 
 ## Other rules
 
 - The fit is by least squares on the lines' north and east residuals, with equal weights. So a long
   line has more say than a short one, and a line that's entered twice has its say twice.
+- A fit's RMS residual is compared with its limit in floating point, before rounding for print, and
+  with no tolerance. So decimal coordinates that land exactly on the limit may fall on either side.
+- A run with a poor fit, and also a survey or a corner that's unsolved, prints a message for each.
 - A survey whose lines cancel out, to within a billionth, gets no fit, since no declination is best.
 - A survey's routes start only at recovered monuments, and never at a corner that another survey
   predicted. A corner that two surveys reach is predicted by each.

@@ -53,16 +53,21 @@ The report has a part like this for each crew and date:
 - **Chain length** and all other lengths, apart from links, are in your coordinates' unit. A true
   chain is 66 feet, or 20.1168 meters.
 - A **residual** or a **misclosure** is where a line's end is, less where the corrected line puts it.
-  A poor fit is still reported, so read these before you trust a prediction.
+  Read these before you trust a prediction.
+- A fit is **poor** if its RMS residual is more than one fiftieth of the root mean square of the
+  corrected lengths of the lines in that fit. It's still reported in full, but its RMS residual is
+  followed by the line `Warning       poor fit, so check the lines and monuments`.
 - **Run from** is the monument with the shortest record route to the corner.
 
-It exits with 0 if all went well, 1 if a survey has no fit or a corner has no position (the rest is
-still reported), 2 for bad input, and 3 if the report couldn't be written.
+It exits with 0 if all went well, 1 if a survey has a poor fit or no fit, or a corner has no
+position (the rest is still reported), 2 for bad input, and 3 if the report couldn't be written.
 
 ## Limits
 
 - **A note stays on one line.** Any cell with a line break is refused, since that's also how two
   rows read when a stray quote or a ditto mark has joined them.
+- **A fit with no warning can still be wrong.** The warning only says that the lines in the fit
+  disagree. A mistake that's small, that they all share, or that's in another line doesn't raise it.
 
 ## What's proved, and what's tested
 
@@ -85,9 +90,9 @@ Proved, for every input:
   from all of them, and each line goes into exactly one survey. A survey with a fit has an entry for
   each of its lost corners, located or not. That each of those rows is one line of text, that each
   cell ends up in the right field, and that each line and corner is printed, are only tested.
-- **Exit code 0** means that every survey has a fit, every lost corner has a position, and the whole
-  report was written, unless you only asked for help. That a good run does exit with 0, and the
-  other codes, are only tested.
+- **Exit code 0** means that every survey has a fit, no fit was judged poor, every lost corner has a
+  position, and the whole report was written, unless you only asked for help. The arithmetic that
+  judges a fit, that a good run does exit with 0, and the other codes, are only tested.
 
 The proofs rely on what Stet's libraries claim. They don't rule out a panic, or running out of
 memory, except in converting a distance.
@@ -98,6 +103,7 @@ Only tested:
   chain and corners are known.
 - Every figure in the report, and the choice of routes, against a plain model (src/model.tests), on
   generated surveys whose lines disagree.
-- That a poor fit is still reported, and that lines which cancel out are refused.
+- That just the poor fits have a warning, that they're still reported in full, and that lines which
+  cancel out are refused.
 - That valid files are accepted, the messages for invalid ones, and the report's layout and order.
 - That damaged files and extreme numbers cause no panic, and a file of 220,000 lines (test/run.sh).

@@ -1,5 +1,5 @@
 // Decides which of a survey's lines go into its fit, and whether they're enough for one.
-import ./correction { Correction, Tie }
+import ./correction { Correction, Tie, Vector }
 import ./monuments { Monuments }
 import ./survey { Line, Survey, Tag }
 
@@ -88,6 +88,17 @@ pub proof fn one_stretch_gives_no_fit(survey: Survey, monuments: Monuments) {
       any b in found.ties { not cover_same_ground(a.line, b.line, monuments) }
     }
   }
+}
+
+pub fn Fit.rms_residual(self) -> F64 { rms_length(@ties.map(tie => @correction.residual(tie))) }
+
+// A fit is poor if it misses by more than a fiftieth of its corrected lines' length.
+pub fn Fit.is_poor(self) -> Bool {
+  @rms_residual() > rms_length(@ties.map(tie => @correction.apply(tie.line))) / 50.0
+}
+
+fn rms_length(offsets: [Vector]) -> F64 {
+  (offsets.sum(offset => offset.length_squared()) / F64(offsets.size)).sqrt()
 }
 
 pub fn is_tied(line: Line, monuments: Monuments) -> Bool {

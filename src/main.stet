@@ -8,7 +8,8 @@ import ./input
 import ./report { Report }
 
 // Fits each survey crew's compass declination and chain length, and predicts where its lost corners
-// lie. Exits with 1 if a survey has no fit or a corner can't be located, and 2 for bad input.
+// lie. Exits with 1 if a survey has a poor fit or no fit, or a corner can't be located, and with 2
+// for bad input.
 data Options {
   lines: cli.File,      // CSV with the columns crew, date, from, to, bearing, chains and links
   monuments: cli.File,  // CSV with the columns name, northing and easting
@@ -37,7 +38,9 @@ fn stop(exit_code: u8, message: Str) -> u8 {
 fn main() -> u8 {
   claim if result == 0 {
     cli.report returned 0
-      or any Report.of returned made { made.is_complete and io.printed() == made.text }
+      or any Report.of returned made {
+        made.is_complete and not made.has_poor_fit and io.printed() == made.text
+      }
   }
 
   // The report is made from all that was read.
@@ -49,9 +52,12 @@ fn main() -> u8 {
   options = cli.read<Options>("compass") catch e { return cli.report(e) }
   made = make_report(options) catch e { return stop(2, e.message) }
   io.write_stdout(made.text) catch e { return stop(3, "the report is cut short: {e}") }
+
+  var exit_code: u8 = 0
+  if made.has_poor_fit { exit_code = stop(1, "a survey has a poor fit") }
   if not made.is_complete {
-    return stop(1, "a survey has no fit, or a corner has no position")
+    exit_code = stop(1, "a survey has no fit, or a corner has no position")
   }
 
-  0
+  exit_code
 }

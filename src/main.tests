@@ -62,12 +62,12 @@ fn with_second_course(course: Str) -> Text {
   "{header}Hale,1887-06-14,Stone,Oak,N42-15E,20,0\nHale,1887-06-14,Oak,Pipe,{course}\n"
 }
 
-test "a poor fit is reported, and isn't an error" with scenarios {
+test "a poor fit is reported, with exit code 1" with scenarios {
   // This line is written backward. The figures were worked out separately.
   with_files(with_second_course("N47-45W,12,34"), () => {
     ran = run_compass()
-    expect (ran.exit_code, ran.stderr) == (0, "")
-    expect ran.stdout.contains("Chain length  29.6627\nRMS residual  982.224\n")
+    expect (ran.exit_code, ran.stderr) == (1, poor)
+    expect ran.stdout.contains("Chain length  29.6627\nRMS residual  982.224\n{warning}\n")
   })
 }
 

@@ -218,6 +218,7 @@ test "a survey's report has the model's figures, however poor the fit" (drawn: L
   made = report_of(entries.map(entry => entry.row("Hale,1887-06-14")))
   expect_figures(made.text, entries)
   expect made.is_complete == is_solved(entries)
+  expect made.has_poor_fit == (has_fit(entries) and is_poor(ties_in(entries)))
 }
 
 type Minutes = Int where -120 <= it <= 120

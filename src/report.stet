@@ -9,10 +9,11 @@ import ./predict { Outcome, Prediction }
 import ./survey { Line, Survey, Tag }
 
 // It's complete if every survey has a fit, and every lost corner a position.
-pub data Report { text: Text, is_complete: Bool }
+pub data Report { text: Text, is_complete: Bool, has_poor_fit: Bool }
 
 pub fn Report.of(lines: [Line], monuments: Monuments) -> Report {
   claim result.is_complete == every one in survey.split(lines) { is_solved(one, monuments) }
+  claim result.has_poor_fit == any one in survey.split(lines) { fits_poorly(one, monuments) }
 
   surveys = survey.split(lines).map(survey => survey_report(survey, monuments))
   var sections = surveys.map(one => one.text)
@@ -24,7 +25,11 @@ pub fn Report.of(lines: [Line], monuments: Monuments) -> Report {
     sections.push(titled("Monuments that no line names", unused.map(name => [name]), []))
   }
 
-  Report { text: sections.join("\n\n"), is_complete: surveys.all(one => one.is_complete) }
+  Report {
+    text: sections.join("\n\n"),
+    is_complete: surveys.all(one => one.is_complete),
+    has_poor_fit: surveys.any(one => one.has_poor_fit),
+  }
 }
 
 spec fn is_solved(survey: Survey, monuments: Monuments) -> Bool {
@@ -33,11 +38,17 @@ spec fn is_solved(survey: Survey, monuments: Monuments) -> Bool {
     and every _, location in predict.predict(found, monuments).lost_corners { location is not none }
 }
 
+spec fn fits_poorly(survey: Survey, monuments: Monuments) -> Bool {
+  Fit.of(survey, monuments) returns found and found.is_poor()
+}
+
 fn survey_report(survey: Survey, monuments: Monuments) -> Report {
   claim result.is_complete == is_solved(survey, monuments)
+  claim result.has_poor_fit == fits_poorly(survey, monuments)
 
   found = Fit.of(survey, monuments) catch refusal {
-    return Report { text: refusal_text(survey, refusal, monuments), is_complete: false }
+    text = refusal_text(survey, refusal, monuments)
+    return Report { text, is_complete: false, has_poor_fit: false }
   }
 
   prediction = predict.predict(found, monuments)
@@ -48,7 +59,7 @@ fn survey_report(survey: Survey, monuments: Monuments) -> Report {
   }
 
   is_complete = prediction.lost_corners.all((_, location) => location is not none)
-  Report { text: parts.join("\n"), is_complete }
+  Report { text: parts.join("\n"), is_complete, has_poor_fit: found.is_poor() }
 }
 
 fn refusal_text(survey: Survey, refusal: Refusal, monuments: Monuments) -> Text {
@@ -68,12 +79,16 @@ fn refusal_text(survey: Survey, refusal: Refusal, monuments: Monuments) -> Text 
 }
 
 fn summary(found: Fit) -> Text {
-  squares = found.ties.sum(tie => found.correction.residual(tie).length_squared())
-  heading(found.tag, [
+  var facts: List<List<Text>> = [
     ["Declination", declination_text(found.correction.declination)],
     ["Chain length", found.correction.chain_length.to_fixed(4)],
-    ["RMS residual", measure((squares / F64(found.ties.size)).sqrt())],
-  ])
+    ["RMS residual", measure(found.rms_residual())],
+  ]
+  if found.is_poor() {
+    facts.push(["Warning", "poor fit, so check the lines and monuments"])
+  }
+
+  heading(found.tag, facts)
 }
 
 fn heading(tag: Tag, facts: List<List<Text>>) -> Text {

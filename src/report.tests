@@ -50,7 +50,7 @@ test "a crew's true compass, chain and corners are recovered" (crew: Crew) {
   }
 
   made = report_of(lines.reversed(), monuments)
-  expect made.is_complete
+  expect made.is_complete and not made.has_poor_fit
   expect words_after(made.text, "Declination").join(" ")
     == declination_text((F64(crew.declination) / 600.0).to_radians())
   expect words_after(made.text, "Chain length")[0] == (F64(crew.chain) / 1000.0).to_fixed(4)
