@@ -347,3 +347,19 @@ test "a poor fit anywhere gives exit code 1, and hides no other trouble" with sc
     for section in example_report.split_text("\n\n\n") { expect ran.stdout.contains(section) }
   })
 }
+
+test "a monument in the wrong case isn't taken for a lost corner" with scenarios {
+  expect_refusal(
+    hale_lines.replace("Post,Stone", "Post,stone"),
+    hale_monuments,
+    "lines.csv:5: corners Stone and stone differ only in case",
+  )
+}
+
+test "two surveys can't spell a lost corner in different cases" with scenarios {
+  expect_refusal(
+    hale_lines + "Ward,1902-09-03,Oak,POST,S 12°00' W,23,50\n",
+    hale_monuments,
+    "lines.csv:6: corners Post and POST differ only in case",
+  )
+}
