@@ -363,3 +363,63 @@ test "two surveys can't spell a lost corner in different cases" with scenarios {
     "lines.csv:6: corners Post and POST differ only in case",
   )
 }
+
+// Two names are one corner's if they have the same number. Only A to Z have a case here.
+table Name | typed: Str | corner: Int {
+  oak      | "Oak"      | 1
+  small    | "oak"      | 1
+  capitals | "OAK"      | 1
+  longer   | "Oaks"     | 2
+  zig      | "Zig-a"    | 3
+  zag      | "zig-A"    | 3
+  elan     | "Élan"     | 4
+  shouted  | "ÉLAN"     | 4
+  accented | "élan"     | 5
+  bracket  | "[1]"      | 6
+  brace    | "\{1}"     | 7
+}
+
+// Crews' names are matched exactly, so these are two crews, and neither is a corner.
+table Crew | typed: Str {
+  first    | "Oak"
+  second   | "oak"
+}
+
+type Place = monument | start | end
+
+test "names are refused just when two differ only in case" (drawn: List<(Name, Place, Crew)>)
+    with scenarios {
+  var lines = "{header}Hale,1887-06-14,A,B,N1E,1,0\n", monuments = "name,northing,easting\n"
+  var uses = List<(Name, Text)>()
+  for at, (name, place, crew) in drawn.first_items(5) {
+    if place is :monument {
+      if monuments.contains("\n{name.typed},") { continue }  // That's refused as listed twice.
+      monuments += "{name.typed},{at},0\n"
+      uses.push((name, "monuments.csv:{monuments.count("\n")}"))
+    } else {
+      ends = if place is :start { "{name.typed},B" } else { "A,{name.typed}" }
+      lines += "{crew.typed},1887-06-14,{ends},N1E,1,0\n"
+      uses.push((name, "lines.csv:{lines.count("\n")}"))
+    }
+  }
+
+  // The message may be about any two that clash, at a row that has one of them.
+  var messages = List<Text>()
+  for (name, where_used) in uses {
+    for (other, _) in uses.filter(((one, _)) => one != name and one.corner == name.corner) {
+      messages.push(
+        "compass: {where_used}: corners {other.typed} and {name.typed} differ only in case\n"
+      )
+    }
+  }
+
+  with_both_files(lines, monuments, () => {
+    ran = run_compass()
+    if messages.is_empty() {
+      expect (ran.exit_code, ran.stderr) == (1, incomplete)
+    } else {
+      expect (ran.exit_code, ran.stdout) == (2, "")
+      expect messages.has(ran.stderr)
+    }
+  })
+}
