@@ -17,9 +17,6 @@
 6. **How close can two monuments be?** Here any difference will do. One stone that's listed under
    two names, 0.01 apart, lets one line pass for two independent ones. The other choice is a least
    distance.
-7. **Are `oak` and `Oak` one corner?** Here they aren't. If only some lines misspell a monument, the
-   misspelling is predicted as a lost corner, with exit code 0, and those lines stay out of the fit.
-   The other choice is to refuse names that differ only in case.
 
 ## Rules that must always hold
 
@@ -36,6 +33,7 @@
    one record line or one monument.
 8. Exit code 0 means that every survey has a fit, no fit is poor, every lost corner has a position,
    and the whole report was written.
+9. No report has two corners whose names differ only in the case of A to Z.
 
 ## Other rules
 
@@ -53,14 +51,18 @@
 - Links may be 100 or more. A line is from 1 to 4,294,967,295 links long, between two different
   corners.
 - A coordinate is from -1e12 to 1e12. Two monuments can't share a name or a position.
-- Names of crews and corners have to match exactly, apart from spaces around them. The report lists
-  monuments that no line names, which shows up many misspellings.
+- Names of crews and corners have to match exactly, apart from spaces around them. Two corners'
+  names that differ only in the case of A to Z are refused, in either file or one in each, and in
+  one survey or two. The message gives both, and the row of the later one, where the monuments count
+  as coming first. Crews' names that differ in case are different crews.
+- The report lists monuments that no line names, which shows up many other misspellings.
 - A column that's read can't be in the header twice. Other columns can.
 - A ditto is never filled in from the row above. A name that's just quote marks, `ditto` or `do.` is
   refused.
 - A cell with a line break (LF or CR) is refused, in any column and in the header, even if it's a
   real note. The message gives the row on which that cell's row starts, unless the row is refused
   for something else, such as text after a closing quote.
-- The first mistake in a file, or a file with no record lines, stops the run with no report.
+- The first mistake in a file, or a file with no record lines, stops the run with no report. The
+  case of the lines' corners is checked last, once both files have been read.
 - Surveys are reported by date, and then by crew. Corrected bearings are rounded to the minute only
   for printing.

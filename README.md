@@ -68,6 +68,9 @@ position (the rest is still reported), 2 for bad input, and 3 if the report coul
   rows read when a stray quote or a ditto mark has joined them.
 - **A fit with no warning can still be wrong.** The warning only says that the lines in the fit
   disagree. A mistake that's small, that they all share, or that's in another line doesn't raise it.
+- **Only one kind of misspelling is caught.** Two corners' names that differ only in the case of A
+  to Z, such as `Stone` and `stone`, are refused. Other misspellings aren't caught: `Stoen` is taken
+  for a lost corner, and the crew `hale` isn't `Hale`.
 
 ## What's proved, and what's tested
 
@@ -90,6 +93,9 @@ Proved, for every input:
   from all of them, and each line goes into exactly one survey. A survey with a fit has an entry for
   each of its lost corners, located or not. That each of those rows is one line of text, that each
   cell ends up in the right field, and that each line and corner is printed, are only tested.
+- **One spelling.** No report is made from lines and monuments in which two corners' names differ
+  only in the case of A to Z, and the check for that refuses no other names. Its message and exit
+  code are only tested.
 - **Exit code 0** means that every survey has a fit, no fit was judged poor, every lost corner has a
   position, and the whole report was written, unless you only asked for help. The arithmetic that
   judges a fit, that a good run does exit with 0, and the other codes, are only tested.

@@ -69,11 +69,55 @@ pub fn read_monuments(text: Str) -> Monuments {
       fail sheet.mistake(match conflict {
         :same_name => "monument {name} is listed twice"
         :same_position_as(other) => "monuments {other} and {name} have the same coordinates"
+        :differs_only_in_case_from(other) => differ_in_case(other, name)
       })
     }
   }
 
   found
+}
+
+// Fails at the first line that has a monument's name, or an earlier corner's, in another case.
+pub fn check_spellings(lines: [Line], monuments: Monuments) {
+  claim succeeds == has_one_spelling_each(lines, monuments)
+
+  var spellings = copy monuments.names_by_lower_case
+  for at, line in lines {
+    invariant every key, name in spellings {
+      name.lower_ascii() == key and is_corner(name, lines, monuments)
+    }
+
+    invariant every name: Text {
+      if is_corner(name, lines[..at], monuments) { spellings.get(name.lower_ascii()) == name }
+    }
+
+    note_spelling(edit spellings, line.from, line.row)
+    note_spelling(edit spellings, line.to, line.row)
+  }
+}
+
+fn note_spelling(edit spellings: Map<Text, Text>, name: Str, row: Int) {
+  first = spellings.get_or_insert(name.lower_ascii(), name)
+  if first != name { fail Mistake { row, message: differ_in_case(first, name) } }
+}
+
+// No two corners have names that differ only in the case of A to Z.
+pub spec fn has_one_spelling_each(lines: [Line], monuments: Monuments) -> Bool {
+  every a: Text {
+    every b: Text {
+      if is_corner(a, lines, monuments) and is_corner(b, lines, monuments) {
+        a == b or a.lower_ascii() != b.lower_ascii()
+      }
+    }
+  }
+}
+
+spec fn is_corner(name: Str, lines: [Line], monuments: Monuments) -> Bool {
+  monuments.positions.has(name) or any line in lines { line.from == name or line.to == name }
+}
+
+fn differ_in_case(first: Str, second: Str) -> Text {
+  "corners {first} and {second} differ only in case"
 }
 
 // A file that's being read, a row at a time. The header is kept here because the library's

@@ -21,14 +21,18 @@ type BadInput { message: Text }
 
 fn load<T: Owned>(file: cli.File, parse: fn(Str) -> T fails input.Mistake) -> T {
   text = io.read_text(file.path()) catch e { fail BadInput { message: "{e.unquoted()}" } }
-  parse(text) catch e {
-    fail BadInput { message: "{file.path()}:{e.row}: {e.message}" }
-  }
+  parse(text) catch e { fail bad_row(file, e) }
+}
+
+fn bad_row(file: cli.File, mistake: input.Mistake) -> BadInput {
+  BadInput { message: "{file.path()}:{mistake.row}: {mistake.message}" }
 }
 
 fn make_report(options: Options) -> Report {
   lines = load(options.lines, input.read_lines)
-  Report.of(lines, load(options.monuments, input.read_monuments))
+  monuments = load(options.monuments, input.read_monuments)
+  input.check_spellings(lines, monuments) catch e { fail bad_row(options.lines, e) }
+  Report.of(lines, monuments)
 }
 
 fn stop(exit_code: u8, message: Str) -> u8 {

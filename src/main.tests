@@ -27,7 +27,7 @@ test "two dates with a line each are both refused, and unused monuments are name
   lines = header
     + "Hale,1887-06-15,Oak,Pipe,S47-45E,12,34\n"
     + "Hale,1887-06-14,Stone,Oak,N42-15E,20,0\n"
-    + "Hale,1887-06-14,Oak,axle,N0W,1,0\n"
+    + "Hale,1887-06-14,Oak,Axel,N0W,1,0\n"
   stdout = """
     Crew         Hale
     Survey date  1887-06-14
@@ -36,7 +36,7 @@ test "two dates with a line each are both refused, and unused monuments are name
     Lines left uncorrected
     Row  From   To    Record      Links  Joins monuments
       3  Stone  Oak   N 42°15' E   2000  yes
-      4  Oak    axle  N 0°00' E     100  no
+      4  Oak    Axel  N 0°00' E     100  no
 
 
     Crew         Hale

@@ -7,6 +7,7 @@ pub type Coordinate = F64 where -1e12 <= it <= 1e12
 
 pub type Monuments {
   pub readonly positions: Map<Text, Vector> = Map(),
+  pub readonly names_by_lower_case: Map<Text, Text> = Map(),
   names_by_position: Map<(u64, u64), Text> = Map(),
 }
   claim every _, at in @positions { is_in_range(at) }
@@ -16,21 +17,27 @@ pub type Monuments {
     every b, at_b in @positions { a == b or at_a.x != at_b.x or at_a.y != at_b.y }
   }
 
-  // The second map is an index of the first.
+  // The other maps are indexes of the first.
+  claim every name, _ in @positions { @names_by_lower_case.get(name.lower_ascii()) == name }
+  claim every key, name in @names_by_lower_case {
+    @positions.has(name) and name.lower_ascii() == key
+  }
+
   claim every name, at in @positions { @names_by_position.get(position_key(at)) == name }
   claim every key, name in @names_by_position {
     @positions.get(name) is some(at) and position_key(at) == key
   }
 
-pub type Conflict = same_name | same_position_as(Text)
+pub type Conflict = same_name | same_position_as(Text) | differs_only_in_case_from(Text)
 
 pub fn Monuments.new() -> Monuments { Monuments {} }
 
 // A monument can't have two names, or one line to it could pass for two independent ones.
 pub fn Monuments.add(edit self, name: Str, northing: Coordinate, easting: Coordinate) {
-  claim succeeds
-    == (not (old @positions).has(name)
-      and every _, at in old @positions { at.x != northing or at.y != easting })
+  claim succeeds == every other, at in old @positions {
+    other.lower_ascii() != name.lower_ascii() and (at.x != northing or at.y != easting)
+  }
+
   claim if succeeds {
     @positions.get(name) is some(at) and at.x == northing and at.y == easting
   }
@@ -56,6 +63,12 @@ pub fn Monuments.add(edit self, name: Str, northing: Coordinate, easting: Coordi
     keys_match_positions(at, position)
   }
 
+  lower_case = name.lower_ascii()
+  if @names_by_lower_case.get(lower_case) is some(other) {
+    fail Conflict.differs_only_in_case_from(other)
+  }
+
+  @names_by_lower_case[lower_case] = name
   @names_by_position[key] = name
   @positions[name] = position
 }
@@ -77,6 +90,7 @@ test "a monument has one name and one position" {
   monuments.add("A", 0.0, 5.0)
   monuments.add("B", 5.0, 0.0)
   expect monuments.add("A", 1.0, 1.0) fails :same_name
+  expect monuments.add("a", 1.0, 1.0) fails :differs_only_in_case_from("A")
   expect monuments.add("C", each(0.0, -0.0), 5.0) fails :same_position_as("A")
   expect monuments.positions.keys() == ["A", "B"]
 }

@@ -4,6 +4,7 @@ import extra/space
 import ./bearing
 import ./correction { Correction, Vector }
 import ./fit { Fit, Refusal }
+import ./input
 import ./monuments { Monuments }
 import ./predict { Outcome, Prediction }
 import ./survey { Line, Survey, Tag }
@@ -12,15 +13,7 @@ import ./survey { Line, Survey, Tag }
 pub data Report { text: Text, is_complete: Bool, has_poor_fit: Bool }
 
 pub fn Report.of(lines: [Line], monuments: Monuments) -> Report {
-  // No two corners have names that differ only in case.
-  proved require every a: Text {
-    every b: Text {
-      if is_corner(a, lines, monuments) and is_corner(b, lines, monuments) {
-        a == b or a.lower_ascii() != b.lower_ascii()
-      }
-    }
-  }
-
+  proved require input.has_one_spelling_each(lines, monuments)
   claim result.is_complete == every one in survey.split(lines) { is_solved(one, monuments) }
   claim result.has_poor_fit == any one in survey.split(lines) { fits_poorly(one, monuments) }
 
@@ -39,10 +32,6 @@ pub fn Report.of(lines: [Line], monuments: Monuments) -> Report {
     is_complete: surveys.all(one => one.is_complete),
     has_poor_fit: surveys.any(one => one.has_poor_fit),
   }
-}
-
-spec fn is_corner(name: Str, lines: [Line], monuments: Monuments) -> Bool {
-  monuments.positions.has(name) or any line in lines { line.from == name or line.to == name }
 }
 
 spec fn is_solved(survey: Survey, monuments: Monuments) -> Bool {

@@ -1,6 +1,5 @@
 // These tests make up crews with known errors, and check what the report says about them.
 import ./bearing { Azimuth }
-import ./input
 import ./printed { is_printed, table_rows, words_after }
 
 type Tenths = Int where -107_999 <= it <= 107_999    // of a minute of arc
@@ -168,6 +167,6 @@ test "a row that's partly filled in, or spoiled, is refused and not skipped" {
 }
 
 test "every monument that no line names is listed" {
-  text = report_of(["Hale,1887-06-14,B,D,N1E,1,0\n"], "A,0,0\nB,1,0\nC,2,0\nD,3,0\nb,4,0\n").text
-  expect text.ends_with("Monuments that no line names\nA\nC\nb\n")
+  text = report_of(["Hale,1887-06-14,B,D,N1E,1,0\n"], "A,0,0\nB,1,0\nC,2,0\nD,3,0\nBee,4,0\n").text
+  expect text.ends_with("Monuments that no line names\nA\nC\nBee\n")
 }
