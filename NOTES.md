@@ -2,21 +2,7 @@
 
 ## Open questions about the spec
 
-1. **What makes two lines independent?** Here they join different pairs of monuments. A line that
-   was recorded twice, or run back the other way, counts once. Parallel lines do count, such as the
-   two halves of a section line, since each measures both the declination and the chain by itself.
-2. **Does a traverse through lost corners "join" two monuments?** Here it doesn't. Only a line with a
-   recovered monument at each end goes into a fit.
-3. **Which position is predicted when several routes reach a lost corner?** Here it's the one by the
-   shortest record distance from a recovered monument. The lines left over show their misclosure,
-   and nothing is adjusted or proportioned. If two routes are equally long, as they are to a quarter
-   corner, the order of the rows decides, so sorting the file can move the corner by the whole
-   misclosure. The other choice is to proportion between them.
-4. **Is a survey date a day?** Here it is, as in 1887-06-14. Lines that were run over several days
-   are fitted together only if the surveyor gives them all one date.
-6. **How close can two monuments be?** Here any difference will do. One stone that's listed under
-   two names, 0.01 apart, lets one line pass for two independent ones. The other choice is a least
-   distance.
+There are none.
 
 ## Rules that must always hold
 
@@ -37,6 +23,17 @@
 
 ## Other rules
 
+- Two lines are independent if they join different pairs of monuments. A line that was recorded
+  twice, or run back the other way, counts once. Parallel lines do count, such as the two halves of
+  a section line.
+- Only a line with a recovered monument at each end goes into a fit. A traverse through lost corners
+  doesn't.
+- A lost corner is placed by its shortest record route from a recovered monument, and the order of
+  the rows settles a tie. The lines left over show their misclosure, and nothing is adjusted or
+  proportioned.
+- A survey date is one day, as in 1887-06-14. Lines that were run over several days are fitted
+  together only if they're all given one date.
+- Monuments at different coordinates are different monuments, however close.
 - The fit is by least squares on the lines' north and east residuals, with equal weights. So a long
   line has more say than a short one, and a line that's entered twice has its say twice.
 - A fit's RMS residual is compared with its limit in floating point, before rounding for print, and

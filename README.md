@@ -71,6 +71,10 @@ position (the rest is still reported), 2 for bad input, and 3 if the report coul
 - **Only one kind of misspelling is caught.** Two corners' names that differ only in the case of A
   to Z, such as `Stone` and `stone`, are refused. Other misspellings aren't caught: `Stoen` is taken
   for a lost corner, and the crew `hale` isn't `Hale`.
+- **List each stone only once.** Monuments at different coordinates are different monuments, however
+  close. So a stone with two names can let one line pass for two independent ones.
+- **Row order settles a tie between routes.** If two routes to a corner are equally short, as they
+  are to a quarter corner, sorting the file can move the corner by the whole misclosure.
 
 ## What's proved, and what's tested
 

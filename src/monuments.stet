@@ -94,3 +94,10 @@ test "a monument has one name and one position" {
   expect monuments.add("C", each(0.0, -0.0), 5.0) fails :same_position_as("A")
   expect monuments.positions.keys() == ["A", "B"]
 }
+
+test "monuments are different, however close" {
+  var monuments = Monuments.new()
+  monuments.add("A", 5000.0, 2000.0)
+  monuments.add("B", 5000.0, each(2000.01, 2000.000000001))
+  expect monuments.positions.keys() == ["A", "B"]
+}

@@ -37,6 +37,12 @@ test "the shortest route locates a corner, and the other shows its misclosure" {
   expect found.outcomes[0] is :checks(misclosure) and is_near(misclosure, vec2(0.0, -6.6))
 }
 
+test "row order settles a tie between routes" {
+  (from_a, from_c) = (record_line("A", "D", "N 85° E", 1000), record_line("C", "D", "S 5° E", 1000))
+  expect predict_lines([from_a, from_c]).location("D").monument == "A"
+  expect predict_lines([from_c, from_a]).location("D").monument == "C"
+}
+
 test "corners that no route reaches are listed without a position" {
   found = predict_lines([record_line("X", "Y", "N 1° E", 10)])
   expect found.lost_corners == Map<Text, Location?>.of_pairs([("X", none), ("Y", none)])
