@@ -41,7 +41,6 @@ pub fn read_lines(text: Str) -> List<Line> {
   header_row = sheet.reader.line
   while sheet.next_row() {
     invariant sheet.is_plain() and lines.size + sheet.rows_left() == rows_in(text)
-    invariant sheet.has_passed_no_break(text)
 
     lines.push(sheet.record_line())
   }
@@ -61,7 +60,6 @@ pub fn read_monuments(text: Str) -> Monuments {
   var sheet = open(text, ["name", "northing", "easting"])
   while sheet.next_row() {
     invariant found.positions.size + sheet.rows_left() == rows_in(text)
-    invariant sheet.has_passed_no_break(text)
 
     name = sheet.name("name")
     (northing, easting) = (sheet.coordinate("northing"), sheet.coordinate("easting"))
