@@ -170,3 +170,13 @@ test "every monument that no line names is listed" {
   text = report_of(["Hale,1887-06-14,B,D,N1E,1,0\n"], "A,0,0\nB,1,0\nC,2,0\nD,3,0\nBee,4,0\n").text
   expect text.ends_with("Monuments that no line names\nA\nC\nBee\n")
 }
+
+test "a nonsense fit is never a good one, however small the coordinates" {
+  chains = each(1, 10, 40_000_000)
+  lines = ["A,B", "B,C"].map(ends => "Hale,1887-06-14,{ends},N0E,{chains},0\n")
+  for power in -11..=320 {
+    // The record says that B is halfway, but it's nine tenths of the way.
+    made = report_of(lines, "A,0,0\nB,9e{-power},0\nC,10e{-power},0\n")
+    expect made.has_poor_fit or not made.is_complete
+  }
+}
