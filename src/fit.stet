@@ -98,7 +98,9 @@ pub fn Fit.is_poor(self) -> Bool {
 }
 
 fn rms_length(offsets: [Vector]) -> F64 {
-  (offsets.sum(offset => offset.length_squared()) / F64(offsets.size)).sqrt()
+  // This keeps a tiny offset's square from rounding to 0. As a power of two, it changes no digits.
+  scale = 2.0.powi(200)
+  (offsets.sum(offset => (offset * scale).length_squared()) / F64(offsets.size)).sqrt() / scale
 }
 
 pub fn is_tied(line: Line, monuments: Monuments) -> Bool {
