@@ -8,38 +8,51 @@ There are none.
 
 1. A fit never uses lines from more than one crew or more than one survey date, and it never
    corrects another crew's or date's lines.
-2. I'm never shown a fit that rests on fewer than two independent lines.
+2. I'm never shown a fit that rests on fewer than two independent lines. With `--adjust`, a whole
+   traverse counts as one line, so I'm never shown an adjusted fit unless traverses of that one crew
+   and date join two different pairs of monuments.
 3. A bearing reads as the right minutes of azimuth, from 0 up to but not including 21,600, and
    writing it back gives the same normalized text.
 4. A distance is chains times 100 plus links, in whole links.
 5. If a crew's only errors were its compass and its chain, I get back that declination, that chain
-   length and the true place of each lost corner.
+   length and the true place of each lost corner that has a route. With `--adjust`, that's so even
+   when no line joins two monuments directly.
 6. None of my lines is dropped or guessed at without my being told.
 7. In a file that's accepted, each line of text below the header that isn't blank or an empty row is
    one record line or one monument.
 8. Exit code 0 means that every survey has a fit, no fit is poor, every lost corner has a position,
    and the whole report was written.
 9. No report has two corners whose names differ only in the case of A to Z.
+10. With `--adjust`, neither the order of the rows nor the end from which a line is written changes
+    a fit or moves a corner, beyond rounding in the last printed digit.
 
 ## Other rules
 
 - Two lines are independent if they join different pairs of monuments. A line that was recorded
   twice, or run back the other way, counts once. Parallel lines do count, such as the two halves of
   a section line.
-- Only a line with a recovered monument at each end goes into a fit. A traverse through lost corners
-  doesn't.
-- A lost corner is placed by its shortest record route from a recovered monument, and the order of
-  the rows settles a tie. The lines left over show their misclosure, and nothing is adjusted or
-  proportioned.
+- Without `--adjust`, only a line with a recovered monument at each end goes into a fit. A traverse
+  through lost corners doesn't.
+- Without `--adjust`, a lost corner is placed by its shortest record route from a recovered
+  monument, and the order of the rows settles a tie. The lines left over show their misclosure, and
+  nothing is adjusted or proportioned.
+- With `--adjust`, traverses that join different pairs of monuments may share lines, as when three
+  monuments are each tied to one lost corner. Any number of routes between one pair counts once.
+- With `--adjust`, a loop that leaves a monument and comes back to it isn't a traverse. A line that's
+  entered twice makes a closed loop with itself, so on a dead end both rows show a residual.
+- With `--adjust`, a survey with no fit has "Joins monuments" as `yes` for each line on a traverse.
 - A survey date is one day, as in 1887-06-14. Lines that were run over several days are fitted
   together only if they're all given one date.
 - Monuments at different coordinates are different monuments, however close.
-- The fit is by least squares on the lines' north and east residuals, with equal weights. So a long
-  line has more say than a short one, and a line that's entered twice has its say twice.
+- Without `--adjust`, the fit is by least squares on the lines' north and east residuals, with equal
+  weights. So a long line has more say than a short one. With it or without, a line that's entered
+  twice has its say twice.
 - A fit's RMS residual is compared with its limit in floating point, before rounding for print, and
   with no tolerance. So decimal coordinates that land exactly on the limit may fall on either side.
 - A run with a poor fit, and also a survey or a corner that's unsolved, prints a message for each.
 - A survey whose lines cancel out, to within a billionth, gets no fit, since no declination is best.
+  With `--adjust`, that's judged by the adjustment's own weights, over the lines on traverses. It
+  also refuses traverses that wander a billion times as far as their monuments are apart.
 - A survey's routes start only at recovered monuments, and never at a corner that another survey
   predicted. A corner that two surveys reach is predicted by each.
 - Due north and south are written with E, as in S 0°00' E, and due east and west with N. Minutes
