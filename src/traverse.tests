@@ -1,0 +1,47 @@
+import ./helpers { record_line, square }
+import ./walks
+
+// "AP PB" is a line from A to P, and one from P to B. A, B, C and E are monuments.
+fn lines_of(sketch: Str) -> List<Line> {
+  sketch.words().map(ends => record_line(ends[..1], ends[1..], "N 1° E", 100))
+}
+
+fn roles_in(sketch: Str) -> Text {
+  roles(lines_of(sketch), square()).map(one => one.name).join(" ")
+}
+
+test roles_in {
+  "AB"          => "on_traverse"
+  "PA PB PQ"    => "on_traverse on_traverse unchecked"
+  "AP PQ QA"    => "in_loop in_loop in_loop"
+  "AP PQ QP"    => "unchecked in_loop in_loop"
+  "AB BP PB"    => "on_traverse in_loop in_loop"
+  "PQ QR RP AB" => "unconnected unconnected unconnected on_traverse"
+}
+
+test "a loop that touches a traverse at one corner isn't on it, and one that touches at two is" {
+  expect roles_in("AP PB PQ QR RP") == "on_traverse on_traverse in_loop in_loop in_loop"
+  expect roles(lines_of("AP PQ QB PR RQ"), square()).all(role => role is :on_traverse)
+}
+
+type Corner = a | b | c | e | p | q | r | s | t
+type Sketch = List<(Corner, Corner)> where it.size <= 12
+
+fn ends_of(sketch: Sketch) -> List<walks.Ends> {
+  sketch
+    .filter(((from, to)) => from != to)
+    .map(((from, to)) => (from.name.upper_ascii(), to.name.upper_ascii()))
+}
+
+fn lines_between(ends: [walks.Ends]) -> List<Line> {
+  ends.map(((from, to)) => record_line(from, to, "N 1° E", 100))
+}
+
+test "each line's role is the one that listing every walk gives" (sketch: Sketch) {
+  ends = ends_of(sketch)
+  found = roles(lines_between(ends), square())
+  every_walk = walks.all_walks(ends)
+  for at in 0..ends.size {
+    expect found[at].name == walks.role_of(at, every_walk, square().positions.keys())
+  }
+}
