@@ -38,3 +38,45 @@ pub fn roles(lines: [Line], monuments: Monuments) -> List<Role> {
     if is_only_way { Role.unchecked } else { Role.in_loop }
   })
 }
+
+// Whether the lines are enough for a fit, which takes traverses that join two different pairs of
+// monuments.
+pub fn joins_two_pairs(lines: [Line], monuments: Monuments) -> Bool {
+  // A line whose ends were reached from different monuments completes a traverse between those.
+  // That doesn't find every pair, but it finds one for each monument that has a traverse.
+  reached = origins(lines, monuments)
+  var first: (Text, Text)? = none
+  for line in lines {
+    (some(a), some(b)) = (reached.get(line.from), reached.get(line.to)) else continue
+    if a == b { continue }
+    if first is none { first = (a, b) }
+    if first != (a, b) and first != (b, a) { return true }
+  }
+
+  false
+}
+
+// Returns each corner that has a route from a monument, with the monument that reaches it in the
+// fewest lines. A monument that the lines name is its own origin.
+pub fn origins(lines: [Line], monuments: Monuments) -> Map<Text, Text> {
+  var neighbors = Map<Text, List<Text>>()
+  for line in lines {
+    neighbors.get_or_insert(line.from, []).push(line.to)
+    neighbors.get_or_insert(line.to, []).push(line.from)
+  }
+
+  var queue = neighbors.keys().filter(corner => monuments.has(corner))
+  var reached = Map<Text, Text>.of(queue, monument => (monument, monument))
+  var done = 0
+  while done < queue.size {
+    corner = queue[done]
+    done += 1
+    for next in neighbors[corner] {
+      if reached.has(next) { continue }
+      reached[next] = reached[corner]
+      queue.push(next)
+    }
+  }
+
+  reached
+}

@@ -45,3 +45,32 @@ test "each line's role is the one that listing every walk gives" (sketch: Sketch
     expect found[at].name == walks.role_of(at, every_walk, square().positions.keys())
   }
 }
+
+fn is_enough(sketch: Str) -> Bool { joins_two_pairs(lines_of(sketch), square()) }
+
+test is_enough {
+  "AP PB BQ QC"    => true
+  "AP BP CP"       => true
+  "AB CE"          => true
+  "AP PB AQ QB BA" => false
+  "AP PB CQ QR RC" => false
+  "AP PB CQ"       => false
+  "PQ QR"          => false
+}
+
+test "lines are enough just when listing every traverse gives two pairs" (sketch: Sketch) {
+  ends = ends_of(sketch)
+  expect joins_two_pairs(lines_between(ends), square())
+    == (walks.pairs_joined(walks.all_walks(ends), square().positions.keys()) >= 2)
+}
+
+test "a corner's origin is the monument that's fewest lines away" {
+  expect origins(lines_of("AP PQ QR SR SB TU"), square()) == Map<Text, Text>.of_pairs([
+    ("A", "A"),
+    ("P", "A"),
+    ("Q", "A"),
+    ("R", "B"),
+    ("S", "B"),
+    ("B", "B"),
+  ])
+}

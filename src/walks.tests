@@ -42,3 +42,9 @@ pub fn role_of(line: Int, walks: [Walk], monuments: [Text]) -> Str {
   if through.any(walk => walk.is_traverse(monuments)) { return "on_traverse" }
   if through.any(walk => walk.start() == walk.end()) { "in_loop" } else { "unchecked" }
 }
+
+// Counts the different pairs of monuments that traverses join.
+pub fn pairs_joined(walks: [Walk], monuments: [Text]) -> Int {
+  traverses = walks.filter(walk => walk.is_traverse(monuments) and walk.start() < walk.end())
+  Set.of(traverses.map(walk => "{walk.start()},{walk.end()}")).size
+}
