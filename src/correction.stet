@@ -45,6 +45,22 @@ pub fn Correction.apply(self, line: Line) -> Vector {
 // Returns how far the tie's second monument is from where the corrected line puts it.
 pub fn Correction.residual(self, tie: Tie) -> Vector { tie.ground - @apply(tie.line) }
 
+// How well a correction fits some ties.
+pub data Quality { rms_residual: F64, is_poor: Bool }
+
+// A fit is poor if it misses by more than a fiftieth of its corrected lines' length.
+pub fn Correction.quality(self, ties: [Tie]) -> Quality {
+  rms_residual = rms_length(ties.map(tie => @residual(tie)))
+  limit = rms_length(ties.map(tie => @apply(tie.line))) / 50.0
+  Quality { rms_residual, is_poor: rms_residual > limit }
+}
+
+fn rms_length(offsets: [Vector]) -> F64 {
+  // This keeps a tiny offset's square from rounding to 0. As a power of two, it changes no digits.
+  scale = 2.0.powi(200)
+  (offsets.sum(offset => (offset * scale).length_squared()) / F64(offsets.size)).sqrt() / scale
+}
+
 fn in_chains(line: Line) -> Vector {
   space.direction_from_degrees(F64(line.azimuth) / 60.0) * (F64(line.links) / F64(links_per_chain))
 }

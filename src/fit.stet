@@ -1,5 +1,5 @@
 // Decides which of a survey's lines go into its fit, and whether they're enough for one.
-import ./correction { Correction, Tie, Vector }
+import ./correction { Correction, Quality, Tie }
 import ./monuments { Monuments }
 import ./survey { Line, Survey, Tag }
 
@@ -90,18 +90,7 @@ pub proof fn one_stretch_gives_no_fit(survey: Survey, monuments: Monuments) {
   }
 }
 
-pub fn Fit.rms_residual(self) -> F64 { rms_length(@ties.map(tie => @correction.residual(tie))) }
-
-// A fit is poor if it misses by more than a fiftieth of its corrected lines' length.
-pub fn Fit.is_poor(self) -> Bool {
-  @rms_residual() > rms_length(@ties.map(tie => @correction.apply(tie.line))) / 50.0
-}
-
-fn rms_length(offsets: [Vector]) -> F64 {
-  // This keeps a tiny offset's square from rounding to 0. As a power of two, it changes no digits.
-  scale = 2.0.powi(200)
-  (offsets.sum(offset => (offset * scale).length_squared()) / F64(offsets.size)).sqrt() / scale
-}
+pub fn Fit.quality(self) -> Quality { @correction.quality(@ties) }
 
 pub fn is_tied(line: Line, monuments: Monuments) -> Bool {
   monuments.has(line.from) and monuments.has(line.to)

@@ -2,7 +2,7 @@
 import unicode { Align }
 import extra/space
 import ./bearing
-import ./correction { Correction, Vector }
+import ./correction { Correction, Quality, Tie, Vector }
 import ./fit { Fit, Refusal }
 import ./input
 import ./monuments { Monuments }
@@ -41,7 +41,7 @@ spec fn is_solved(survey: Survey, monuments: Monuments) -> Bool {
 }
 
 spec fn fits_poorly(survey: Survey, monuments: Monuments) -> Bool {
-  Fit.of(survey, monuments) returns found and found.is_poor()
+  Fit.of(survey, monuments) returns found and found.quality().is_poor
 }
 
 fn survey_report(survey: Survey, monuments: Monuments) -> Report {
@@ -54,14 +54,18 @@ fn survey_report(survey: Survey, monuments: Monuments) -> Report {
   }
 
   prediction = predict.predict(found, monuments)
-  var parts: List<Text> = [summary(found), ties_table(found)]
+  quality = found.quality()
+  var parts: List<Text> = [
+    heading(found.tag, summary(found.correction, quality)),
+    ties_table(found.ties, found.correction),
+  ]
   if not found.other_lines.is_empty() {
     parts.push(other_lines_table(found, prediction))
     parts.push(corners_table(prediction))
   }
 
   is_complete = prediction.lost_corners.all((_, location) => location is not none)
-  Report { text: parts.join("\n"), is_complete, has_poor_fit: found.is_poor() }
+  Report { text: parts.join("\n"), is_complete, has_poor_fit: quality.is_poor }
 }
 
 fn refusal_text(survey: Survey, refusal: Refusal, monuments: Monuments) -> Text {
@@ -80,17 +84,17 @@ fn refusal_text(survey: Survey, refusal: Refusal, monuments: Monuments) -> Text 
     + titled("Lines left uncorrected", rows, line_alignments)
 }
 
-fn summary(found: Fit) -> Text {
+fn summary(correction: Correction, quality: Quality) -> List<List<Text>> {
   var facts: List<List<Text>> = [
-    ["Declination", declination_text(found.correction.declination)],
-    ["Chain length", found.correction.chain_length.to_fixed(4)],
-    ["RMS residual", measure(found.rms_residual())],
+    ["Declination", declination_text(correction.declination)],
+    ["Chain length", correction.chain_length.to_fixed(4)],
+    ["RMS residual", measure(quality.rms_residual)],
   ]
-  if found.is_poor() {
+  if quality.is_poor {
     facts.push(["Warning", "poor fit, so check the lines and monuments"])
   }
 
-  heading(found.tag, facts)
+  facts
 }
 
 fn heading(tag: Tag, facts: List<List<Text>>) -> Text {
@@ -98,11 +102,10 @@ fn heading(tag: Tag, facts: List<List<Text>>) -> Text {
   unicode.format_table(who + facts, [])
 }
 
-fn ties_table(found: Fit) -> Text {
+fn ties_table(ties: [Tie], correction: Correction) -> Text {
   var rows: List<List<Text>> = [record_headings + ["Corrected", "Length", "Resid N", "Resid E"]]
-  for tie in found.ties {
-    residual = found.correction.residual(tie)
-    rows.push(corrected_cells(tie.line, found.correction) + vector_cells(residual))
+  for tie in ties {
+    rows.push(corrected_cells(tie.line, correction) + vector_cells(correction.residual(tie)))
   }
 
   titled("Lines in the fit", rows, line_alignments + [:right, :right, :right])
