@@ -9,7 +9,7 @@ import ./survey { Line }
 // map.
 pub type Vector = Vec2<F64>
 
-// A record line between two recovered monuments, and the offset between them on the ground.
+// A record line, and the offset between its ends on the ground.
 pub data Tie { line: Line, ground: Vector }
 
 // `declination` is in radians, and is positive if the needle pointed east of north.
@@ -37,12 +37,30 @@ pub fn least_squares(ties: [Tie]) -> Correction? {
   Correction { declination: space.angle_of(products), chain_length: products.length() / squares }
 }
 
+// Like `least_squares`, but each residual is measured in the crew's links, and its square is
+// divided by the line's record length.
+pub fn least_squares_in_links(ties: [Tie]) -> Correction? {
+  // The residual is then `ground / z - record`, which is linear in 1 / z. So the best z is the
+  // weighted sum of the grounds' squared lengths over that of `conjugate(ground) * record`.
+  var products: Vector = Vec2.zero(), product_lengths = 0.0, squares = 0.0
+  for tie in ties {
+    record = in_chains(tie.line)
+    product = vec2(record.dot(tie.ground), record.cross(tie.ground)) / F64(tie.line.links)
+    products = products + product
+    product_lengths += product.length()
+    squares += tie.ground.length_squared() / F64(tie.line.links)
+  }
+
+  if products.length() <= least_agreement * product_lengths { return none }
+  Correction { declination: space.angle_of(products), chain_length: squares / products.length() }
+}
+
 // Returns the offset on the ground from the line's start to its end.
 pub fn Correction.apply(self, line: Line) -> Vector {
   in_chains(line).rotate(space.direction(@declination)) * @chain_length
 }
 
-// Returns how far the tie's second monument is from where the corrected line puts it.
+// Returns how far the tie's end is from where the corrected line puts it.
 pub fn Correction.residual(self, tie: Tie) -> Vector { tie.ground - @apply(tie.line) }
 
 // How well a correction fits some ties.

@@ -21,14 +21,15 @@ test "lines on either side of north average to north" {
 }
 
 test "lines that cancel out have no correction" {
-  expect least_squares([tie("N 30° E", 100, 66.0, 0.0), tie("S 30° W", 100, 66.0, 0.0)]) is none
+  ties = [tie("N 30° E", 100, 66.0, 0.0), tie("S 30° W", 100, 66.0, 0.0)]
+  expect least_squares(ties) is none and least_squares_in_links(ties) is none
 }
 
 test "rounding error isn't taken for a correction, whatever the direction and the size" {
   (links, north) = (each(1, 4_294_967_295), each(0.001, 2e12))
   for azimuth in 0..7200 {
     thirds = [0, 7200, 14_400].map(turn => tie(bearing.write(azimuth + turn), links, north, 0.0))
-    expect least_squares(thirds) is none
+    expect least_squares(thirds) is none and least_squares_in_links(thirds) is none
   }
 }
 
@@ -44,19 +45,37 @@ fn squared_residuals(correction: Correction, ties: [Tie]) -> F64 {
   ties.sum(one => (one.ground - correction.apply(one.line)).length_squared())
 }
 
-test "no nearby correction leaves smaller residuals" (measured: List<Measured>) {
-  ties = measured.map(one => Tie {
+fn ties_of(measured: [Measured]) -> List<Tie> {
+  measured.map(one => Tie {
     line: record_line("A", "B", bearing.write(one.azimuth), Int(one.links) + 1),
     ground: vec2(F64(one.north), F64(one.east)),
   })
+}
 
+fn corrections_near(best: Correction) -> List<Correction> {
+  [(0.001, 1.0), (-0.001, 1.0), (0.0, 1.001), (0.0, 0.999)].map(((turn, stretch)) => Correction {
+    declination: best.declination + turn,
+    chain_length: best.chain_length * stretch,
+  })
+}
+
+test "no nearby correction leaves smaller residuals" (measured: List<Measured>) {
+  ties = ties_of(measured)
   best = least_squares(ties) else return
-  for (turn, stretch) in [(0.001, 1.0), (-0.001, 1.0), (0.0, 1.001), (0.0, 0.999)] {
-    nearby = Correction {
-      declination: best.declination + turn,
-      chain_length: best.chain_length * stretch,
-    }
-
+  for nearby in corrections_near(best) {
     expect squared_residuals(best, ties) <= squared_residuals(nearby, ties) + 1e-7
+  }
+}
+
+fn squares_in_links(correction: Correction, ties: [Tie]) -> F64 {
+  link = correction.chain_length / 100.0
+  ties.sum(one => (correction.residual(one) / link).length_squared() / F64(one.line.links))
+}
+
+test "no nearby correction leaves smaller weighted residuals in links" (measured: List<Measured>) {
+  ties = ties_of(measured)
+  best = least_squares_in_links(ties) else return
+  for nearby in corrections_near(best) {
+    expect squares_in_links(best, ties) <= squares_in_links(nearby, ties) + 1e-7
   }
 }
