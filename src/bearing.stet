@@ -2,7 +2,7 @@
 part proofs/bearing
 
 const quarter_turn = 90 * 60
-const half_turn = 180 * 60
+pub const half_turn = 180 * 60
 pub const full_turn = 360 * 60
 
 // Minutes of arc, clockwise from north.
