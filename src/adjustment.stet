@@ -16,7 +16,9 @@ pub type Adjustment {
   pub readonly tag: Tag,
   // The lines on traverses, in their order, with the offsets between their adjusted ends.
   pub readonly ties: List<Tie>,
-  pub readonly other_lines: List<(Line, Check)>,
+  pub readonly other_lines: List<Line>,
+  // One for each of the other lines.
+  pub readonly checks: List<Check>,
   pub readonly correction: Correction,
   pub readonly quality: Quality,
   // Every lost corner, in the order that the lines name them. It's none if no route reaches it.
@@ -43,7 +45,8 @@ pub fn Adjustment.of(survey: Survey, monuments: Monuments) -> Adjustment {
   Adjustment {
     tag: survey.tag,
     ties: on_traverses.map(line => layout.tie(line)),
-    other_lines: others.map(((line, role)) => (line, layout.check(line, role, best))),
+    other_lines: others.map(((line, _)) => line),
+    checks: others.map(((line, role)) => layout.check(line, role, best)),
     correction: best,
     quality: best.quality(fitted.map(line => layout.tie(line))),
     lost_corners,

@@ -40,15 +40,15 @@ test "a loop on no traverse is closed, and its blunder leaves the fit alone" {
   )
   expect found.correction == without.correction and found.quality.rms_residual < 1e-9
   expect found.is_at("P", 264.0, 0.0) and found.is_at("Q", 264.0, 0.0)
-  expect found.other_lines[0].1 is :residual(short) and is_near(short, vec2(0.0, -66.0))
-  expect found.other_lines[1].1 is :residual(long) and is_near(long, vec2(0.0, -198.0))
+  expect found.checks[0] is :residual(short) and is_near(short, vec2(0.0, -66.0))
+  expect found.checks[1] is :residual(long) and is_near(long, vec2(0.0, -198.0))
 }
 
 test "a dead end has no check, and a corner with no route has no position" {
   found = adjust(
     [record_line("Y", "X", "N 1° E", 1), record_line("Q", "P", "N 85° E", 100)] + three_ties()
   )
-  expect found.other_lines.map(((_, check)) => check) == [:unconnected, :unchecked]
+  expect found.checks == [:unconnected, :unchecked]
   expect found.lost_corners.keys() == ["Y", "X", "Q", "P"]
   expect found.lost_corners["X"] is none and found.is_at("Q", 264.0, -66.0)
 }

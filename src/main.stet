@@ -5,7 +5,7 @@ import cli
 import io
 import system
 import ./input
-import ./report { Report }
+import ./report { Method, Report }
 
 // Fits each survey crew's compass declination and chain length, and predicts where its lost corners
 // lie. Exits with 1 if a survey has a poor fit or no fit, or a corner can't be located, and with 2
@@ -13,6 +13,10 @@ import ./report { Report }
 data Options {
   lines: cli.File,      // CSV with the columns crew, date, from, to, bearing, chains and links
   monuments: cli.File,  // CSV with the columns name, northing and easting
+
+  // solve each survey as a whole: fit its traverses through lost corners too, and share
+  // out their misclosures. This spreads a blunder over the lines near it
+  adjust: Bool,
 }
 
 Options is cli.Cli { lines as "LINES", monuments as "MONUMENTS" }
@@ -32,7 +36,7 @@ fn make_report(options: Options) -> Report {
   lines = load(options.lines, input.read_lines)
   monuments = load(options.monuments, input.read_monuments)
   input.check_spellings(lines, monuments) catch e { fail bad_row(options.lines, e) }
-  Report.of(lines, monuments)
+  Report.of(lines, monuments, if options.adjust { Method.adjusted } else { Method.direct })
 }
 
 fn stop(exit_code: u8, message: Str) -> u8 {
@@ -48,7 +52,7 @@ fn main() -> u8 {
   }
 
   // The report is made from all that was read.
-  claim before Report.of(lines, monuments) {
+  claim before Report.of(lines, monuments, _) {
     any input.read_lines returned read { read == lines }
       and any input.read_monuments returned found { identical(found, monuments) }
   }

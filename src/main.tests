@@ -423,3 +423,142 @@ test "names are refused just when two differ only in case" (drawn: List<(Name, P
     }
   })
 }
+
+fn run_adjusted() -> CommandResult { run_command("--adjust lines.csv monuments.csv") }
+
+test "traverses through lost corners give a fit, but only with --adjust" with scenarios {
+  lines = """
+    crew,date,from,to,bearing,chains,links
+    Hale,1887-06-14,Stone,Post,N 0°00' E,10,0
+    Hale,1887-06-14,Post,Oak,N 0°00' E,30,0
+    Hale,1887-06-14,Oak,Stake,N 90°00' E,20,0
+    Hale,1887-06-14,Stake,Pipe,N 90°00' E,20,0
+
+    """
+  monuments = "name,northing,easting\nStone,0,0\nOak,2648,0\nPipe,2648,2632\n"
+  stdout = """
+    Crew          Hale
+    Survey date   1887-06-14
+    Method        adjusted
+    Declination   0°00.0'
+    Chain length  66.0006
+    RMS residual  4.241
+
+    Lines in the fit
+    Row  From   To     Record      Links  Corrected     Length  Resid N  Resid E
+      2  Stone  Post   N 0°00' E    1000  N 0°00' E    660.006    1.994    0.000
+      3  Post   Oak    N 0°00' E    3000  N 0°00' E   1980.018    5.982    0.000
+      4  Oak    Stake  N 90°00' E   2000  N 90°00' E  1320.012    0.000   -4.012
+      5  Stake  Pipe   N 90°00' E   2000  N 90°00' E  1320.012    0.000   -4.012
+
+    Predicted corners
+    Corner  Northing   Easting
+    Post     662.000     0.000
+    Stake   2648.000  1316.000
+
+    """
+  unadjusted = """
+    Crew         Hale
+    Survey date  1887-06-14
+    No fit       fewer than two independent lines join recovered monuments
+
+    Lines left uncorrected
+    Row  From   To     Record      Links  Joins monuments
+      2  Stone  Post   N 0°00' E    1000  no
+      3  Post   Oak    N 0°00' E    3000  no
+      4  Oak    Stake  N 90°00' E   2000  no
+      5  Stake  Pipe   N 90°00' E   2000  no
+
+    """
+  with_both_files(lines, monuments, () => {
+    expect run_adjusted() == CommandResult { stdout }
+    expect run_compass() == CommandResult { exit_code: 1, stdout: unadjusted, stderr: incomplete }
+  })
+}
+
+test "two routes between one pair of monuments give no adjusted fit" with scenarios {
+  lines = """
+    crew,date,from,to,bearing,chains,links
+    Hale,1887-06-14,Stone,Post,N 0°00' E,4,0
+    Hale,1887-06-14,Post,Oak,N 0°00' E,6,0
+    Hale,1887-06-14,Stone,Oak,N 0°00' E,10,0
+    Hale,1887-06-14,Post,Stake,N 90°00' E,3,0
+
+    """
+  monuments = "name,northing,easting\nStone,0,0\nOak,660,0\n"
+  stdout = """
+    Crew         Hale
+    Survey date  1887-06-14
+    Method       adjusted
+    No fit       fewer than two independent lines join recovered monuments
+
+    Lines left uncorrected
+    Row  From   To     Record      Links  Joins monuments
+      2  Stone  Post   N 0°00' E     400  yes
+      3  Post   Oak    N 0°00' E     600  yes
+      4  Stone  Oak    N 0°00' E    1000  yes
+      5  Post   Stake  N 90°00' E    300  no
+
+    """
+  with_both_files(lines, monuments, () => {
+    expect run_adjusted() == CommandResult { exit_code: 1, stdout, stderr: incomplete }
+  })
+}
+
+test "--adjust closes a loop, and says which lines have no check or no route" with scenarios {
+  lines = """
+    crew,date,from,to,bearing,chains,links
+    Hale,1887-06-14,Stone,Oak,N 0°00' E,10,0
+    Hale,1887-06-14,Oak,Pipe,N 90°00' E,10,0
+    Hale,1887-06-14,Pipe,Post,N 0°00' E,5,0
+    Hale,1887-06-14,Post,Axle,N 90°00' E,10,0
+    Hale,1887-06-14,Axle,Cairn,N 0°00' E,10,0
+    Hale,1887-06-14,Cairn,Elm,N 90°00' W,10,0
+    Hale,1887-06-14,Elm,Post,S 0°00' E,10,50
+    Hale,1887-06-14,Gum,Ash,N 10°00' E,2,0
+
+    """
+  monuments = "name,northing,easting\nStone,0,0\nOak,660,0\nPipe,660,660\n"
+  stdout = """
+    Crew          Hale
+    Survey date   1887-06-14
+    Method        adjusted
+    Declination   0°00.0'
+    Chain length  66.0000
+    RMS residual  0.000
+
+    Lines in the fit
+    Row  From   To    Record      Links  Corrected    Length  Resid N  Resid E
+      2  Stone  Oak   N 0°00' E    1000  N 0°00' E   660.000    0.000    0.000
+      3  Oak    Pipe  N 90°00' E   1000  N 90°00' E  660.000    0.000    0.000
+
+    Other lines
+    Row  From   To     Record      Links  Corrected    Length  Result
+      4  Pipe   Post   N 0°00' E     500  N 0°00' E   330.000  no check
+      5  Post   Axle   N 90°00' E   1000  N 90°00' E  660.000  residual N 8.148 E 0.000
+      6  Axle   Cairn  N 0°00' E    1000  N 0°00' E   660.000  residual N 8.148 E 0.000
+      7  Cairn  Elm    N 90°00' W   1000  N 90°00' W  660.000  residual N 8.148 E 0.000
+      8  Elm    Post   S 0°00' E    1050  S 0°00' E   693.000  residual N 8.556 E 0.000
+      9  Gum    Ash    N 10°00' E    200  N 10°00' E  132.000  no route from a monument
+
+    Predicted corners
+    Corner  Northing   Easting
+    Post     990.000   660.000
+    Axle     998.148  1320.000
+    Cairn   1666.296  1320.000
+    Elm     1674.444   660.000
+    Gum      unknown   unknown
+    Ash      unknown   unknown
+
+    """
+  with_both_files(lines, monuments, () => {
+    expect run_adjusted() == CommandResult { exit_code: 1, stdout, stderr: incomplete }
+  })
+}
+
+test "the help explains --adjust, and warns that it spreads a blunder" with scenarios {
+  with_files(example_lines, () => {
+    help = run_command("--help").stdout.words().list().join(" ")
+    expect help.contains("--adjust") and help.contains("spreads a blunder over the lines near it")
+  })
+}

@@ -1,6 +1,7 @@
 // Lays out the fits and predictions as plain text.
 import unicode { Align }
 import extra/space
+import ./adjustment { Adjustment, Check }
 import ./bearing
 import ./correction { Correction, Quality, Tie, Vector }
 import ./fit { Fit, Refusal }
@@ -8,16 +9,26 @@ import ./input
 import ./monuments { Monuments }
 import ./predict { Outcome, Prediction }
 import ./survey { Line, Survey, Tag }
+import ./traverse
+
+pub type Method =
+  | direct    // Fit the lines that join two monuments, and run the others out from there.
+  | adjusted  // Solve the whole survey together.
 
 // It's complete if every survey has a fit, and every lost corner a position.
 pub data Report { text: Text, is_complete: Bool, has_poor_fit: Bool }
 
-pub fn Report.of(lines: [Line], monuments: Monuments) -> Report {
+pub fn Report.of(lines: [Line], monuments: Monuments, method: Method = :direct) -> Report {
   proved require input.has_one_spelling_each(lines, monuments)
-  claim result.is_complete == every one in survey.split(lines) { is_solved(one, monuments) }
-  claim result.has_poor_fit == any one in survey.split(lines) { fits_poorly(one, monuments) }
+  claim result.is_complete == every one in survey.split(lines) { is_solved(one, monuments, method) }
+  claim result.has_poor_fit
+    == any one in survey.split(lines) { fits_poorly(one, monuments, method) }
 
-  surveys = survey.split(lines).map(survey => survey_report(survey, monuments))
+  surveys = survey.split(lines).map(survey => match method {
+    :direct => direct_report(survey, monuments)
+    :adjusted => adjusted_report(survey, monuments)
+  })
+
   var sections = surveys.map(one => one.text)
 
   // A misspelled name would otherwise just turn a monument into a lost corner.
@@ -34,33 +45,44 @@ pub fn Report.of(lines: [Line], monuments: Monuments) -> Report {
   }
 }
 
-spec fn is_solved(survey: Survey, monuments: Monuments) -> Bool {
-  Fit.of(survey, monuments) returns found
-    and predict.predict(found, monuments) returns _
-    and every _, location in predict.predict(found, monuments).lost_corners { location is not none }
+spec fn is_solved(survey: Survey, monuments: Monuments, method: Method) -> Bool {
+  match method {
+    :direct => Fit.of(survey, monuments) returns found
+      and predict.predict(found, monuments) returns _
+      and every _, location in predict.predict(found, monuments).lost_corners {
+        location is not none
+      }
+    :adjusted => Adjustment.of(survey, monuments) returns found
+      and every _, position in found.lost_corners { position is not none }
+  }
 }
 
-spec fn fits_poorly(survey: Survey, monuments: Monuments) -> Bool {
-  Fit.of(survey, monuments) returns found and found.quality().is_poor
+spec fn fits_poorly(survey: Survey, monuments: Monuments, method: Method) -> Bool {
+  match method {
+    :direct => Fit.of(survey, monuments) returns found and found.quality().is_poor
+    :adjusted => Adjustment.of(survey, monuments) returns found and found.quality.is_poor
+  }
 }
 
-fn survey_report(survey: Survey, monuments: Monuments) -> Report {
-  claim result.is_complete == is_solved(survey, monuments)
-  claim result.has_poor_fit == fits_poorly(survey, monuments)
+fn direct_report(survey: Survey, monuments: Monuments) -> Report {
+  claim result.is_complete == is_solved(survey, monuments, :direct)
+  claim result.has_poor_fit == fits_poorly(survey, monuments, :direct)
 
   found = Fit.of(survey, monuments) catch refusal {
-    text = refusal_text(survey, refusal, monuments)
+    joining = survey.lines.map(line => fit.is_tied(line, monuments))
+    text = refusal_text(survey, :direct, refusal, joining)
     return Report { text, is_complete: false, has_poor_fit: false }
   }
 
   prediction = predict.predict(found, monuments)
   quality = found.quality()
   var parts: List<Text> = [
-    heading(found.tag, summary(found.correction, quality)),
+    heading(found.tag, :direct, summary(found.correction, quality)),
     ties_table(found.ties, found.correction),
   ]
   if not found.other_lines.is_empty() {
-    parts.push(other_lines_table(found, prediction))
+    results = prediction.outcomes.map(outcome_text)
+    parts.push(other_lines_table(found.other_lines, results, found.correction))
     parts.push(corners_table(prediction))
   }
 
@@ -68,18 +90,43 @@ fn survey_report(survey: Survey, monuments: Monuments) -> Report {
   Report { text: parts.join("\n"), is_complete, has_poor_fit: quality.is_poor }
 }
 
-fn refusal_text(survey: Survey, refusal: Refusal, monuments: Monuments) -> Text {
+fn adjusted_report(survey: Survey, monuments: Monuments) -> Report {
+  claim result.is_complete == is_solved(survey, monuments, :adjusted)
+  claim result.has_poor_fit == fits_poorly(survey, monuments, :adjusted)
+
+  found = Adjustment.of(survey, monuments) catch refusal {
+    joining = traverse.roles(survey.lines, monuments).map(role => role is :on_traverse)
+    text = refusal_text(survey, :adjusted, refusal, joining)
+    return Report { text, is_complete: false, has_poor_fit: false }
+  }
+
+  var parts: List<Text> = [
+    heading(found.tag, :adjusted, summary(found.correction, found.quality)),
+    ties_table(found.ties, found.correction),
+  ]
+  if not found.other_lines.is_empty() {
+    parts.push(other_lines_table(found.other_lines, found.checks.map(check_text), found.correction))
+  }
+
+  if not found.lost_corners.is_empty() { parts.push(adjusted_corners_table(found.lost_corners)) }
+
+  is_complete = found.lost_corners.all((_, position) => position is not none)
+  Report { text: parts.join("\n"), is_complete, has_poor_fit: found.quality.is_poor }
+}
+
+// `joining` says, for each of the survey's lines, whether it joins monuments by that method.
+fn refusal_text(survey: Survey, method: Method, refusal: Refusal, joining: [Bool]) -> Text {
   reason = match refusal {
     :too_few_lines => "fewer than two independent lines join recovered monuments"
     :lines_cancel_out => "the lines between recovered monuments contradict each other"
   }
 
   var rows: List<List<Text>> = [record_headings + ["Joins monuments"]]
-  for line in survey.lines {
-    rows.push(record_cells(line) + [if fit.is_tied(line, monuments) { "yes" } else { "no" }])
+  for at, line in survey.lines {
+    rows.push(record_cells(line) + [if joining[at] { "yes" } else { "no" }])
   }
 
-  heading(survey.tag, [["No fit", reason]])
+  heading(survey.tag, method, [["No fit", reason]])
     + "\n"
     + titled("Lines left uncorrected", rows, line_alignments)
 }
@@ -97,9 +144,10 @@ fn summary(correction: Correction, quality: Quality) -> List<List<Text>> {
   facts
 }
 
-fn heading(tag: Tag, facts: List<List<Text>>) -> Text {
-  who: List<List<Text>> = [["Crew", tag.crew], ["Survey date", "{tag.date}"]]
-  unicode.format_table(who + facts, [])
+fn heading(tag: Tag, method: Method, facts: List<List<Text>>) -> Text {
+  var rows: List<List<Text>> = [["Crew", tag.crew], ["Survey date", "{tag.date}"]]
+  if method is :adjusted { rows.push(["Method", "adjusted"]) }
+  unicode.format_table(rows + facts, [])
 }
 
 fn ties_table(ties: [Tie], correction: Correction) -> Text {
@@ -111,11 +159,9 @@ fn ties_table(ties: [Tie], correction: Correction) -> Text {
   titled("Lines in the fit", rows, line_alignments + [:right, :right, :right])
 }
 
-fn other_lines_table(found: Fit, prediction: Prediction) -> Text {
+fn other_lines_table(lines: [Line], results: [Text], correction: Correction) -> Text {
   var rows: List<List<Text>> = [record_headings + ["Corrected", "Length", "Result"]]
-  for at, line in found.other_lines {
-    rows.push(corrected_cells(line, found.correction) + [outcome_text(prediction.outcomes[at])])
-  }
+  for at, line in lines { rows.push(corrected_cells(line, correction) + [results[at]]) }
 
   titled("Other lines", rows, line_alignments + [:right])
 }
@@ -124,7 +170,15 @@ fn outcome_text(outcome: Outcome) -> Text {
   match outcome {
     :locates(corner) => "locates {corner}"
     :checks(misclosure) => "misclosure N {measure(misclosure.x)} E {measure(misclosure.y)}"
-    :unconnected => "no route from a monument"
+    :unconnected => no_route
+  }
+}
+
+fn check_text(check: Check) -> Text {
+  match check {
+    :residual(residual) => "residual N {measure(residual.x)} E {measure(residual.y)}"
+    :unchecked => "no check"
+    :unconnected => no_route
   }
 }
 
@@ -143,6 +197,22 @@ fn corners_table(prediction: Prediction) -> Text {
   titled("Predicted corners", rows, [:left, :right, :right, :left, :right])
 }
 
+fn adjusted_corners_table(lost_corners: Map<Text, Vector?>) -> Text {
+  var rows: List<List<Text>> = [["Corner", "Northing", "Easting"]]
+  for name, position in lost_corners {
+    var row: List<Text> = [name]
+    row += match position {
+      some(found) => vector_cells(found)
+      none => ["unknown", "unknown"]
+    }
+
+    rows.push(row)
+  }
+
+  titled("Predicted corners", rows, [:left, :right, :right])
+}
+
+const no_route = "no route from a monument"
 const record_headings: List<Text> = ["Row", "From", "To", "Record", "Links"]
 const line_alignments: List<Align> = [:right, :left, :left, :left, :right, :left]
 
