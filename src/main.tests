@@ -562,3 +562,156 @@ test "the help explains --adjust, and warns that it spreads a blunder" with scen
     expect help.contains("--adjust") and help.contains("spreads a blunder over the lines near it")
   })
 }
+
+test "traverses may share lines" with scenarios {
+  lines = """
+    crew,date,from,to,bearing,chains,links
+    Hale,1887-06-14,Stone,Post,N 63°45' E,14,8
+    Hale,1887-06-14,Oak,Post,S 5°30' W,8,60
+    Hale,1887-06-14,Stake,Post,N 73°45' W,4,15
+    Hale,1887-06-14,Stake,Pipe,N 76°30' E,6,17
+
+    """
+  monuments = "name,northing,easting\nStone,5000.00,2000.00\nOak,5854.76,3009.35\nPipe,5232.08,3536.92\nCairn,7000,1000\n"
+  stdout = """
+    Crew          Hale
+    Survey date   1887-06-14
+    Method        adjusted
+    Declination   7°29.2' E
+    Chain length  66.1047
+    RMS residual  0.676
+
+    Lines in the fit
+    Row  From   To    Record      Links  Corrected    Length  Resid N  Resid E
+      2  Stone  Post  N 63°45' E   1408  N 71°14' E  930.755    0.724   -0.262
+      3  Oak    Post  S 5°30' W     860  S 12°59' W  568.501   -0.702   -0.556
+      4  Stake  Post  N 73°45' W    415  N 66°16' W  274.335    0.125    0.346
+      5  Stake  Pipe  N 76°30' E    617  N 83°59' E  407.866   -0.186   -0.514
+
+    Predicted corners
+    Corner  Northing   Easting
+    Post    5300.100  2881.031
+    Stake   5189.543  3131.812
+
+
+    Monuments that no line names
+    Cairn
+
+    """
+  with_both_files(lines, monuments, () => { expect run_adjusted() == CommandResult { stdout } })
+}
+
+test "a long dead end doesn't hide a poor adjusted fit" with scenarios {
+  lines = """
+    crew,date,from,to,bearing,chains,links
+    Hale,1887-06-14,Stone,Post,N 0°00' E,5,0
+    Hale,1887-06-14,Post,Oak,N 0°00' E,5,0
+    Hale,1887-06-14,Oak,Stake,N 0°00' E,5,0
+    Hale,1887-06-14,Stake,Pipe,N 0°00' E,5,0
+    Hale,1887-06-14,Pipe,Elm,N 90°00' E,80,0
+
+    """
+  monuments = "name,northing,easting\nStone,0,0\nOak,680,0\nPipe,1320,0\n"
+  stdout = """
+    Crew          Hale
+    Survey date   1887-06-14
+    Method        adjusted
+    Declination   0°00.0'
+    Chain length  66.0606
+    RMS residual  10.005
+    Warning       poor fit, so check the lines and monuments
+
+    Lines in the fit
+    Row  From   To     Record     Links  Corrected   Length  Resid N  Resid E
+      2  Stone  Post   N 0°00' E    500  N 0°00' E  330.303    9.697    0.000
+      3  Post   Oak    N 0°00' E    500  N 0°00' E  330.303    9.697    0.000
+      4  Oak    Stake  N 0°00' E    500  N 0°00' E  330.303  -10.303    0.000
+      5  Stake  Pipe   N 0°00' E    500  N 0°00' E  330.303  -10.303    0.000
+
+    Other lines
+    Row  From  To   Record      Links  Corrected     Length  Result
+      6  Pipe  Elm  N 90°00' E   8000  N 90°00' E  5284.848  no check
+
+    Predicted corners
+    Corner  Northing   Easting
+    Post     340.000     0.000
+    Stake   1000.000     0.000
+    Elm     1320.000  5284.848
+
+    """
+  with_both_files(lines, monuments, () => {
+    expect run_adjusted() == CommandResult { exit_code: 1, stdout, stderr: poor }
+  })
+}
+
+test "a traverse can't borrow another survey's line" with scenarios {
+  lines = """
+    crew,date,from,to,bearing,chains,links
+    Hale,1887-06-14,Stone,Oak,N 0°00' E,10,0
+    Hale,1887-06-14,Oak,Post,N 90°00' E,4,0
+    Hale,1887-06-14,Post,Pipe,N 90°00' E,6,0
+    Ward,1902-09-03,Stone,Post,N 20°00' E,10,80
+    Ward,1902-09-03,Oak,Pipe,N 88°00' E,10,5
+
+    """
+  monuments = "name,northing,easting\nStone,0,0\nOak,660,0\nPipe,660,660\n"
+  stdout = """
+    Crew          Hale
+    Survey date   1887-06-14
+    Method        adjusted
+    Declination   0°00.0'
+    Chain length  66.0000
+    RMS residual  0.000
+
+    Lines in the fit
+    Row  From   To    Record      Links  Corrected    Length  Resid N  Resid E
+      2  Stone  Oak   N 0°00' E    1000  N 0°00' E   660.000    0.000    0.000
+      3  Oak    Post  N 90°00' E    400  N 90°00' E  264.000    0.000    0.000
+      4  Post   Pipe  N 90°00' E    600  N 90°00' E  396.000    0.000    0.000
+
+    Predicted corners
+    Corner  Northing  Easting
+    Post     660.000  264.000
+
+
+    Crew         Ward
+    Survey date  1902-09-03
+    Method       adjusted
+    No fit       fewer than two independent lines join recovered monuments
+
+    Lines left uncorrected
+    Row  From   To    Record      Links  Joins monuments
+      5  Stone  Post  N 20°00' E   1080  no
+      6  Oak    Pipe  N 88°00' E   1005  yes
+
+    """
+  with_both_files(lines, monuments, () => {
+    expect run_adjusted() == CommandResult { exit_code: 1, stdout, stderr: incomplete }
+  })
+}
+
+test "--adjust takes a closing traverse into the fit" with scenarios {
+  stdout = """
+    Crew          Hale
+    Survey date   1887-06-14
+    Method        adjusted
+    Declination   7°30.0' E
+    Chain length  66.1116
+    RMS residual  0.556
+
+    Lines in the fit
+    Row  From   To     Record      Links  Corrected     Length  Resid N  Resid E
+      2  Stone  Oak    N 42°15' E   2000  N 49°45' E  1322.231    0.430    0.185
+      3  Oak    Pipe   S 47°45' E   1234  S 40°15' E   815.817   -0.025    0.448
+      4  Pipe   Post   S 42°15' W   2003  S 49°45' W  1324.214    0.543    0.545
+      5  Post   Stone  N 47°45' W   1234  N 40°15' W   815.817    0.334    0.336
+
+    Predicted corners
+    Corner  Northing   Easting
+    Post    4377.011  2526.786
+
+    """
+  with_both_files(hale_lines, hale_monuments, () => {
+    expect run_adjusted() == CommandResult { stdout }
+  })
+}
