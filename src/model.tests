@@ -3,7 +3,8 @@
 import ./bearing { Azimuth }
 import ./input
 import ./printed { declination_minutes, is_printed, number, table_rows, words_after }
-import ./report { Report }
+import ./report { Method, Report }
+import ./walks
 
 type Corner = a | b | c | d | p | q | r
 type Length = Int where 1 <= it <= 8000
@@ -24,8 +25,8 @@ fn Point.less(self, other: Point) -> Point {
 
 fn Point.squared(self) -> F64 { @north * @north + @east * @east }
 
-fn Point.is_printed_as(self, north: Str, east: Str) -> Bool {
-  is_printed(north, @north) and is_printed(east, @east)
+fn Point.is_printed_as(self, north: Str, east: Str, slack: F64 = 0.0) -> Bool {
+  is_printed(north, @north, slack) and is_printed(east, @east, slack)
 }
 
 fn Entry.ground(self) -> Point? { (try monument(@to)).less(try monument(@from)) }
@@ -81,11 +82,11 @@ fn is_same_direction(minutes: F64, radians: F64, within_minutes: F64) -> Bool {
   apart.sin().atan2(apart.cos()).abs().to_degrees() * 60.0 <= within_minutes + 1e-6
 }
 
-fn expect_corrected(cells: [Text], entry: Entry, setting: Setting) {
+fn expect_corrected(cells: [Text], entry: Entry, setting: Setting, slack: F64 = 0.0) {
   offset = setting.run(entry)
   azimuth = bearing.read(cells[5]) else panic("{cells[5]} isn't a bearing")
   expect is_same_direction(F64(azimuth), offset.east.atan2(offset.north), 0.5)
-  expect is_printed(cells[6], offset.squared().sqrt())
+  expect is_printed(cells[6], offset.squared().sqrt(), slack)
 }
 
 fn expect_fit(text: Str, ties: [Entry]) {
@@ -199,7 +200,7 @@ fn expect_figures(text: Str, entries: [Entry]) {
   }
 }
 
-fn report_of(rows: [Text]) -> Report {
+fn report_of(rows: [Text], method: Method = :direct) -> Report {
   monuments = Corner.all.filter_map(corner => {
     at = try monument(corner)
     "{corner.name},{at.north},{at.east}\n"
@@ -208,6 +209,7 @@ fn report_of(rows: [Text]) -> Report {
   Report.of(
     input.read_lines("crew,date,from,to,bearing,chains,links\n{rows.join("")}"),
     input.read_monuments("name,northing,easting\n{monuments.join("")}"),
+    method,
   )
 }
 
@@ -298,4 +300,208 @@ test "every line of a mixed file is reported once, under its own crew and date" 
     expect_listed(sections[at], numbered)
     expect_figures(sections[at], numbered.map(pair => pair.1))
   }
+}
+
+// The rest is the model of --adjust.
+
+// The model lists every walk, so its surveys are small.
+type Few<T> = List<T> where it.size <= 12
+
+fn monument_names() -> List<Text> {
+  Corner.all.filter(corner => monument(corner) is not none).map(corner => "{corner.name}")
+}
+
+fn walks_in(entries: [Entry]) -> List<walks.Walk> {
+  walks.all_walks(entries.map(entry => ("{entry.from.name}", "{entry.to.name}")))
+}
+
+// Returns the x with the least sum of squares of `row[..n] · x - row[n]`, by the normal equations.
+fn solve(rows: [List<F64>], n: Size) -> List<F64> {
+  var matrix = List.filled_by(n, i => List.filled_by(n + 1, j => rows.sum(row => row[i] * row[j])))
+  for pivot in 0..n {
+    for i in 0..n {
+      if i == pivot { continue }
+      factor = matrix[i][pivot] / matrix[pivot][pivot]
+      for j in 0..=n { matrix[i][j] -= factor * matrix[pivot][j] }
+    }
+  }
+
+  List.filled_by(n, i => matrix[i][n] / matrix[i][i])
+}
+
+// The normal equations lose digits where long lines meet short ones, so this solves again for what
+// the first answer left over.
+fn solve_closely(rows: [List<F64>], n: Size) -> List<F64> {
+  x = solve(rows, n)
+  left_over = rows.map(row => row[..n] + [row[n] - List.filled_by(n, i => row[i] * x[i]).sum()])
+  mend = solve(left_over, n)
+  List.filled_by(n, i => x[i] + mend[i])
+}
+
+data Adjusted { setting: Setting, places: Map<Corner, Point> }
+
+// This works in the crew's own links and bearings, where the ground point (N, E) is at
+// (uN + vE, uE - vN). The unknowns are u, v and the lost corners' coordinates there, all solved for
+// at once. It's none if the lines cancel out.
+fn adjusted(entries: [Entry]) -> Adjusted? {
+  routes = routes_from_monuments(entries)
+  lost = routes.keys().filter(corner => monument(corner) is none)
+  n = 2 + 2 * lost.size
+  var rows = List<List<F64>>()
+  for entry in entries.filter(entry => routes.has(entry.from)) {
+    var north = List.filled(n + 1, 0.0), east = List.filled(n + 1, 0.0)
+    for (corner, sign) in [(entry.from, -1.0), (entry.to, 1.0)] {
+      if monument(corner) is some(at) {
+        north[0] += sign * at.north
+        north[1] += sign * at.east
+        east[0] += sign * at.east
+        east[1] -= sign * at.north
+      } else if lost.find(corner) is some(index) {
+        north[2 + 2 * index] = sign
+        east[3 + 2 * index] = sign
+      }
+    }
+
+    record = Setting { turn: 0.0, chain: 100.0 }.run(entry)
+    north[n] = record.north
+    east[n] = record.east
+    for row in [north, east] { rows.push(row.map(term => term / F64(entry.links).sqrt())) }
+  }
+
+  x = solve_closely(rows, n)
+  (u, v, squared) = (x[0], x[1], x[0] * x[0] + x[1] * x[1])
+  if squared < 1e-22 { return none }
+
+  var places = Map<Corner, Point>.of_pairs(Corner.all.filter_map(one => (one, try monument(one))))
+  for index, corner in lost {
+    (north, east) = (x[2 + 2 * index], x[3 + 2 * index])
+    places[corner] = Point {
+      north: (u * north - v * east) / squared,
+      east: (v * north + u * east) / squared,
+    }
+  }
+
+  Adjusted { setting: Setting { turn: v.atan2(u), chain: 100.0 / squared.sqrt() }, places }
+}
+
+// The chain is a reciprocal, so its rounding error grows with its square. That's nothing for a real
+// chain, but lines that nearly cancel out can give one of a billion.
+fn Adjusted.slack(self) -> F64 { @setting.chain * @setting.chain * 1e-16 }
+
+fn Adjusted.miss(self, entry: Entry) -> Point {
+  @places[entry.to].less(@places[entry.from]).less(@setting.run(entry))
+}
+
+// A line, with its row in the file and the name of its role.
+data Listed { row: Int, entry: Entry, role: Text }
+
+fn expect_adjusted_fit(made: Report, model: Adjusted, fitted: [Listed]) {
+  (text, best) = (made.text, model.setting)
+  expect is_same_direction(declination_minutes(text), best.turn, 0.05)
+  expect (number(words_after(text, "Chain length")[0]) - best.chain).abs()
+    <= 0.0000501 + model.slack()
+
+  squares = fitted.sum(line => model.miss(line.entry).squared())
+  expect is_printed(
+    words_after(text, "RMS residual")[0],
+    (squares / F64(fitted.size)).sqrt(),
+    model.slack(),
+  )
+  expect made.has_poor_fit
+    == (2500.0 * squares > fitted.sum(line => best.run(line.entry).squared()))
+  expect text.lines()[6].starts_with("Warning       poor fit") == made.has_poor_fit
+
+  rows = table_rows(text, "Lines in the fit")
+  expect rows.map(row => row[0]) == fitted.map(line => "{line.row}")
+  for at, line in fitted {
+    expect_corrected(rows[at], line.entry, best, model.slack())
+    expect model.miss(line.entry).is_printed_as(rows[at][7], rows[at][8], model.slack())
+  }
+}
+
+fn expect_checks(text: Str, model: Adjusted, others: [Listed]) {
+  rows = table_rows(text, "Other lines")
+  expect text.contains("Other lines") == not others.is_empty()
+  expect rows.map(row => row[0]) == others.map(line => "{line.row}")
+  for at, line in others {
+    expect_corrected(rows[at], line.entry, model.setting, model.slack())
+    if line.role == "in_loop" {
+      words = rows[at][7].words().list()
+      expect words[0] == "residual"
+        and model.miss(line.entry).is_printed_as(words[2], words[4], model.slack())
+    } else {
+      expect rows[at][7]
+        == if line.role == "unchecked" { "no check" } else { "no route from a monument" }
+    }
+  }
+}
+
+fn expect_adjusted_corners(made: Report, model: Adjusted, entries: [Entry]) {
+  ends = Set.of(entries.flat_map(entry => [entry.from, entry.to])).keys()
+  lost = ends.filter(end => monument(end) is none)
+  rows = table_rows(made.text, "Predicted corners")
+  expect made.text.contains("Predicted corners") == not lost.is_empty()
+  expect made.is_complete == lost.all(corner => model.places.has(corner))
+  expect rows.map(row => corner_named(row[0])) == lost
+  for at, corner in lost {
+    if model.places.get(corner) is some(position) {
+      expect rows[at].size == 3 and position.is_printed_as(rows[at][1], rows[at][2], model.slack())
+    } else {
+      expect rows[at][1..].join(" ") == "unknown unknown"
+    }
+  }
+}
+
+fn expect_adjusted(entries: [Entry]) {
+  if entries.is_empty() { return }  // A file with no lines is refused.
+
+  made = report_of(entries.map(entry => entry.row("Hale,1887-06-14")), :adjusted)
+  expect made.text.lines()[2].words().list() == ["Method", "adjusted"]
+
+  every_walk = walks_in(entries)
+  lines = List.filled_by(entries.size, at => Listed {
+    row: at + 2,
+    entry: entries[at],
+    role: walks.role_of(at, every_walk, monument_names()),
+  })
+
+  is_enough = walks.pairs_joined(every_walk, monument_names()) >= 2
+  model = (if is_enough { adjusted(entries) } else { none }) else {
+    expect not made.is_complete and not made.has_poor_fit
+    expect words_after(made.text, "No fit")[0] == if is_enough { "the" } else { "fewer" }
+    expect table_rows(made.text, "Lines left uncorrected").map(row => row[5] == "yes")
+      == lines.map(line => line.role == "on_traverse")
+    return
+  }
+
+  expect_adjusted_fit(made, model, lines.filter(line => line.role == "on_traverse"))
+  expect_checks(made.text, model, lines.filter(line => line.role != "on_traverse"))
+  expect_adjusted_corners(made, model, entries)
+}
+
+test "an adjusted report has the model's figures, however poor the fit" (drawn: Few<Entry>) {
+  expect_adjusted(drawn.filter(entry => entry.from != entry.to))
+}
+
+test "lines that miss cancelling out by minutes still have an adjusted fit" {
+  expect_adjusted([
+    Entry { from: :b, to: :r, azimuth: 0, links: 1 },
+    Entry { from: :c, to: :a, azimuth: 0, links: 1 },
+    Entry { from: :c, to: :r, azimuth: 0, links: 1 },
+    Entry { from: :a, to: :c, azimuth: 1, links: 1 },
+  ])
+  expect_adjusted([
+    Entry { from: :d, to: :a, azimuth: 2, links: 1 },
+    Entry { from: :r, to: :d, azimuth: 1, links: 2 },
+    Entry { from: :d, to: :c, azimuth: 2, links: 2 },
+    Entry { from: :c, to: :r, azimuth: 4, links: 1 },
+    Entry { from: :a, to: :d, azimuth: 2, links: 1 },
+  ])
+}
+
+test "an adjusted fit near the limit has a warning just when the model calls it poor" (
+  drawn: Few<Sloppy>,
+) {
+  entries = drawn.filter(one => one.entry.from != one.entry.to).map(one => one.recorded())
+  expect_adjusted(entries)
 }

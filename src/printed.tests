@@ -18,8 +18,8 @@ fn cells(line: Str) -> List<Text> {
 }
 
 // Whether the word is the number, to three decimal places.
-pub fn is_printed(word: Str, number: F64) -> Bool {
-  word.to_float() is some(printed) and (printed - number).abs() <= 0.000501
+pub fn is_printed(word: Str, number: F64, slack: F64 = 0.0) -> Bool {
+  word.to_float() is some(printed) and (printed - number).abs() <= 0.000501 + slack
 }
 
 // Returns the declination in minutes of arc, with east positive.
