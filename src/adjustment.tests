@@ -70,3 +70,20 @@ test "traverses that cancel out are refused, whatever else the survey has" {
   ]
   expect adjust(lines[..each(4, 5, 6)]) fails :lines_cancel_out
 }
+
+// Anything less could tip a fit that's on the limit into being poor.
+test "not even rounding depends on the lines' order or direction" {
+  lines = three_ties() + [
+    record_line("P", "Q", "N 81°07' E", 1013),
+    record_line("Q", "C", "N 4°41' W", 590),
+    record_line("Q", "C", "N 4°43' W", 590),
+    record_line("A", "Q", "N 63°11' E", 1077),
+  ]
+  (start, backward) = (each(0..7), each(0..7))
+  var rewritten = lines[start..] + lines[..start].reversed()
+  rewritten[backward] = run_backward(rewritten[backward])
+
+  (first, second) = (adjust(lines), adjust(rewritten))
+  expect first.correction == second.correction and first.quality == second.quality
+  expect first.lost_corners == second.lost_corners
+}

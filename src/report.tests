@@ -27,10 +27,11 @@ fn Leg.row(self, who: Str, from: Str, to: Str) -> Text {
   "{who},{course},{@links / 100},{@links % 100}\n"
 }
 
-fn report_of(lines: [Text], monuments: Str) -> Report {
+fn report_of(lines: [Text], monuments: Str, method: Method = :direct) -> Report {
   Report.of(
     input.read_lines("crew,date,from,to,bearing,chains,links\n{lines.join("")}"),
     input.read_monuments("name,northing,easting\n{monuments}"),
+    method,
   )
 }
 
@@ -104,8 +105,11 @@ test "another crew's or date's lines change nothing in a survey's report" (
   who = "Hale,1887-06-14"
   lines = stray_rows(own, who) + ["{who},a,b,N1E,10,0\n", "{who},c,lost,S1E,10,0\n"]
   other_who = if other is :another_crew { "Ward,1887-06-14" } else { "Hale,1887-06-15" }
-  together = report_of(lines + stray_rows(others, other_who), monuments)
-  expect together.text.split_text("\n\n\n")[0].trim() == report_of(lines, monuments).text.trim()
+  for method in Method.all {
+    together = report_of(lines + stray_rows(others, other_who), monuments, method)
+    alone = report_of(lines, monuments, method)
+    expect together.text.split_text("\n\n\n")[0].trim() == alone.text.trim()
+  }
 }
 
 test "damaged input is reported or refused, and never causes a panic" (at: u16, byte: u8?) {
@@ -116,8 +120,10 @@ test "damaged input is reported or refused, and never causes a panic" (at: u16, 
   index = Int(at) % files.size
   if byte is some(new_byte) { files[index] = new_byte } else { _ = files.remove(index) }
   (lines, monuments) = files.utf8_lossy().cut('|')
-  text = report_of([lines], monuments else "").text catch _ { return }
-  expect not text.contains("NaN") and not text.contains("Infinity")
+  for method in Method.all {
+    text = report_of([lines], monuments else "", method).text catch _ { return }
+    expect not text.contains("NaN") and not text.contains("Infinity")
+  }
 }
 
 // Cells that a reader might take for a comment, a heading, a missing value or the end of the file.
@@ -172,11 +178,77 @@ test "every monument that no line names is listed" {
 }
 
 test "a nonsense fit is never a good one, however small the coordinates" {
-  chains = each(1, 10, 40_000_000)
+  (chains, method) = (each(1, 10, 40_000_000), each(Method.all))
   lines = ["A,B", "B,C"].map(ends => "Hale,1887-06-14,{ends},N0E,{chains},0\n")
   for power in -11..=320 {
     // The record says that B is halfway, but it's nine tenths of the way.
-    made = report_of(lines, "A,0,0\nB,9e{-power},0\nC,10e{-power},0\n")
+    made = report_of(lines, "A,0,0\nB,9e{-power},0\nC,10e{-power},0\n", method)
     expect made.has_poor_fit or not made.is_complete
   }
+}
+
+// `from` chooses one of the corners that the crew has reached so far.
+data Branch { from: u8, leg: Leg }
+
+// Corner 0 is lost, and so is each that a branch reaches. Every line to a monument is from one of
+// those.
+data Network { branches: List<Branch>, ties: [Branch; 3], is_run_twice: Bool }
+
+test "--adjust recovers a crew's compass, chain and corners, with no line between monuments" (
+  crew: Crew,
+  network: Network,
+) {
+  who = "Hale,1887-06-14"
+  var lines = List<Text>(), corners: List<(F64, F64)> = [(5000.0, -2000.0)]
+  for branch in network.branches {
+    from = Int(branch.from) % corners.size
+    lines.push(branch.leg.row(who, "P{from}", "P{corners.size}"))
+    corners.push(crew.walk(corners[from], branch.leg))
+  }
+
+  var monuments = "", places = List<(F64, F64)>()
+  for at, tie in network.ties {
+    from = Int(tie.from) % corners.size
+    place = crew.walk(corners[from], tie.leg)
+
+    // Monuments that differ only by this test's rounding would be one place on the ground.
+    if places.any(other => (other.0 - place.0).hypot(other.1 - place.1) < 1e-7) { return }
+    lines.push(tie.leg.row(who, "P{from}", "M{at}"))
+    monuments += "M{at},{place.0},{place.1}\n"
+    places.push(place)
+  }
+
+  made = report_of(if network.is_run_twice { lines + lines } else { lines }, monuments, :adjusted)
+  expect made.is_complete and not made.has_poor_fit
+  expect words_after(made.text, "Declination").join(" ")
+    == declination_text((F64(crew.declination) / 600.0).to_radians())
+  expect words_after(made.text, "Chain length")[0] == (F64(crew.chain) / 1000.0).to_fixed(4)
+  expect words_after(made.text, "RMS residual")[0] == "0.000"
+  for at, corner in corners {
+    words = words_after(made.text, "P{at} ")
+    expect is_printed(words[0], corner.0) and is_printed(words[1], corner.1)
+  }
+}
+
+// The heading, and then the corners by name.
+fn adjusted_figures(lines: [Text], monuments: [Str]) -> (Text, List<List<Text>>) {
+  text = report_of(lines, monuments.join("\n"), :adjusted).text
+  (text.cut_text("\n\n").0, table_rows(text, "Predicted corners").sorted())
+}
+
+test "with --adjust, neither the rows' order nor a line's direction changes a figure" (
+  drawn: List<(Stray, u8, Bool)>,
+) {
+  who = "Hale,1887-06-14"
+  lines = stray_rows(drawn.map(one => one.0), who)
+  if lines.is_empty() { return }  // A file with no lines is refused.
+
+  rewritten = drawn.sorted_by(one => one.1).map(((stray, _, is_recorded_backward)) => Stray {
+    ..stray,
+    leg: Leg { ..stray.leg, is_recorded_backward },
+  })
+
+  monuments: List<Str> = ["a,0,0", "b,660,10", "c,650,700"]
+  expect adjusted_figures(lines, monuments)
+    == adjusted_figures(stray_rows(rewritten, who), monuments.reversed())
 }
