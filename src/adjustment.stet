@@ -11,7 +11,7 @@ import ./traverse { Role }
 // What became of a line that's on no traverse.
 pub type Check = residual(Vector) | unchecked | unconnected
 
-// Only this module can make one.
+// Only this module can make one, so these claims hold of every adjustment that's reported.
 pub type Adjustment {
   pub readonly tag: Tag,
   // The lines on traverses, in their order, with the offsets between their adjusted ends.
@@ -24,23 +24,45 @@ pub type Adjustment {
   // Every lost corner, in the order that the lines name them. It's none if no route reaches it.
   pub readonly lost_corners: Map<Text, Vector?>,
 }
+  claim every tie in @ties {
+    tie.line.tag.crew == @tag.crew and tie.line.tag.date == @tag.date
+  }
+  claim every line in @other_lines { line.tag.crew == @tag.crew and line.tag.date == @tag.date }
+  claim @checks.size == @other_lines.size
 
 pub fn Adjustment.of(survey: Survey, monuments: Monuments) -> Adjustment {
+  claim if succeeds { traverse.has_two_pairs(survey.lines, monuments) }
+  claim if succeeds { result.tag == survey.tag }
+
+  // Each of the survey's lines is in one list or the other.
+  claim if succeeds {
+    result.ties.size + result.other_lines.size == survey.lines.size
+  }
+
+  claim if succeeds {
+    every line in survey.lines {
+      result.ties.any(tie => tie.line == line) or result.other_lines.has(line)
+    }
+  }
+
+  claim if succeeds {
+    every tie in result.ties { survey.lines.has(tie.line) }
+  }
+
+  claim if succeeds {
+    every name: Text {
+      result.lost_corners.has(name)
+        == (not monuments.positions.has(name)
+          and any line in survey.lines { line.from == name or line.to == name })
+    }
+  }
+
   if not traverse.joins_two_pairs(survey.lines, monuments) { fail Refusal.too_few_lines }
 
-  roles = traverse.roles(survey.lines, monuments)
-  lines = List.filled_by(roles.size, at => (survey.lines[at], roles[at]))
-  on_traverses = lines.filter(((_, role)) => role is :on_traverse).map(((line, _)) => line)
-  others = lines.filter(((_, role)) => role is not :on_traverse)
-
+  (on_traverses, others) = sort_out(survey.lines, traverse.roles(survey.lines, monuments))
   fitted = in_standard_form(on_traverses)
   best = best_correction(fitted, monuments) else fail Refusal.lines_cancel_out
   layout = Layout.of(in_standard_form(survey.lines), monuments, line => best.apply(line))
-
-  var lost_corners = Map<Text, Vector?>()
-  for corner in survey.lines.flat_map(line => line.ends()) {
-    if not monuments.has(corner) { lost_corners[corner] = layout.position(corner) }
-  }
 
   Adjustment {
     tag: survey.tag,
@@ -49,13 +71,28 @@ pub fn Adjustment.of(survey: Survey, monuments: Monuments) -> Adjustment {
     checks: others.map(((line, role)) => layout.check(line, role, best)),
     correction: best,
     quality: best.quality(fitted.map(line => layout.tie(line))),
-    lost_corners,
+    lost_corners: layout.lost_corners(survey.lines, monuments),
   }
+}
+
+// Returns the lines that are on a traverse, and then the others with their roles.
+fn sort_out(lines: [Line], roles: [Role]) -> (List<Line>, List<(Line, Role)>) {
+  claim result.0.size + result.1.size == lines.size
+  claim every line in lines { result.0.has(line) or result.1.any(other => other.0 == line) }
+  claim every line in result.0 { lines.has(line) }
+  claim every other in result.1 { lines.has(other.0) }
+
+  var on_traverses = List<Line>(), others = List<(Line, Role)>()
+  for at, line in lines {
+    if roles[at] is :on_traverse { on_traverses.push(line) } else { others.push((line, roles[at])) }
+  }
+
+  (on_traverses, others)
 }
 
 // An adjusted corner's position has two parts: the one that the monuments would give it if every
 // record offset were zero, and the one that the record would give it if every monument were at
-// zero. The second part is zero at both ends of any traverse, so it drops out of the sums for the
+// zero. The second part is zero at every monument, so it drops out of the sums for the
 // best correction, which can be found from the first alone.
 fn best_correction(lines: [Line], monuments: Monuments) -> Correction? {
   layout = Layout.of(lines, monuments, _ => Vec2.zero())
@@ -99,6 +136,28 @@ fn Layout.of(lines: [Line], monuments: Monuments, offset_of: fn(Line) -> Vector)
   })
 
   Layout { places, shifts: network.settle(node_count, legs) }
+}
+
+fn Layout.lost_corners(self, lines: [Line], monuments: Monuments) -> Map<Text, Vector?> {
+  claim every name: Text {
+    result.has(name)
+      == (not monuments.positions.has(name)
+        and any line in lines { line.from == name or line.to == name })
+  }
+
+  var found = Map<Text, Vector?>()
+  for at, line in lines {
+    invariant every name: Text {
+      found.has(name)
+        == (not monuments.positions.has(name)
+          and any done in lines[..at] { done.from == name or done.to == name })
+    }
+
+    if not monuments.has(line.from) { found[line.from] = @position(line.from) }
+    if not monuments.has(line.to) { found[line.to] = @position(line.to) }
+  }
+
+  found
 }
 
 fn Layout.position(self, corner: Str) -> Vector? {

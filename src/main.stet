@@ -57,6 +57,10 @@ fn main() -> u8 {
       and any input.read_monuments returned found { identical(found, monuments) }
   }
 
+  claim before Report.of(_, _, method) {
+    any cli.read<Options> returned given { given.adjust == (method is :adjusted) }
+  }
+
   options = cli.read<Options>("compass") catch e { return cli.report(e) }
   made = make_report(options) catch e { return stop(2, e.message) }
   io.write_stdout(made.text) catch e { return stop(3, "the report is cut short: {e}") }

@@ -1,5 +1,7 @@
 // Finds how a survey's lines connect its monuments. A traverse runs from one monument to a
 // different one, only through lost corners, and through none twice.
+part proofs/traverse
+
 import graph
 import ./monuments { Monuments }
 import ./survey { Line }
@@ -13,6 +15,8 @@ pub type Role =
 
 // Returns each line's role, in their order.
 pub fn roles(lines: [Line], monuments: Monuments) -> List<Role> {
+  claim result.size == lines.size
+
   // The graph has a node for the middle of each line, then a source that leads to every monument,
   // and then a node for each corner.
   source = lines.size
@@ -39,16 +43,66 @@ pub fn roles(lines: [Line], monuments: Monuments) -> List<Role> {
   })
 }
 
+// Corners in the order that they're walked.
+pub spec data Walk { corners: List<Text> }
+
+spec fn are_neighbors(a: Text, b: Text, lines: [Line]) -> Bool {
+  any line in lines {
+    (line.from == a and line.to == b) or (line.from == b and line.to == a)
+  }
+}
+
+// The walk follows the lines, and comes to no corner twice.
+spec fn is_path(walk: Walk, lines: [Line]) -> Bool {
+  walk.corners.size > 0
+    and (every i in 0..walk.corners.size {
+      every j in 0..i { walk.corners[i] != walk.corners[j] }
+    })
+    and every at in 1..walk.corners.size {
+      are_neighbors(walk.corners[at - 1], walk.corners[at], lines)
+    }
+}
+
+spec fn is_traverse(walk: Walk, from: Text, to: Text, lines: [Line], monuments: Monuments) -> Bool {
+  is_path(walk, lines)
+    and from != to
+    and walk.corners[0] == from
+    and walk.corners[walk.corners.size - 1] == to
+    and every at, corner in walk.corners {
+      monuments.positions.has(corner) == (at == 0 or at == walk.corners.size - 1)
+    }
+}
+
+spec fn has_traverse(from: Text, to: Text, lines: [Line], monuments: Monuments) -> Bool {
+  any walk: Walk { is_traverse(walk, from, to, lines, monuments) }
+}
+
+pub spec fn has_two_pairs(lines: [Line], monuments: Monuments) -> Bool {
+  any a: (Text, Text) {
+    any b: (Text, Text) {
+      has_traverse(a.0, a.1, lines, monuments)
+        and has_traverse(b.0, b.1, lines, monuments)
+        and not (a.0 == b.0 and a.1 == b.1)
+        and not (a.0 == b.1 and a.1 == b.0)
+    }
+  }
+}
+
 // Whether the lines are enough for a fit, which takes traverses that join two different pairs of
 // monuments.
 pub fn joins_two_pairs(lines: [Line], monuments: Monuments) -> Bool {
+  claim if result { has_two_pairs(lines, monuments) }
+
   // A line whose ends were reached from different monuments completes a traverse between those.
   // That doesn't find every pair, but it finds one for each monument that has a traverse.
   reached = origins(lines, monuments)
   var first: (Text, Text)? = none
   for line in lines {
+    invariant if first is some(pair) { has_traverse(pair.0, pair.1, lines, monuments) }
+
     (some(a), some(b)) = (reached.get(line.from), reached.get(line.to)) else continue
     if a == b { continue }
+    proof routes_meet(line.from, line.to, reached, lines, monuments)
     if first is none { first = (a, b) }
     if first != (a, b) and first != (b, a) { return true }
   }
@@ -59,8 +113,14 @@ pub fn joins_two_pairs(lines: [Line], monuments: Monuments) -> Bool {
 // Returns each corner that has a route from a monument, with the monument that reaches it in the
 // fewest lines. A monument that the lines name is its own origin.
 pub fn origins(lines: [Line], monuments: Monuments) -> Map<Text, Text> {
+  claim all_have_routes(result, lines, monuments)
+
   var neighbors = Map<Text, List<Text>>()
   for line in lines {
+    invariant every a, around in neighbors {
+      every b in around { are_neighbors(a, b, lines) and neighbors.has(b) }
+    }
+
     neighbors.get_or_insert(line.from, []).push(line.to)
     neighbors.get_or_insert(line.to, []).push(line.from)
   }
@@ -68,12 +128,27 @@ pub fn origins(lines: [Line], monuments: Monuments) -> Map<Text, Text> {
   var queue = neighbors.keys().filter(corner => monuments.has(corner))
   var reached = Map<Text, Text>.of(queue, monument => (monument, monument))
   var done = 0
+  proof monuments_have_routes(reached, lines, monuments)
   while done < queue.size {
+    invariant all_have_routes(reached, lines, monuments)
+    invariant every name in queue { reached.has(name) }
+    invariant every name, _ in neighbors {
+      if monuments.positions.has(name) { reached.has(name) }
+    }
+
     corner = queue[done]
     done += 1
     for next in neighbors[corner] {
+      invariant all_have_routes(reached, lines, monuments) and reached.has(corner)
+      invariant every name in queue { reached.has(name) }
+      invariant every name, _ in neighbors {
+        if monuments.positions.has(name) { reached.has(name) }
+      }
+
       if reached.has(next) { continue }
+      spec before = reached
       reached[next] = reached[corner]
+      proof routes_go_on(before, reached, corner, next, lines, monuments)
       queue.push(next)
     }
   }
