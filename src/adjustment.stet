@@ -31,7 +31,7 @@ pub type Adjustment {
   claim @checks.size == @other_lines.size
 
 pub fn Adjustment.of(survey: Survey, monuments: Monuments) -> Adjustment {
-  claim if succeeds { traverse.has_two_pairs(survey.lines, monuments) }
+  claim (fails :too_few_lines) == not traverse.has_two_pairs(survey.lines, monuments)
   claim if succeeds { result.tag == survey.tag }
 
   // Each of the survey's lines is in one list or the other.

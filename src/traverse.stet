@@ -91,14 +91,15 @@ pub spec fn has_two_pairs(lines: [Line], monuments: Monuments) -> Bool {
 // Whether the lines are enough for a fit, which takes traverses that join two different pairs of
 // monuments.
 pub fn joins_two_pairs(lines: [Line], monuments: Monuments) -> Bool {
-  claim if result { has_two_pairs(lines, monuments) }
+  claim result == has_two_pairs(lines, monuments)
 
   // A line whose ends were reached from different monuments completes a traverse between those.
   // That doesn't find every pair, but it finds one for each monument that has a traverse.
   reached = origins(lines, monuments)
   var first: (Text, Text)? = none
-  for line in lines {
+  for at, line in lines {
     invariant if first is some(pair) { has_traverse(pair.0, pair.1, lines, monuments) }
+    invariant every done in lines[..at] { only_crosses(done, first, reached) }
 
     (some(a), some(b)) = (reached.get(line.from), reached.get(line.to)) else continue
     if a == b { continue }
@@ -107,6 +108,7 @@ pub fn joins_two_pairs(lines: [Line], monuments: Monuments) -> Bool {
     if first != (a, b) and first != (b, a) { return true }
   }
 
+  proof one_border_gives_one_pair(first, reached, lines, monuments)
   false
 }
 
@@ -114,9 +116,11 @@ pub fn joins_two_pairs(lines: [Line], monuments: Monuments) -> Bool {
 // fewest lines. A monument that the lines name is its own origin.
 pub fn origins(lines: [Line], monuments: Monuments) -> Map<Text, Text> {
   claim all_have_routes(result, lines, monuments)
+  claim reaches_all(result, lines, monuments)
 
   var neighbors = Map<Text, List<Text>>()
-  for line in lines {
+  for at, line in lines {
+    invariant every done in lines[..at] { is_listed(done, neighbors) }
     invariant every a, around in neighbors {
       every b in around { are_neighbors(a, b, lines) and neighbors.has(b) }
     }
@@ -130,20 +134,15 @@ pub fn origins(lines: [Line], monuments: Monuments) -> Map<Text, Text> {
   var done = 0
   proof monuments_have_routes(reached, lines, monuments)
   while done < queue.size {
+    invariant is_searching(queue, done, reached, neighbors, monuments)
     invariant all_have_routes(reached, lines, monuments)
-    invariant every name in queue { reached.has(name) }
-    invariant every name, _ in neighbors {
-      if monuments.positions.has(name) { reached.has(name) }
-    }
 
     corner = queue[done]
-    done += 1
-    for next in neighbors[corner] {
-      invariant all_have_routes(reached, lines, monuments) and reached.has(corner)
-      invariant every name in queue { reached.has(name) }
-      invariant every name, _ in neighbors {
-        if monuments.positions.has(name) { reached.has(name) }
-      }
+    for at, next in neighbors[corner] {
+      invariant is_searching(queue, done, reached, neighbors, monuments)
+      invariant all_have_routes(reached, lines, monuments)
+      invariant done < queue.size and queue[done] == corner
+      invariant every name in neighbors[corner][..at] { reached.has(name) }
 
       if reached.has(next) { continue }
       spec before = reached
@@ -151,6 +150,8 @@ pub fn origins(lines: [Line], monuments: Monuments) -> Map<Text, Text> {
       proof routes_go_on(before, reached, corner, next, lines, monuments)
       queue.push(next)
     }
+
+    done += 1
   }
 
   reached

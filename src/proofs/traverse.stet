@@ -94,3 +94,103 @@ proof fn routes_meet(a: Text, b: Text, reached: Origins, lines: [Line], monument
     }
   }
 }
+
+type Neighbors = Map<Text, List<Text>>
+
+spec fn is_listed(line: Line, neighbors: Neighbors) -> Bool {
+  neighbors.has(line.from)
+    and neighbors.has(line.to)
+    and neighbors[line.from].has(line.to)
+    and neighbors[line.to].has(line.from)
+}
+
+// The queue has the corners that are reached, which include the monuments, and the neighbors of the
+// first `done` of them.
+spec fn is_searching(
+  queue: [Text],
+  done: Int,
+  reached: Origins,
+  neighbors: Neighbors,
+  monuments: Monuments,
+) -> Bool {
+  0 <= done <= queue.size
+    and (every name: Text { queue.has(name) == reached.has(name) })
+    and (every name, _ in neighbors {
+      if monuments.positions.has(name) { reached.has(name) }
+    })
+    and every at in 0..done {
+      neighbors.has(queue[at]) and every name in neighbors[queue[at]] { reached.has(name) }
+    }
+}
+
+spec fn reaches_all(reached: Origins, lines: [Line], monuments: Monuments) -> Bool {
+  every line in lines {
+    reached.has(line.from) == reached.has(line.to)
+      and if monuments.positions.has(line.from) or monuments.positions.has(line.to) {
+        reached.has(line.from)
+      }
+  }
+}
+
+// If the line's ends have different origins, they're that pair of monuments.
+spec fn only_crosses(line: Line, pair: (Text, Text)?, reached: Origins) -> Bool {
+  if reached.get(line.from) is some(a) and reached.get(line.to) is some(b) {
+    is_same_or_pair(a, b, pair)
+  } else {
+    true
+  }
+}
+
+proof fn one_border_gives_one_pair(
+  pair: (Text, Text)?,
+  reached: Origins,
+  lines: [Line],
+  monuments: Monuments,
+) {
+  require all_have_routes(reached, lines, monuments), reaches_all(reached, lines, monuments)
+  require every line in lines { only_crosses(line, pair, reached) }
+  claim not has_two_pairs(lines, monuments)
+
+  prove every ends: (Text, Text) {
+    if has_traverse(ends.0, ends.1, lines, monuments) { is_same_or_pair(ends.0, ends.1, pair) }
+  } by {
+    prove every walk: Walk {
+      if is_traverse(walk, ends.0, ends.1, lines, monuments) {
+        is_same_or_pair(ends.0, ends.1, pair)
+      }
+    } by {
+      last = walk.corners.size - 1
+      prove are_neighbors(walk.corners[0], walk.corners[1], lines)
+      prove reached.has(ends.0) and has_route(ends.0, reached, lines, monuments)
+      prove reached[ends.0] == ends.0
+      origins_along(walk, last, pair, reached, lines, monuments)
+      prove has_route(ends.1, reached, lines, monuments)
+      prove reached[ends.1] == ends.1
+    }
+  }
+}
+
+// Along a path, the origin can only change between the monuments of the pair.
+proof fn origins_along(
+  walk: Walk,
+  at: Int,
+  pair: (Text, Text)?,
+  reached: Origins,
+  lines: [Line],
+  monuments: Monuments,
+) {
+  require is_path(walk, lines), 0 <= at < walk.corners.size, reached.has(walk.corners[0])
+  require reaches_all(reached, lines, monuments)
+  require every line in lines { only_crosses(line, pair, reached) }
+  claim reached.has(walk.corners[at])
+    and is_same_or_pair(reached[walk.corners[0]], reached[walk.corners[at]], pair)
+
+  if at > 0 {
+    origins_along(walk, at - 1, pair, reached, lines, monuments)
+    prove are_neighbors(walk.corners[at - 1], walk.corners[at], lines)
+  }
+}
+
+spec fn is_same_or_pair(a: Text, b: Text, pair: (Text, Text)?) -> Bool {
+  a == b or (pair is some((x, y)) and ((x == a and y == b) or (x == b and y == a)))
+}
