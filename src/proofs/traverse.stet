@@ -60,16 +60,6 @@ proof fn routes_go_on(
   } by {
     prove is_route(Walk { corners: walk.corners + [next] }, next, after, lines, monuments)
   }
-
-  prove every end: Text {
-    if has_route(end, before, lines, monuments) { has_route(end, after, lines, monuments) }
-  } by {
-    prove every walk: Walk {
-      if is_route(walk, end, before, lines, monuments) {
-        is_route(walk, end, after, lines, monuments)
-      }
-    }
-  }
 }
 
 // Routes from different monuments have no corner in common, so a line between them makes a
@@ -160,12 +150,7 @@ proof fn one_border_gives_one_pair(
       }
     } by {
       last = walk.corners.size - 1
-      prove are_neighbors(walk.corners[0], walk.corners[1], lines)
-      prove reached.has(ends.0) and has_route(ends.0, reached, lines, monuments)
-      prove reached[ends.0] == ends.0
       origins_along(walk, last, pair, reached, lines, monuments)
-      prove has_route(ends.1, reached, lines, monuments)
-      prove reached[ends.1] == ends.1
     }
   }
 }
@@ -185,10 +170,7 @@ proof fn origins_along(
   claim reached.has(walk.corners[at])
     and is_same_or_pair(reached[walk.corners[0]], reached[walk.corners[at]], pair)
 
-  if at > 0 {
-    origins_along(walk, at - 1, pair, reached, lines, monuments)
-    prove are_neighbors(walk.corners[at - 1], walk.corners[at], lines)
-  }
+  if at > 0 { origins_along(walk, at - 1, pair, reached, lines, monuments) }
 }
 
 spec fn is_same_or_pair(a: Text, b: Text, pair: (Text, Text)?) -> Bool {
