@@ -38,8 +38,8 @@ There are none.
   nothing is adjusted or proportioned.
 - With `--adjust`, traverses that join different pairs of monuments may share lines, as when three
   monuments are each tied to one lost corner. Any number of routes between one pair counts once.
-- With `--adjust`, a loop that leaves a monument and comes back to it isn't a traverse. A line that's
-  entered twice makes a closed loop with itself, so on a dead end both rows show a residual.
+- With `--adjust`, a loop that leaves a monument and comes back to it isn't a traverse. A line
+  that's entered twice makes a closed loop with itself, so on a dead end both rows show a residual.
 - With `--adjust`, a survey with no fit has "Joins monuments" as `yes` for each line on a traverse.
 - A survey date is one day, as in 1887-06-14. Lines that were run over several days are fitted
   together only if they're all given one date.

@@ -2,7 +2,8 @@
 
 Works out how an old survey crew measured. For each crew and survey date, it fits a compass
 declination and a chain length to the record lines that join recovered monuments. Then it rotates
-and scales that survey's other lines to predict where its lost corners lie.
+and scales that survey's other lines to predict where its lost corners lie. With `--adjust`, it
+also uses traverses through lost corners, and solves each survey as a whole.
 
 ## Running it
 
@@ -52,8 +53,8 @@ The report has a part like this for each crew and date:
   coordinates, so on a map grid it includes the grid's convergence.
 - **Chain length** and all other lengths, apart from links, are in your coordinates' unit. A true
   chain is 66 feet, or 20.1168 meters.
-- A **residual** or a **misclosure** is where a line's end is, less where the corrected line puts it.
-  Read these before you trust a prediction.
+- A **residual** or a **misclosure** is where a line's end is, less where the corrected line puts
+  it. Read these before you trust a prediction.
 - A fit is **poor** if its RMS residual is more than one fiftieth of the root mean square of the
   corrected lengths of the lines in that fit. It's still reported in full, but its RMS residual is
   followed by the line `Warning       poor fit, so check the lines and monuments`.
@@ -61,6 +62,50 @@ The report has a part like this for each crew and date:
 
 It exits with 0 if all went well, 1 if a survey has a poor fit or no fit, or a corner has no
 position (the rest is still reported), 2 for bad input, and 3 if the report couldn't be written.
+
+## Adjusting a whole survey
+
+    tmp/main --adjust example/lines.csv example/monuments.csv
+
+Use this when the monuments that you found aren't neighbors, or to have misclosures shared out. Each
+survey is still one crew and one date, and the monuments stay where you measured them.
+
+- A **traverse** is one or more lines, end to end and in either direction, from a monument to a
+  different one. It passes only through lost corners, and through none twice. Every line that's on a
+  traverse is in the fit.
+- A fit needs **two traverses that join different pairs of monuments.** They may share lines.
+- The declination, the chain length and the lost corners are **found together.** Each line's
+  residual is measured in the crew's links, squared, and divided by its record links, and the answer
+  makes the sum of those least. So a lone traverse shares out its misclosure by record length, as
+  the compass rule does. A loop that's on no traverse is closed the same way, but doesn't change the
+  fit.
+- The **RMS residual** and the warning are as above, over the lines in the fit, unweighted and in
+  your coordinates' unit. So are the exit codes.
+
+**Adjusting spreads a blunder over the lines near it.** One wrong bearing or distance shows as
+smaller residuals on many lines, moves the corners around it, and may raise no warning. The line
+with the largest residual needn't be the wrong one.
+
+    Crew          Hale
+    Survey date   1887-06-14
+    Method        adjusted
+    Declination   7°30.0' E
+    Chain length  66.1116
+    RMS residual  0.556
+
+    Lines in the fit
+    Row  From   To     Record      Links  Corrected     Length  Resid N  Resid E
+      2  Stone  Oak    N 42°15' E   2000  N 49°45' E  1322.231    0.430    0.185
+      3  Oak    Pipe   S 47°45' E   1234  S 40°15' E   815.817   -0.025    0.448
+      4  Pipe   Post   S 42°15' W   2003  S 49°45' W  1324.214    0.543    0.545
+      5  Post   Stone  N 47°45' W   1234  N 40°15' W   815.817    0.334    0.336
+
+    Predicted corners
+    Corner  Northing   Easting
+    Post    4377.011  2526.786
+
+Any line that's on no traverse is under "Other lines". Its result is its `residual` if it's part of
+a closed loop, `no check` if it's the only way to a corner, or `no route from a monument`.
 
 ## Limits
 
@@ -73,20 +118,28 @@ position (the rest is still reported), 2 for bad input, and 3 if the report coul
   for a lost corner, and the crew `hale` isn't `Hale`.
 - **List each stone only once.** Monuments at different coordinates are different monuments, however
   close. So a stone with two names can let one line pass for two independent ones.
-- **Row order settles a tie between routes.** If two routes to a corner are equally short, as they
-  are to a quarter corner, sorting the file can move the corner by the whole misclosure.
+- **Without `--adjust`, row order settles a tie between routes.** If two routes to a corner are
+  equally short, as they are to a quarter corner, sorting the file can move the corner by the whole
+  misclosure.
+- **`--adjust` is quick when lines join nearby corners.** A grid of 20,000 lines takes under a
+  second, and one of 200,000 about half a minute. 20,000 lines that join corners at random, as no
+  plat does, take minutes.
 
 ## What's proved, and what's tested
 
 Proved, for every input:
 
-- **No mixing.** A fit is computed from just one crew's lines of one date, namely all of those that
-  join two recovered monuments. Each is set against the offset from its own first monument to its
-  second. The lines that it keeps for prediction are the rest of that same survey. Crews are told
-  apart by name. That a ditto is refused as a name is only tested.
-- **Two independent lines.** Every fit has two lines that join different pairs of monuments, and a
-  survey is refused for too few lines only when it has no such two. No two monuments have the same
-  coordinates, so those lines also join different places.
+- **No mixing.** A fit is computed from just one crew's lines of one date. Without `--adjust`, those
+  are all that join two recovered monuments, and each is set against the offset from its own first
+  monument to its second. The lines that it keeps for prediction are the rest of that same survey.
+  With `--adjust`, each of the survey's lines is either in the fit or among the other lines, and no
+  other survey's is. Which of the two it's in is only tested. Crews are told apart by name. That a
+  ditto is refused as a name is only tested.
+- **Two independent lines.** Without `--adjust`, every fit has two lines that join different pairs
+  of monuments, and a survey is refused for too few lines only when it has no such two. No two
+  monuments have the same coordinates, so those lines also join different places.
+- **Two traverses.** With `--adjust`, a survey has a fit only if its own lines make traverses that
+  join two different pairs of monuments, and it's refused for too few lines only when they don't.
 - **Bearings.** A text is either refused, or read as the azimuth, from 0 to 21,599 minutes, that its
   first and last letters and its degrees and minutes give. No other number in it is passed over.
   Writing that back gives the normalized text, and a normalized text is always accepted. Which other
@@ -110,10 +163,13 @@ memory, except in converting a distance.
 Only tested:
 
 - The least-squares arithmetic and the predicted coordinates, on made-up crews whose true compass,
-  chain and corners are known.
+  chain and corners are known, with `--adjust` and without.
 - Every figure in the report, and the choice of routes, against a plain model (src/model.tests), on
-  generated surveys whose lines disagree.
+  generated surveys whose lines disagree. With `--adjust`, that includes which lines are on a
+  traverse or in a loop, against a list of every walk.
+- That with `--adjust`, neither the rows' order nor a line's direction changes a fit or a corner.
 - That just the poor fits have a warning, that they're still reported in full, and that lines which
   cancel out are refused.
 - That valid files are accepted, the messages for invalid ones, and the report's layout and order.
 - That damaged files and extreme numbers cause no panic, and a file of 220,000 lines (test/run.sh).
+- That `--adjust` solves grids and traverses of 20,000 lines in under ten seconds (test/adjust.sh).

@@ -1,10 +1,10 @@
 #!/bin/sh
-# Runs the built program with --adjust, on surveys of 20,000 lines and on the extremes of each number.
+# Runs the built program with --adjust, on surveys of 20,000 lines and on extreme numbers.
 set -eu
 
-# Reads "FROM TO DIRECTION" for each line of one chain, as run by a crew whose needle was 10° east and
-# whose chain was 66.5. A corner is named NORTH_EAST, for how many chains it is from the origin. Those
-# that match the pattern are monuments, and every other has to be found in its true place.
+# Reads "FROM TO DIRECTION" for each line of one chain, as run by a crew whose needle was 10° east
+# and whose chain was 66.5. A corner is named NORTH_EAST, for how many chains it is from the origin.
+# Those that match the pattern are monuments, and every other has to be found in its true place.
 expect_recovered() {
   awk -v found="$1" '
     BEGIN {
