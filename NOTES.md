@@ -2,7 +2,10 @@
 
 ## Open questions about the spec
 
-There are none.
+- Do coordinates that differ only past about the 16th significant digit have to be two monuments?
+  Coordinates are read as 64-bit floats, so 5854.76 and 5854.7600000000002 are one number, and two
+  such rows are one monument. No figure could tell them apart, and as two monuments they'd let one
+  line pass for two independent ones.
 
 ## Rules that must always hold
 
@@ -25,9 +28,16 @@ There are none.
 9. No report has two corners whose names differ only in the case of A to Z.
 10. With `--adjust`, neither the order of the rows nor the end from which a line is written changes
     a fit or moves a corner, beyond rounding in the last printed digit.
+11. The report shows each line under the names that I gave it.
+12. Files that list each monument under one name give the same report and exit code as they did
+    before a monument could have several.
 
 ## Other rules
 
+- Rows with the same coordinates are one monument, under several names. That holds wherever these
+  notes count monuments, so a second name never makes a second independent line, or a traverse of a
+  loop. Which of the names a line uses changes no figure, beyond rounding in the last printed digit,
+  and doesn't settle a tie between routes.
 - Two lines are independent if they join different pairs of monuments. A line that was recorded
   twice, or run back the other way, counts once. Parallel lines do count, such as the two halves of
   a section line.
@@ -59,20 +69,23 @@ There are none.
   have two digits, and degrees aren't padded.
 - A bearing with seconds or a fraction is refused, and so is a fraction of a chain or a link.
 - Links may be 100 or more. A line is from 1 to 4,294,967,295 links long, between two different
-  corners.
-- A coordinate is from -1e12 to 1e12. Two monuments can't share a name or a position.
+  corners. One from a monument's name to another of its names is refused, with both names.
+- A coordinate is from -1e12 to 1e12, and -0 is 0. A name can't be listed twice, or in two cases,
+  even at the same coordinates.
 - Names of crews and corners have to match exactly, apart from spaces around them. Two corners'
   names that differ only in the case of A to Z are refused, in either file or one in each, and in
   one survey or two. The message gives both, and the row of the later one, where the monuments count
   as coming first. Crews' names that differ in case are different crews.
-- The report lists monuments that no line names, which shows up many other misspellings.
+- The report lists monuments that no line names, which shows up many other misspellings. It goes
+  name by name, so an unused name is listed even if another name for that monument is used.
 - A column that's read can't be in the header twice. Other columns can.
 - A ditto is never filled in from the row above. A name that's just quote marks, `ditto` or `do.` is
   refused.
 - A cell with a line break (LF or CR) is refused, in any column and in the header, even if it's a
   real note. The message gives the row on which that cell's row starts, unless the row is refused
   for something else, such as text after a closing quote.
-- The first mistake in a file, or a file with no record lines, stops the run with no report. The
-  case of the lines' corners is checked last, once both files have been read.
+- The first mistake in a file, or a file with no record lines, stops the run with no report. Once
+  both files have been read, the lines are checked for one that joins two names of one monument, and
+  last for the case of their corners.
 - Surveys are reported by date, and then by crew. Corrected bearings are rounded to the minute only
   for printing.
