@@ -41,15 +41,8 @@ spec fn is_measured(tie: Tie, monuments: Monuments) -> Bool {
 }
 
 spec fn cover_same_ground(a: Line, b: Line, monuments: Monuments) -> Bool {
-  (is_one_place(a.from, b.from, monuments) and is_one_place(a.to, b.to, monuments))
-    or (is_one_place(a.from, b.to, monuments) and is_one_place(a.to, b.from, monuments))
-}
-
-spec fn is_one_place(a: Str, b: Str, monuments: Monuments) -> Bool {
-  monuments.positions.get(a) is some(at_a)
-    and monuments.positions.get(b) is some(at_b)
-    and at_a.x == at_b.x
-    and at_a.y == at_b.y
+  (monuments.is_one_place(a.from, b.from) and monuments.is_one_place(a.to, b.to))
+    or (monuments.is_one_place(a.from, b.to) and monuments.is_one_place(a.to, b.from))
 }
 
 pub fn Fit.of(survey: Survey, monuments: Monuments) -> Fit {

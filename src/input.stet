@@ -66,9 +66,13 @@ pub fn read_monuments(text: Str) -> Monuments {
     found.add(name, northing, easting) catch conflict {
       fail sheet.mistake(match conflict {
         :same_name => "monument {name} is listed twice"
-        :same_position_as(other) => "monuments {other} and {name} have the same coordinates"
         :differs_only_in_case_from(other) => differ_in_case(other, name)
       })
+    }
+
+    first = found.first_name(name)
+    if first != name {
+      fail sheet.mistake("monuments {first} and {name} have the same coordinates")
     }
   }
 

@@ -1,4 +1,5 @@
-// The recovered monuments, and their modern coordinates.
+// The recovered monuments, and their modern coordinates. Names that have the same coordinates are
+// one monument's.
 import vectors { vec2 }
 import ./correction { Vector }
 
@@ -8,14 +9,9 @@ pub type Coordinate = F64 where -1e12 <= it <= 1e12
 pub type Monuments {
   pub readonly positions: Map<Text, Vector> = Map(),
   pub readonly names_by_lower_case: Map<Text, Text> = Map(),
-  names_by_position: Map<(u64, u64), Text> = Map(),
+  first_names_by_position: Map<(u64, u64), Text> = Map(),
 }
   claim every _, at in @positions { is_in_range(at) }
-
-  // No two monuments share a position. As floats are compared, 0 and -0 are the same.
-  claim every a, at_a in @positions {
-    every b, at_b in @positions { a == b or at_a.x != at_b.x or at_a.y != at_b.y }
-  }
 
   // The other maps are indexes of the first.
   claim every name, _ in @positions { @names_by_lower_case.get(name.lower_ascii()) == name }
@@ -23,20 +19,17 @@ pub type Monuments {
     @positions.has(name) and name.lower_ascii() == key
   }
 
-  claim every name, at in @positions { @names_by_position.get(position_key(at)) == name }
-  claim every key, name in @names_by_position {
+  claim every _, at in @positions { @first_names_by_position.has(position_key(at)) }
+  claim every key, name in @first_names_by_position {
     @positions.get(name) is some(at) and position_key(at) == key
   }
 
-pub type Conflict = same_name | same_position_as(Text) | differs_only_in_case_from(Text)
+pub type Conflict = same_name | differs_only_in_case_from(Text)
 
 pub fn Monuments.new() -> Monuments { Monuments {} }
 
-// A monument can't have two names, or one line to it could pass for two independent ones.
 pub fn Monuments.add(edit self, name: Str, northing: Coordinate, easting: Coordinate) {
-  claim succeeds == every other, at in old @positions {
-    other.lower_ascii() != name.lower_ascii() and (at.x != northing or at.y != easting)
-  }
+  claim succeeds == every other, _ in old @positions { other.lower_ascii() != name.lower_ascii() }
 
   claim if succeeds {
     @positions.get(name) is some(at) and at.x == northing and at.y == easting
@@ -51,26 +44,44 @@ pub fn Monuments.add(edit self, name: Str, northing: Coordinate, easting: Coordi
 
   if @has(name) { fail Conflict.same_name }
 
-  position = vec2(northing, easting)
-  key = position_key(position)
-  if @names_by_position.get(key) is some(other) {
-    proof keys_match_positions(@positions[other], position)
-    fail Conflict.same_position_as(other)
-  }
-
-  prove every _, at in @positions { at.x != northing or at.y != easting } by {
-    prove position_key(at) != key
-    keys_match_positions(at, position)
-  }
-
   lower_case = name.lower_ascii()
   if @names_by_lower_case.get(lower_case) is some(other) {
     fail Conflict.differs_only_in_case_from(other)
   }
 
+  position = vec2(northing, easting)
+  key = position_key(position)
+  if not @first_names_by_position.has(key) { @first_names_by_position[key] = name }
   @names_by_lower_case[lower_case] = name
-  @names_by_position[key] = name
   @positions[name] = position
+}
+
+// Returns the name that a monument was first listed under, or a lost corner's own. This is for
+// telling corners apart, and not for showing.
+pub fn Monuments.first_name(self, corner: Str) -> Text {
+  claim @positions.has(result) == @positions.has(corner)
+  claim @positions.has(corner) or result == corner
+
+  position = @positions.get(corner) else return corner
+  @first_names_by_position[position_key(position)]
+}
+
+pub fn Monuments.is_same_corner(self, a: Str, b: Str) -> Bool {
+  claim result == (a == b or @is_one_place(a, b))
+
+  proof if @positions.has(a) and @positions.has(b) {
+    keys_match_positions(@positions[a], @positions[b])
+  }
+
+  @first_name(a) == @first_name(b)
+}
+
+// Both are monuments, with equal coordinates. As floats are compared, 0 and -0 are the same.
+pub spec fn Monuments.is_one_place(self, a: Str, b: Str) -> Bool {
+  @positions.get(a) is some(at_a)
+    and @positions.get(b) is some(at_b)
+    and at_a.x == at_b.x
+    and at_a.y == at_b.y
 }
 
 // Adding zero turns -0 into 0, so that equal coordinates have equal bits.
@@ -85,19 +96,30 @@ spec fn is_in_range(at: Vector) -> Bool { -1e12 <= at.x <= 1e12 and -1e12 <= at.
 
 pub fn Monuments.has(self, name: Str) -> Bool { @positions.has(name) }
 
-test "a monument has one name and one position" {
+test "a name is listed once, in one case, whatever its position" {
   var monuments = Monuments.new()
   monuments.add("A", 0.0, 5.0)
   monuments.add("B", 5.0, 0.0)
-  expect monuments.add("A", 1.0, 1.0) fails :same_name
-  expect monuments.add("a", 1.0, 1.0) fails :differs_only_in_case_from("A")
-  expect monuments.add("C", each(0.0, -0.0), 5.0) fails :same_position_as("A")
+  (northing, easting) = each((1.0, 1.0), (0.0, 5.0), (5.0, 0.0))
+  expect monuments.add("A", northing, easting) fails :same_name
+  expect monuments.add("a", northing, easting) fails :differs_only_in_case_from("A")
   expect monuments.positions.keys() == ["A", "B"]
+}
+
+test "names at one position are one monument's" {
+  var monuments = Monuments.new()
+  monuments.add("C", 0.0, 5.0)
+  monuments.add("B", 5.0, 0.0)
+  monuments.add("A", each(0.0, -0.0), 5.0)
+  monuments.add("D", 0.0, 5.0)
+  expect monuments.positions.keys() == ["C", "B", "A", "D"]
+  expect ["A", "B", "C", "D", "Lost"].map(name => monuments.first_name(name)).join(" ")
+    == "C B C C Lost"
 }
 
 test "monuments are different, however close" {
   var monuments = Monuments.new()
   monuments.add("A", 5000.0, 2000.0)
   monuments.add("B", 5000.0, each(2000.01, 2000.000000001))
-  expect monuments.positions.keys() == ["A", "B"]
+  expect monuments.positions.keys() == ["A", "B"] and not monuments.is_same_corner("A", "B")
 }
