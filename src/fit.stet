@@ -16,13 +16,14 @@ pub type Fit {
   }
   claim every line in @other_lines { line.tag.crew == @tag.crew and line.tag.date == @tag.date }
   claim any a in @ties {
-    any b in @ties { are_independent(a.line, b.line) }
+    any b in @ties { differ_in_names(a.line, b.line) }
   }
 
 pub type Refusal = too_few_lines | lines_cancel_out
 
-// One of the lines has an end that the other doesn't.
-spec fn are_independent(a: Line, b: Line) -> Bool {
+// One of the lines has an end that the other doesn't. That's all that can be said without the
+// monuments, so `Fit.of` claims the rest.
+spec fn differ_in_names(a: Line, b: Line) -> Bool {
   not (has_end(a, b.from) and has_end(a, b.to) and has_end(b, a.from) and has_end(b, a.to))
 }
 
@@ -48,7 +49,7 @@ spec fn cover_same_ground(a: Line, b: Line, monuments: Monuments) -> Bool {
 pub fn Fit.of(survey: Survey, monuments: Monuments) -> Fit {
   spec joining = survey.lines.filter(line => joins(line, monuments))
   claim (fails :too_few_lines) == not any a in joining {
-    any b in joining { are_independent(a, b) }
+    any b in joining { not cover_same_ground(a, b, monuments) }
   }
 
   claim if succeeds { result.tag == survey.tag }
@@ -62,7 +63,7 @@ pub fn Fit.of(survey: Survey, monuments: Monuments) -> Fit {
   }
 
   tied = survey.lines.filter(line => is_tied(line, monuments))
-  if not has_two_independent(tied) { fail Refusal.too_few_lines }
+  if not has_two_independent(tied, monuments) { fail Refusal.too_few_lines }
 
   ties = tied.map(line => Tie {
     line,
@@ -89,15 +90,17 @@ pub fn is_tied(line: Line, monuments: Monuments) -> Bool {
   monuments.has(line.from) and monuments.has(line.to)
 }
 
-fn has_two_independent(lines: [Line]) -> Bool {
+fn has_two_independent(lines: [Line], monuments: Monuments) -> Bool {
+  proved require every line in lines { joins(line, monuments) }
   claim result == any a in lines {
-    any b in lines { are_independent(a, b) }
+    any b in lines { not cover_same_ground(a, b, monuments) }
   }
 
   first = lines.first() else return false
-  lines.any(line => not has_same_ends(first, line))
+  lines.any(line => not has_same_ends(first, line, monuments))
 }
 
-fn has_same_ends(a: Line, b: Line) -> Bool {
-  (a.from == b.from and a.to == b.to) or (a.from == b.to and a.to == b.from)
+fn has_same_ends(a: Line, b: Line, monuments: Monuments) -> Bool {
+  (monuments.is_same_corner(a.from, b.from) and monuments.is_same_corner(a.to, b.to))
+    or (monuments.is_same_corner(a.from, b.to) and monuments.is_same_corner(a.to, b.from))
 }

@@ -17,12 +17,14 @@ pub fn record_line(from: Str, to: Str, course: Str, links: Links, by: Tag = tag(
 pub fn is_near(a: Vector, b: Vector) -> Bool { (a - b).length() < 1e-6 }
 
 // Monuments at three corners of a square that's ten chains of 66 on a side: A in the southwest, B
-// north of it, and C east of B. E is in line with A and B.
+// north of it, and C east of B. E is in line with A and B. M is another name for A, and N for B.
 pub fn square() -> Monuments {
   var found = Monuments.new()
   found.add("A", 0.0, 0.0)
   found.add("B", 660.0, 0.0)
   found.add("C", 660.0, 660.0)
   found.add("E", 1320.0, 0.0)
+  found.add("M", 0.0, 0.0)
+  found.add("N", 660.0, 0.0)
   found
 }
