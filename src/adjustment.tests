@@ -44,6 +44,17 @@ test "a loop on no traverse is closed, and its blunder leaves the fit alone" {
   expect found.checks[1] is :residual(long) and is_near(long, vec2(0.0, -198.0))
 }
 
+test "a loop back to a monument's other name is closed, and isn't a traverse" {
+  loop_lines = [record_line("A", "Q", "N 85° E", 100), record_line("Q", "M", "N 85° E", 300)]
+  expect adjust(three_ties()[..2] + loop_lines) fails :too_few_lines
+
+  found = adjust(three_ties() + loop_lines)
+  expect found.correction == adjust(three_ties()).correction
+  expect found.other_lines == loop_lines and found.is_at("Q", 0.0, 0.0)
+  expect found.checks[0] is :residual(short) and is_near(short, vec2(0.0, -66.0))
+  expect found.checks[1] is :residual(long) and is_near(long, vec2(0.0, -198.0))
+}
+
 test "a dead end has no check, and a corner with no route has no position" {
   found = adjust(
     [record_line("Y", "X", "N 1° E", 1), record_line("Q", "P", "N 85° E", 100)] + three_ties()

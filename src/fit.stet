@@ -97,10 +97,5 @@ fn has_two_independent(lines: [Line], monuments: Monuments) -> Bool {
   }
 
   first = lines.first() else return false
-  lines.any(line => not has_same_ends(first, line, monuments))
-}
-
-fn has_same_ends(a: Line, b: Line, monuments: Monuments) -> Bool {
-  (monuments.is_same_corner(a.from, b.from) and monuments.is_same_corner(a.to, b.to))
-    or (monuments.is_same_corner(a.from, b.to) and monuments.is_same_corner(a.to, b.from))
+  lines.any(line => not monuments.is_same_pair(first.from, first.to, line.from, line.to))
 }

@@ -76,6 +76,12 @@ pub fn Monuments.is_same_corner(self, a: Str, b: Str) -> Bool {
   @first_name(a) == @first_name(b)
 }
 
+// Whether a and b are the same two corners as c and d, in either order.
+pub fn Monuments.is_same_pair(self, a: Str, b: Str, c: Str, d: Str) -> Bool {
+  (@is_same_corner(a, c) and @is_same_corner(b, d))
+    or (@is_same_corner(a, d) and @is_same_corner(b, c))
+}
+
 // Both are monuments, with equal coordinates. As floats are compared, 0 and -0 are the same.
 pub spec fn Monuments.is_one_place(self, a: Str, b: Str) -> Bool {
   @positions.get(a) is some(at_a)

@@ -1,5 +1,6 @@
 // Finds how a survey's lines connect its monuments. A traverse runs from one monument to a
-// different one, only through lost corners, and through none twice.
+// different one, only through lost corners, and through none twice. A monument is one corner,
+// whichever of its names a line uses.
 part proofs/traverse
 
 import graph
@@ -23,7 +24,7 @@ pub fn roles(lines: [Line], monuments: Monuments) -> List<Role> {
   var nodes = Map<Text, Int>(), edges = List<(Int, Int)>()
   for middle, line in lines {
     for corner in line.ends() {
-      end = nodes.get_or_insert(corner, source + 1 + nodes.size)
+      end = nodes.get_or_insert(monuments.first_name(corner), source + 1 + nodes.size)
       edges += [(end, middle), (middle, end)]
       if monuments.has(corner) { edges.push((source, end)) }
     }
@@ -38,7 +39,8 @@ pub fn roles(lines: [Line], monuments: Monuments) -> List<Role> {
   List.filled_by(lines.size, middle => {
     nearest = dominators.immediate_dominator(middle) else return Role.unconnected
     if nearest == source { return Role.on_traverse }
-    is_only_way = lines[middle].ends().any(end => dominators.dominates(middle, nodes[end]))
+    is_only_way = lines[middle].ends()
+      .any(end => dominators.dominates(middle, nodes[monuments.first_name(end)]))
     if is_only_way { Role.unchecked } else { Role.in_loop }
   })
 }
@@ -65,7 +67,7 @@ spec fn is_path(walk: Walk, lines: [Line]) -> Bool {
 
 spec fn is_traverse(walk: Walk, from: Text, to: Text, lines: [Line], monuments: Monuments) -> Bool {
   is_path(walk, lines)
-    and from != to
+    and not monuments.is_one_place(from, to)
     and walk.corners[0] == from
     and walk.corners[walk.corners.size - 1] == to
     and every at, corner in walk.corners {
@@ -82,8 +84,8 @@ pub spec fn has_two_pairs(lines: [Line], monuments: Monuments) -> Bool {
     any b: (Text, Text) {
       has_traverse(a.0, a.1, lines, monuments)
         and has_traverse(b.0, b.1, lines, monuments)
-        and not (a.0 == b.0 and a.1 == b.1)
-        and not (a.0 == b.1 and a.1 == b.0)
+        and not (monuments.is_one_place(a.0, b.0) and monuments.is_one_place(a.1, b.1))
+        and not (monuments.is_one_place(a.0, b.1) and monuments.is_one_place(a.1, b.0))
     }
   }
 }
@@ -99,13 +101,13 @@ pub fn joins_two_pairs(lines: [Line], monuments: Monuments) -> Bool {
   var first: (Text, Text)? = none
   for at, line in lines {
     invariant if first is some(pair) { has_traverse(pair.0, pair.1, lines, monuments) }
-    invariant every done in lines[..at] { only_crosses(done, first, reached) }
+    invariant every done in lines[..at] { only_crosses(done, first, reached, monuments) }
 
     (some(a), some(b)) = (reached.get(line.from), reached.get(line.to)) else continue
-    if a == b { continue }
+    if monuments.is_same_corner(a, b) { continue }
     proof routes_meet(line.from, line.to, reached, lines, monuments)
     if first is none { first = (a, b) }
-    if first != (a, b) and first != (b, a) { return true }
+    if first is some(pair) and not monuments.is_same_pair(pair.0, pair.1, a, b) { return true }
   }
 
   proof one_border_gives_one_pair(first, reached, lines, monuments)
@@ -113,7 +115,7 @@ pub fn joins_two_pairs(lines: [Line], monuments: Monuments) -> Bool {
 }
 
 // Returns each corner that has a route from a monument, with the monument that reaches it in the
-// fewest lines. A monument that the lines name is its own origin.
+// fewest lines. Each of a monument's names that the lines use is its own origin.
 pub fn origins(lines: [Line], monuments: Monuments) -> Map<Text, Text> {
   claim all_have_routes(result, lines, monuments)
   claim reaches_all(result, lines, monuments)

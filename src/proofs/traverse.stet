@@ -66,7 +66,7 @@ proof fn routes_go_on(
 // traverse.
 proof fn routes_meet(a: Text, b: Text, reached: Origins, lines: [Line], monuments: Monuments) {
   require all_have_routes(reached, lines, monuments), are_neighbors(a, b, lines)
-  require reached.has(a), reached.has(b), reached[a] != reached[b]
+  require reached.has(a), reached.has(b), not monuments.is_one_place(reached[a], reached[b])
   claim has_traverse(reached[a], reached[b], lines, monuments)
 
   prove every out: Walk {
@@ -123,9 +123,14 @@ spec fn reaches_all(reached: Origins, lines: [Line], monuments: Monuments) -> Bo
 }
 
 // If the line's ends have different origins, they're that pair of monuments.
-spec fn only_crosses(line: Line, pair: (Text, Text)?, reached: Origins) -> Bool {
+spec fn only_crosses(
+  line: Line,
+  pair: (Text, Text)?,
+  reached: Origins,
+  monuments: Monuments,
+) -> Bool {
   if reached.get(line.from) is some(a) and reached.get(line.to) is some(b) {
-    is_same_or_pair(a, b, pair)
+    is_same_or_pair(a, b, pair, monuments)
   } else {
     true
   }
@@ -138,15 +143,17 @@ proof fn one_border_gives_one_pair(
   monuments: Monuments,
 ) {
   require all_have_routes(reached, lines, monuments), reaches_all(reached, lines, monuments)
-  require every line in lines { only_crosses(line, pair, reached) }
+  require every line in lines { only_crosses(line, pair, reached, monuments) }
   claim not has_two_pairs(lines, monuments)
 
   prove every ends: (Text, Text) {
-    if has_traverse(ends.0, ends.1, lines, monuments) { is_same_or_pair(ends.0, ends.1, pair) }
+    if has_traverse(ends.0, ends.1, lines, monuments) {
+      is_same_or_pair(ends.0, ends.1, pair, monuments)
+    }
   } by {
     prove every walk: Walk {
       if is_traverse(walk, ends.0, ends.1, lines, monuments) {
-        is_same_or_pair(ends.0, ends.1, pair)
+        is_same_or_pair(ends.0, ends.1, pair, monuments)
       }
     } by {
       last = walk.corners.size - 1
@@ -166,13 +173,16 @@ proof fn origins_along(
 ) {
   require is_path(walk, lines), 0 <= at < walk.corners.size, reached.has(walk.corners[0])
   require reaches_all(reached, lines, monuments)
-  require every line in lines { only_crosses(line, pair, reached) }
+  require every line in lines { only_crosses(line, pair, reached, monuments) }
   claim reached.has(walk.corners[at])
-    and is_same_or_pair(reached[walk.corners[0]], reached[walk.corners[at]], pair)
+    and is_same_or_pair(reached[walk.corners[0]], reached[walk.corners[at]], pair, monuments)
 
   if at > 0 { origins_along(walk, at - 1, pair, reached, lines, monuments) }
 }
 
-spec fn is_same_or_pair(a: Text, b: Text, pair: (Text, Text)?) -> Bool {
-  a == b or (pair is some((x, y)) and ((x == a and y == b) or (x == b and y == a)))
+spec fn is_same_or_pair(a: Text, b: Text, pair: (Text, Text)?, monuments: Monuments) -> Bool {
+  monuments.is_one_place(a, b)
+    or (pair is some((x, y))
+      and ((monuments.is_one_place(x, a) and monuments.is_one_place(y, b))
+        or (monuments.is_one_place(x, b) and monuments.is_one_place(y, a))))
 }
