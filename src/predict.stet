@@ -4,7 +4,8 @@ import ./correction { Vector }
 import ./fit { Fit }
 import ./monuments { Monuments }
 
-// `monument` is where the route to the corner starts, and `links` is that route's record length.
+// `monument` is where the route to the corner starts, as its first line names it, and `links` is
+// that route's record length.
 pub data Location { position: Vector, monument: Text, links: Int }
 
 // What became of a line that isn't in the fit.
@@ -29,14 +30,21 @@ pub fn predict(fit: Fit, monuments: Monuments) -> Prediction {
         and any line in fit.other_lines { line.from == name or line.to == name })
   }
 
+  // A monument is one node, so that its names can't settle a tie between routes.
   lines = fit.other_lines
-  names = Set.of(lines.flat_map(line => line.ends())).keys()
+  names = Set.of(lines.flat_map(line => [
+    monuments.first_name(line.from),
+    monuments.first_name(line.to),
+  ])).keys()
   prove every name: Text {
-    names.has(name) == any line in lines { line.from == name or line.to == name }
+    monuments.has(name)
+      or names.has(name) == any line in lines { line.from == name or line.to == name }
   }
 
   nodes = Map.of_pairs(List.filled_by(names.size, node => (names[node], node)))
-  edges = lines.map(line => (nodes[line.from], nodes[line.to]))
+  edges = lines.map(
+    line => (nodes[monuments.first_name(line.from)], nodes[monuments.first_name(line.to)])
+  )
   network = graph.Network.undirected(names.size, edges) else panic("too many lines for a graph")
   starts = names.filter(name => monuments.has(name)).map(name => nodes[name])
 
@@ -56,15 +64,15 @@ pub fn predict(fit: Fit, monuments: Monuments) -> Prediction {
     start = locations[previous] else panic("a nearer corner is located first")
     line = lines[edge]
     offset = fit.correction.apply(line)
-    position = if line.to == names[node] {
-      start.position + offset
+    (near_end, position) = if line.to == names[node] {
+      (line.from[..], start.position + offset)
     } else {
-      start.position - offset
+      (line.to[..], start.position - offset)
     }
 
     locations[node] = Location {
       position,
-      monument: start.monument,
+      monument: if monuments.has(near_end) { near_end } else { start.monument },
       links: start.links + line.links,
     }
 

@@ -43,6 +43,26 @@ test "row order settles a tie between routes" {
   expect predict_lines([from_c, from_a]).location("D").monument == "C"
 }
 
+test "a corner is run from the name that its route's first line uses" {
+  found = predict_lines([
+    record_line("F", "D", "N 5° W", 500),
+    each(record_line("M", "D", "N 85° E", 1000), record_line("D", "M", "S 85° W", 1000)),
+    record_line("A", "G", "N 85° E", 10),
+  ])
+  expect ["F", "D", "G"].map(corner => found.location(corner).monument).join(" ") == "M M A"
+  expect is_near(found.location("F").position, vec2(-330.0, 660.0))
+}
+
+test "a monument's other name doesn't settle a tie between routes" {
+  name = each("A", "M")
+  found = predict_lines([
+    record_line("A", "G", "N 85° E", 10),
+    record_line("C", "D", "S 4° E", 1000),
+    record_line(name, "D", "N 85° E", 1000),
+  ])
+  expect found.location("D").monument == name
+}
+
 test "corners that no route reaches are listed without a position" {
   found = predict_lines([record_line("X", "Y", "N 1° E", 10)])
   expect found.lost_corners == Map<Text, Location?>.of_pairs([("X", none), ("Y", none)])
