@@ -69,14 +69,28 @@ pub fn read_monuments(text: Str) -> Monuments {
         :differs_only_in_case_from(other) => differ_in_case(other, name)
       })
     }
-
-    first = found.first_name(name)
-    if first != name {
-      fail sheet.mistake("monuments {first} and {name} have the same coordinates")
-    }
   }
 
   found
+}
+
+// Fails at the first line that runs from one of a monument's names to another.
+pub fn check_ends(lines: [Line], monuments: Monuments) {
+  claim succeeds == has_different_ends(lines, monuments)
+
+  for line in lines {
+    if monuments.is_same_corner(line.from, line.to) {
+      message = "the line starts and ends at one monument, since {line.from} and {line.to} "
+        + "have the same coordinates"
+      fail Mistake { row: line.row, message }
+    }
+  }
+}
+
+pub spec fn has_different_ends(lines: [Line], monuments: Monuments) -> Bool {
+  every line in lines {
+    line.from != line.to and not monuments.is_one_place(line.from, line.to)
+  }
 }
 
 // Fails at the first line that has a monument's name, or an earlier corner's, in another case.

@@ -78,6 +78,12 @@ test "monuments are read by name" {
   expect read_rows("A, 5000.25, -12\n").positions == Map.of_pairs([("A", vec2(5000.25, -12.0))])
 }
 
+test "rows are one monument just when their coordinates are equal as numbers" {
+  found =
+    read_rows("A,5000,0\nB,5000.00,-0.0\nC,5e3,+0\nD,5000.000000001,0\nE,0,5000\nF,5000,1e-300\n")
+  expect found.positions.keys().map(name => found.first_name(name)).join(" ") == "A A A D E F"
+}
+
 test "a mistake in a monument gives its row and what's wrong" {
   for (row, wanted) in [
     ("B,NaN,0", `northing is "NaN", but has to be a number`),
@@ -87,7 +93,8 @@ test "a mistake in a monument gives its row and what's wrong" {
       `northing is "-1000000000001", but has to be a number from -1e12 to 1e12`,
     ),
     ("A,3,4", "monument A is listed twice"),
-    ("B,1.0,2.00", "monuments A and B have the same coordinates"),
+    ("A,1.0,2.00", "monument A is listed twice"),
+    ("a,1.0,2.00", "corners A and a differ only in case"),
   ] {
     expect read_rows("A,1,2\n{row}\n") fails Mistake { row: 3, message } and message == wanted
   }

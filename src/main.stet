@@ -35,6 +35,7 @@ fn bad_row(file: cli.File, mistake: input.Mistake) -> BadInput {
 fn make_report(options: Options) -> Report {
   lines = load(options.lines, input.read_lines)
   monuments = load(options.monuments, input.read_monuments)
+  input.check_ends(lines, monuments) catch e { fail bad_row(options.lines, e) }
   input.check_spellings(lines, monuments) catch e { fail bad_row(options.lines, e) }
   Report.of(lines, monuments, if options.adjust { Method.adjusted } else { Method.direct })
 }

@@ -38,7 +38,6 @@ fn report_of(lines: [Text], monuments: Str, method: Method = :direct) -> Report 
 test "a crew's true compass, chain and corners are recovered" (crew: Crew) {
   start = (5000.0, -2000.0)
   (first, second) = (crew.walk(start, crew.first), crew.walk(start, crew.second))
-  if first == second { return }  // Two monuments can't be in one place.
 
   who = "Hale,1887-06-14"
   monuments = "A,5000,-2000\nB,{first.0},{first.1}\nC,{second.0},{second.1}\n"
@@ -50,6 +49,11 @@ test "a crew's true compass, chain and corners are recovered" (crew: Crew) {
   }
 
   made = report_of(lines.reversed(), monuments)
+  if first == second {  // Then B and C are one monument.
+    expect words_after(made.text, "No fit")[0] == "fewer"
+    return
+  }
+
   expect made.is_complete and not made.has_poor_fit
   expect words_after(made.text, "Declination").join(" ")
     == declination_text((F64(crew.declination) / 600.0).to_radians())
