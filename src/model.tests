@@ -6,18 +6,27 @@ import ./printed { declination_minutes, is_printed, number, table_rows, words_af
 import ./report { Method, Report }
 import ./walks
 
-type Corner = a | b | c | d | p | q | r
+type Corner = a | b | c | d | e | f | p | q | r
 type Length = Int where 1 <= it <= 8000
 data Entry { from: Corner, to: Corner, azimuth: Azimuth, links: Length }
 data Point { north: F64, east: F64 }
 
 table monument(corner: Corner) -> Point? {
-  :a   => Point { north: 0.0, east: 0.0 }
-  :b   => Point { north: 661.3, east: 58.1 }
-  :c   => Point { north: 590.7, east: 850.9 }
-  :d   => Point { north: -1070.2, east: 790.6 }
-  else => none
+  :a or :e => Point { north: 0.0, east: 0.0 }
+  :b or :f => Point { north: 661.3, east: 58.1 }
+  :c       => Point { north: 590.7, east: 850.9 }
+  :d       => Point { north: -1070.2, east: 790.6 }
+  else     => none
 }
+
+// Names with the same coordinates are one monument's, and the first of them stands for it.
+fn retyped(corner: Corner) -> Corner {
+  if monument(corner) is none { return corner }
+  Corner.all.first_where(other => monument(other) == monument(corner)) else panic("it's in there")
+}
+
+// A line that starts and ends at one corner is bad input.
+fn Entry.is_allowed(self) -> Bool { retyped(@from) != retyped(@to) }
 
 fn Point.less(self, other: Point) -> Point {
   Point { north: @north - other.north, east: @east - other.east }
@@ -67,7 +76,7 @@ fn ties_in(entries: [Entry]) -> List<Entry> { entries.filter(entry => entry.grou
 
 fn has_fit(entries: [Entry]) -> Bool {
   ties = ties_in(entries)
-  pairs = Set.of(ties.map(tie => (1 << Int(tie.from)) | (1 << Int(tie.to))))
+  pairs = Set.of(ties.map(tie => (1 << Int(retyped(tie.from))) | (1 << Int(retyped(tie.to)))))
   pairs.size >= 2 and best_setting(ties).chain > 1e-9
 }
 
@@ -214,13 +223,32 @@ fn report_of(rows: [Text], method: Method = :direct) -> Report {
 }
 
 test "a survey's report has the model's figures, however poor the fit" (drawn: List<Entry>) {
-  entries = drawn.filter(entry => entry.from != entry.to)
+  entries = drawn.filter(entry => entry.is_allowed())
   if entries.is_empty() { return }  // A file with no lines is refused.
 
   made = report_of(entries.map(entry => entry.row("Hale,1887-06-14")))
   expect_figures(made.text, entries)
   expect made.is_complete == is_solved(entries)
   expect made.has_poor_fit == (has_fit(entries) and is_poor(ties_in(entries)))
+}
+
+// The heading, and then each lost corner's name and position.
+fn figures(entries: [Entry]) -> (Text, List<Text>) {
+  text = report_of(entries.map(entry => entry.row("Hale,1887-06-14"))).text
+  (text.cut_text("\n\n").0, table_rows(text, "Predicted corners").map(row => row[..3].join(" ")))
+}
+
+test "giving each monument one name changes no figure, even where routes tie" (drawn: List<Entry>) {
+  entries = drawn
+    .filter(entry => entry.is_allowed())
+    .map(entry => Entry { ..entry, links: 1 + entry.links % 2 })
+  if entries.is_empty() { return }  // A file with no lines is refused.
+
+  expect figures(entries) == figures(entries.map(entry => Entry {
+    ..entry,
+    from: retyped(entry.from),
+    to: retyped(entry.to),
+  }))
 }
 
 type Minutes = Int where -120 <= it <= 120
@@ -238,7 +266,7 @@ fn Sloppy.recorded(self) -> Entry {
 
 // Lines that are drawn freely nearly always fit poorly. These fall on both sides of the limit.
 test "a fit near the limit has a warning just when the model calls it poor" (drawn: List<Sloppy>) {
-  entries = drawn.filter(one => one.entry.from != one.entry.to).map(one => one.recorded())
+  entries = drawn.filter(one => one.entry.is_allowed()).map(one => one.recorded())
   if entries.is_empty() { return }  // A file with no lines is refused.
 
   expect_figures(report_of(entries.map(entry => entry.row("Hale,1887-06-14"))).text, entries)
@@ -278,7 +306,7 @@ test "every line of a mixed file is reported once, under its own crew and date" 
   drawn: List<Filed>,
 ) {
   var file = List<Filed>()
-  for one in drawn.filter(one => one.entry.from != one.entry.to) {
+  for one in drawn.filter(one => one.entry.is_allowed()) {
     file.grow_by(if one.is_repeated { 2 } else { 1 }, one)
   }
 
@@ -312,7 +340,7 @@ fn monument_names() -> List<Text> {
 }
 
 fn walks_in(entries: [Entry]) -> List<walks.Walk> {
-  walks.all_walks(entries.map(entry => ("{entry.from.name}", "{entry.to.name}")))
+  walks.all_walks(entries.map(entry => ("{retyped(entry.from).name}", "{retyped(entry.to).name}")))
 }
 
 // Returns the x with the least sum of squares of `row[..n] · x - row[n]`, by the normal equations.
@@ -395,6 +423,12 @@ fn Adjusted.miss(self, entry: Entry) -> Point {
 // A line, with its row in the file and the name of its role.
 data Listed { row: Int, entry: Entry, role: Text }
 
+// The table has just these lines, under the names in their own rows.
+fn expect_rows(rows: [List<Text>], lines: [Listed]) {
+  expect rows.map(row => row[..3].join(" "))
+    == lines.map(line => "{line.row} {line.entry.from.name} {line.entry.to.name}")
+}
+
 fn expect_adjusted_fit(made: Report, model: Adjusted, fitted: [Listed]) {
   (text, best) = (made.text, model.setting)
   expect is_same_direction(declination_minutes(text), best.turn, 0.05)
@@ -412,7 +446,7 @@ fn expect_adjusted_fit(made: Report, model: Adjusted, fitted: [Listed]) {
   expect text.lines()[6].starts_with("Warning       poor fit") == made.has_poor_fit
 
   rows = table_rows(text, "Lines in the fit")
-  expect rows.map(row => row[0]) == fitted.map(line => "{line.row}")
+  expect_rows(rows, fitted)
   for at, line in fitted {
     expect_corrected(rows[at], line.entry, best, model.slack())
     expect model.miss(line.entry).is_printed_as(rows[at][7], rows[at][8], model.slack())
@@ -422,7 +456,7 @@ fn expect_adjusted_fit(made: Report, model: Adjusted, fitted: [Listed]) {
 fn expect_checks(text: Str, model: Adjusted, others: [Listed]) {
   rows = table_rows(text, "Other lines")
   expect text.contains("Other lines") == not others.is_empty()
-  expect rows.map(row => row[0]) == others.map(line => "{line.row}")
+  expect_rows(rows, others)
   for at, line in others {
     expect_corrected(rows[at], line.entry, model.setting, model.slack())
     if line.role == "in_loop" {
@@ -469,8 +503,9 @@ fn expect_adjusted(entries: [Entry]) {
   model = (if is_enough { adjusted(entries) } else { none }) else {
     expect not made.is_complete and not made.has_poor_fit
     expect words_after(made.text, "No fit")[0] == if is_enough { "the" } else { "fewer" }
-    expect table_rows(made.text, "Lines left uncorrected").map(row => row[5] == "yes")
-      == lines.map(line => line.role == "on_traverse")
+    rows = table_rows(made.text, "Lines left uncorrected")
+    expect_rows(rows, lines)
+    expect rows.map(row => row[5] == "yes") == lines.map(line => line.role == "on_traverse")
     return
   }
 
@@ -480,7 +515,7 @@ fn expect_adjusted(entries: [Entry]) {
 }
 
 test "an adjusted report has the model's figures, however poor the fit" (drawn: Few<Entry>) {
-  expect_adjusted(drawn.filter(entry => entry.from != entry.to))
+  expect_adjusted(drawn.filter(entry => entry.is_allowed()))
 }
 
 test "lines that miss cancelling out by minutes still have an adjusted fit" {
@@ -502,6 +537,6 @@ test "lines that miss cancelling out by minutes still have an adjusted fit" {
 test "an adjusted fit near the limit has a warning just when the model calls it poor" (
   drawn: Few<Sloppy>,
 ) {
-  entries = drawn.filter(one => one.entry.from != one.entry.to).map(one => one.recorded())
+  entries = drawn.filter(one => one.entry.is_allowed()).map(one => one.recorded())
   expect_adjusted(entries)
 }

@@ -91,7 +91,7 @@ test "a fit of four lines that don't quite agree has the right figures" {
     """
 }
 
-type Corner = a | b | c | lost | gone
+type Corner = a | b | c | d | lost | gone
 type Other = another_crew | another_date
 data Stray { from: Corner, to: Corner, leg: Leg }
 
@@ -244,15 +244,18 @@ test "with --adjust, neither the rows' order nor a line's direction changes a fi
   drawn: List<(Stray, u8, Bool)>,
 ) {
   who = "Hale,1887-06-14"
-  lines = stray_rows(drawn.map(one => one.0), who)
+
+  // Here d is another name for a, so a line between them is bad input.
+  allowed = drawn.filter(((stray, _, _)) => not (stray.from is :a | :d and stray.to is :a | :d))
+  lines = stray_rows(allowed.map(one => one.0), who)
   if lines.is_empty() { return }  // A file with no lines is refused.
 
-  rewritten = drawn.sorted_by(one => one.1).map(((stray, _, is_recorded_backward)) => Stray {
+  rewritten = allowed.sorted_by(one => one.1).map(((stray, _, is_recorded_backward)) => Stray {
     ..stray,
     leg: Leg { ..stray.leg, is_recorded_backward },
   })
 
-  monuments: List<Str> = ["a,0,0", "b,660,10", "c,650,700"]
+  monuments: List<Str> = ["a,0,0", "b,660,10", "c,650,700", "d,0,0"]
   expect adjusted_figures(lines, monuments)
     == adjusted_figures(stray_rows(rewritten, who), monuments.reversed())
 }
