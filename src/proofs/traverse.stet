@@ -181,7 +181,8 @@ proof fn origins_along(
 }
 
 spec fn is_same_or_pair(a: Text, b: Text, pair: (Text, Text)?, monuments: Monuments) -> Bool {
-  monuments.is_one_place(a, b)
+  a == b
+    or monuments.is_one_place(a, b)
     or (pair is some((x, y))
       and ((monuments.is_one_place(x, a) and monuments.is_one_place(y, b))
         or (monuments.is_one_place(x, b) and monuments.is_one_place(y, a))))
