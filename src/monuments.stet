@@ -10,6 +10,8 @@ pub type Monuments {
   pub readonly positions: Map<Text, Vector> = Map(),
   pub readonly names_by_lower_case: Map<Text, Text> = Map(),
   first_names_by_position: Map<(u64, u64), Text> = Map(),
+  // This has only the names that aren't a monument's first, so it's usually empty.
+  first_names: Map<Text, Text> = Map(),
 }
   claim every _, at in @positions { is_in_range(at) }
 
@@ -19,7 +21,11 @@ pub type Monuments {
     @positions.has(name) and name.lower_ascii() == key
   }
 
-  claim every _, at in @positions { @first_names_by_position.has(position_key(at)) }
+  claim every name, _ in @first_names { @positions.has(name) }
+  claim every name, at in @positions {
+    @first_names_by_position.get(position_key(at)) == (@first_names.get(name) else name)
+  }
+
   claim every key, name in @first_names_by_position {
     @positions.get(name) is some(at) and position_key(at) == key
   }
@@ -50,20 +56,19 @@ pub fn Monuments.add(edit self, name: Str, northing: Coordinate, easting: Coordi
   }
 
   position = vec2(northing, easting)
-  key = position_key(position)
-  if not @first_names_by_position.has(key) { @first_names_by_position[key] = name }
+  first = @first_names_by_position.get_or_insert(position_key(position), name)
+  if first != name { @first_names[name] = first }
   @names_by_lower_case[lower_case] = name
   @positions[name] = position
 }
 
 // Returns the name that a monument was first listed under, or a lost corner's own. This is for
 // telling corners apart, and not for showing.
-pub fn Monuments.first_name(self, corner: Str) -> Text {
+pub fn Monuments.first_name(self, corner: Str) -> Str {
   claim @positions.has(result) == @positions.has(corner)
   claim @positions.has(corner) or result == corner
 
-  position = @positions.get(corner) else return corner
-  @first_names_by_position[position_key(position)]
+  @first_names.get(corner) else corner
 }
 
 pub fn Monuments.is_same_corner(self, a: Str, b: Str) -> Bool {
