@@ -22,7 +22,7 @@
    when no line joins two monuments directly.
 6. None of my lines is dropped or guessed at without my being told.
 7. In a file that's accepted, each line of text below the header that isn't blank or an empty row is
-   one record line or one monument.
+   one record line or one name of a monument.
 8. Exit code 0 means that every survey has a fit, no fit is poor, every lost corner has a position,
    and the whole report was written.
 9. No report has two corners whose names differ only in the case of A to Z.

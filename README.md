@@ -58,10 +58,30 @@ The report has a part like this for each crew and date:
 - A fit is **poor** if its RMS residual is more than one fiftieth of the root mean square of the
   corrected lengths of the lines in that fit. It's still reported in full, but its RMS residual is
   followed by the line `Warning       poor fit, so check the lines and monuments`.
-- **Run from** is the monument with the shortest record route to the corner.
+- **Run from** is the monument with the shortest record route to the corner, under the name that the
+  route's first line uses.
 
 It exits with 0 if all went well, 1 if a survey has a poor fit or no fit, or a corner has no
 position (the rest is still reported), 2 for bad input, and 3 if the report couldn't be written.
+
+## Listing a stone under several names
+
+If the plats give one stone different names, give it a row for each, all with the same coordinates:
+
+    name,northing,easting
+    Stone,5000.00,2000.00
+    Cor 1,5000.00,2000.00
+
+Any line of any survey may then use either name, with `--adjust` or without, and the report shows
+each line under the names in its own row. Coordinates are compared as numbers, so `5000` is
+`5000.00`.
+
+- **It's still one monument.** A line that's entered again under other names isn't a second
+  independent line, and a route from `Stone` back to `Cor 1` is a loop and not a traverse.
+- **A line straight from `Stone` to `Cor 1` is bad input,** like a line from a name to itself.
+- Each name may be listed only once, and no two may differ only in case.
+- "Monuments that no line names" lists each unused name, even if the stone's other names are used,
+  since it may be misspelled.
 
 ## Adjusting a whole survey
 
@@ -116,8 +136,9 @@ a closed loop, `no check` if it's the only way to a corner, or `no route from a 
 - **Only one kind of misspelling is caught.** Two corners' names that differ only in the case of A
   to Z, such as `Stone` and `stone`, are refused. Other misspellings aren't caught: `Stoen` is taken
   for a lost corner, and the crew `hale` isn't `Hale`.
-- **List each stone only once.** Monuments at different coordinates are different monuments, however
-  close. So a stone with two names can let one line pass for two independent ones.
+- **Give all of a stone's names exactly the same coordinates.** Monuments at different coordinates
+  are different monuments, however close, up to the 16 or so significant digits that are read. So
+  two measurements of one stone can let one line pass for two independent ones.
 - **Without `--adjust`, row order settles a tie between routes.** If two routes to a corner are
   equally short, as they are to a quarter corner, sorting the file can move the corner by the whole
   misclosure.
@@ -136,20 +157,25 @@ Proved, for every input:
   other survey's is. Which of the two it's in is only tested. Crews are told apart by name. That a
   ditto is refused as a name is only tested.
 - **Two independent lines.** Without `--adjust`, every fit has two lines that join different pairs
-  of monuments, and a survey is refused for too few lines only when it has no such two. No two
-  monuments have the same coordinates, so those lines also join different places.
+  of monuments, and a survey is refused for too few lines only when it has no such two.
+  Monuments are told apart by their coordinates, whatever they're called.
 - **Two traverses.** With `--adjust`, a survey has a fit only if its own lines make traverses that
   join two different pairs of monuments, and it's refused for too few lines only when they don't.
+  Here too, names with the same coordinates are one monument.
+- **Two ends.** No report is made from a line whose ends have the same name, or are monuments with
+  the same coordinates, and the check for that refuses no other line. Its message and exit code, and
+  reading a coordinate's digits as a number, are only tested.
 - **Bearings.** A text is either refused, or read as the azimuth, from 0 to 21,599 minutes, that its
   first and last letters and its degrees and minutes give. No other number in it is passed over.
   Writing that back gives the normalized text, and a normalized text is always accepted. Which other
   marks and spaces are accepted or refused is only tested.
 - **Distances.** Chains and links convert to chains times 100 plus links.
 - **Nothing dropped.** A file that's accepted has no line break in any cell, and gives as many
-  lines, or monuments, as it has CSV rows below its header that aren't blank. The report is made
-  from all of them, and each line goes into exactly one survey. A survey with a fit has an entry for
-  each of its lost corners, located or not. That each of those rows is one line of text, that each
-  cell ends up in the right field, and that each line and corner is printed, are only tested.
+  lines, or monuments' names, as it has CSV rows below its header that aren't blank. The report is
+  made from all of them, and each line goes into exactly one survey. A survey with a fit has an
+  entry for each of its lost corners, located or not. That each of those rows is one line of text,
+  that each cell ends up in the right field, and that each line and corner is printed, are only
+  tested.
 - **One spelling.** No report is made from lines and monuments in which two corners' names differ
   only in the case of A to Z, and the check for that refuses no other names. Its message and exit
   code are only tested.
@@ -168,6 +194,8 @@ Only tested:
   generated surveys whose lines disagree. With `--adjust`, that includes which lines are on a
   traverse or in a loop, against a list of every walk.
 - That with `--adjust`, neither the rows' order nor a line's direction changes a fit or a corner.
+- That each line is shown under its own names, that "Run from" has the first line's, and that using
+  a monument's other names changes no figure. Also monuments with 50,000 names (test/names.sh).
 - That just the poor fits have a warning, that they're still reported in full, and that lines which
   cancel out are refused.
 - That valid files are accepted, the messages for invalid ones, and the report's layout and order.
