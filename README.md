@@ -148,48 +148,45 @@ a closed loop, `no check` if it's the only way to a corner, or `no route from a 
 
 ## What's proved, and what's tested
 
-Proved, for every input:
+The rules below are proved for every input. Reading the cells, the fit's arithmetic and printing the
+report are only tested, and that goes for every rule.
 
-- **No mixing.** A fit is computed from just one crew's lines of one date. Without `--adjust`, those
-  are all that join two recovered monuments, and each is set against the offset from its own first
-  monument to its second. The lines that it keeps for prediction are the rest of that same survey.
-  With `--adjust`, each of the survey's lines is either in the fit or among the other lines, and no
-  other survey's is. Which of the two it's in is only tested. Crews are told apart by name. That a
-  ditto is refused as a name is only tested.
-- **Two independent lines.** Without `--adjust`, every fit has two lines that join different pairs
-  of monuments, and a survey is refused for too few lines only when it has no such two.
-  Monuments are told apart by their coordinates, whatever they're called.
+- **No mixing.** Each fit is computed from one crew's lines of one date, and is given no other
+  survey's lines to correct. Crews are told apart by name.
+- **Two independent lines.** Without `--adjust`, a fit uses all of its survey's lines that join two
+  monuments, and no others. At least two of them join different pairs of monuments. A survey is
+  refused for too few lines only if it has no such two.
 - **Two traverses.** With `--adjust`, a survey has a fit only if its own lines make traverses that
-  join two different pairs of monuments, and it's refused for too few lines only when they don't.
-  Here too, names with the same coordinates are one monument.
-- **Two ends.** No report is made from a line whose ends have the same name, or are monuments with
-  the same coordinates, and the check for that refuses no other line. Its message and exit code, and
-  reading a coordinate's digits as a number, are only tested.
-- **Bearings.** A text is either refused, or read as the azimuth, from 0 to 21,599 minutes, that its
-  first and last letters and its degrees and minutes give. No other number in it is passed over.
-  Writing that back gives the normalized text, and a normalized text is always accepted. Which other
-  marks and spaces are accepted or refused is only tested.
+  join two different pairs of monuments. It's refused for too few lines only if they don't. That the
+  fit then uses those traverses is only tested.
+- **Two ends.** No report is made from a line that starts and ends at the same corner, and the check
+  for that refuses no other line.
+- **One spelling.** No report is made if two corners' names differ only in the case of A to Z, and
+  the check for that refuses no other names.
+- **Bearings.** A bearing that's accepted is read as the right azimuth, from 0 to 21,599 minutes,
+  taking its first number as degrees and any second one as minutes. It's written back in the
+  standard form, such as N 42°15' E, and that form is always accepted. That a fraction such as 42.5°
+  is refused, and not misread, is only tested.
 - **Distances.** Chains and links convert to chains times 100 plus links.
-- **Nothing dropped.** A file that's accepted has no line break in any cell, and gives as many
-  lines, or monuments' names, as it has CSV rows below its header that aren't blank. The report is
-  made from all of them, and each line goes into exactly one survey. A survey with a fit has an
-  entry for each of its lost corners, located or not. That each of those rows is one line of text,
-  that each cell ends up in the right field, and that each line and corner is printed, are only
-  tested.
-- **One spelling.** No report is made from lines and monuments in which two corners' names differ
-  only in the case of A to Z, and the check for that refuses no other names. Its message and exit
-  code are only tested.
+- **Nothing dropped.** In a file that's accepted, no cell has a line break, and each CSV row below
+  the header that isn't blank gives one line, or one name of a monument. Each line goes into exactly
+  one survey. If that survey has a fit, the line is either in the fit or among the other lines, and
+  each lost corner has an entry, located or not.
 - **Exit code 0** means that every survey has a fit, no fit was judged poor, every lost corner has a
-  position, and the whole report was written, unless you only asked for help. The arithmetic that
-  judges a fit, that a good run does exit with 0, and the other codes, are only tested.
+  position, and the whole report was written, unless you only asked for help.
 
-The proofs rely on what Stet's libraries claim. They don't rule out a panic, or running out of
-memory, except in converting a distance.
+In all of these, names with the same coordinates count as one monument. The proofs rely on what
+Stet's libraries claim. They don't rule out a crash or running out of memory.
 
 Only tested:
 
-- The least-squares arithmetic and the predicted coordinates, on made-up crews whose true compass,
-  chain and corners are known, with `--adjust` and without.
+- That each CSV row is one line of text, that each cell is read correctly and into the right field,
+  and that a ditto is refused as a name.
+- That the report prints every line, fit and corner, each under its own survey.
+- That valid files are accepted, that a survey with enough lines gets a fit unless they cancel out,
+  and that a good run exits with 0.
+- The declination, the chain length and the predicted coordinates, on made-up crews whose true
+  compass, chain and corners are known, with `--adjust` and without.
 - Every figure in the report, and the choice of routes, against a plain model (src/model.tests), on
   generated surveys whose lines disagree. With `--adjust`, that includes which lines are on a
   traverse or in a loop, against a list of every walk.
@@ -198,6 +195,6 @@ Only tested:
   a monument's other names changes no figure. Also monuments with 50,000 names (test/names.sh).
 - That just the poor fits have a warning, that they're still reported in full, and that lines which
   cancel out are refused.
-- That valid files are accepted, the messages for invalid ones, and the report's layout and order.
+- The messages for invalid files, the other exit codes, and the report's layout and order.
 - That damaged files and extreme numbers cause no panic, and a file of 220,000 lines (test/run.sh).
 - That `--adjust` solves grids and traverses of 20,000 lines in under ten seconds (test/adjust.sh).
