@@ -904,3 +904,68 @@ test "one line under two plats' names gives no fit" with scenarios {
     }
   })
 }
+
+const ditto_mark = "is a ditto mark, but has to be written out"
+
+test "dittos for two corners don't make them one" with scenarios {
+  // The first is how a spreadsheet saves a ditto for two words.
+  ditto = each(`""" """`, "»", "do")
+  lines = header
+    + "Hale,1887-06-14,Stone,Oak,N42-15E,20,0\n"
+    + "Hale,1887-06-14,{ditto},Pipe,N73-56E,23,50\n"
+    + "Hale,1887-06-14,Pipe,Oak,N47-45W,12,34\n"
+    + "Hale,1887-06-14,{ditto},Post,S42-15W,20,3\n"
+  expect_refusal(lines, hale_monuments, "lines.csv:3: from {ditto_mark}")
+}
+
+test "dittos for two crews don't put them in one fit" with scenarios {
+  lines = """
+    crew,date,from,to,bearing,chains,links
+    J. Hale,1887-06-14,A,B,N7W,40,0
+    -Do-,1887-06-14,B,C,N83E,40,0
+    T. Ward,1887-06-14,C,D,S6E,40,0
+    -Do-,1887-06-14,D,A,S84W,40,0
+    -Do-,1887-06-14,D,Post,N84E,40,0
+
+    """
+  monuments = "name,northing,easting\nA,0,0\nB,2640,0\nC,2640,2640\nD,0,2640\n"
+  expect_refusal(lines, monuments, "lines.csv:3: crew {ditto_mark}")
+}
+
+test "names that only look like dittos are accepted" with scenarios {
+  lines = """
+    crew,date,from,to,bearing,chains,links
+    D. O.,1887-06-14,Stone,Oak,N42-15E,20,0
+    D. O.,1887-06-14,Oak,Pipe,S47-45E,12,34
+    D. O.,1887-06-14,Pipe,¼,N07-05E,10,0
+    D. O.,1887-06-14,¼,Same Oak,N00-45E,5,0
+    D. O.,1887-06-14,Same Oak,Dover,N09W,3,0
+
+    """
+  stdout = """
+    Crew          D. O.
+    Survey date   1887-06-14
+    Declination   7°29.2' E
+    Chain length  66.1336
+    RMS residual  0.122
+
+    Lines in the fit
+    Row  From   To    Record      Links  Corrected     Length  Resid N  Resid E
+      2  Stone  Oak   N 42°15' E   2000  N 49°44' E  1322.672   -0.082    0.040
+      3  Oak    Pipe  S 47°45' E   1234  S 40°16' E   816.089    0.064    0.133
+
+    Other lines
+    Row  From      To        Record     Links  Corrected    Length  Result
+      4  Pipe      ¼         N 7°05' E   1000  N 14°34' E  661.336  locates ¼
+      5  ¼         Same Oak  N 0°45' E    500  N 8°14' E   330.668  locates Same Oak
+      6  Same Oak  Dover     N 9°00' W    300  N 1°31' W   198.401  locates Dover
+
+    Predicted corners
+    Corner    Northing   Easting  Run from  Links
+    ¼         5872.148  3703.290  Pipe       1000
+    Same Oak  6199.405  3750.663  Pipe       1500
+    Dover     6397.736  3745.424  Pipe       1800
+
+    """
+  with_both_files(lines, hale_monuments, () => { expect run_compass() == CommandResult { stdout } })
+}
