@@ -317,6 +317,91 @@ test "a ditto isn't a monument's name or coordinate" {
   }
 }
 
+table Word | typed: Str | is_ditto: Bool {
+  short    | "do"       | true
+  capital  | "Do"       | true
+  long     | "DITTO"    | true
+  same     | "sAmE"     | true
+  oak      | "Oak"      | false
+  initial  | "D"        | false
+  longer   | "Dover"    | false
+  ending   | "ado"      | false
+  doubled  | "dodo"     | false
+  numbered | "do2"      | false
+  accented | "dó"       | false
+  latin    | "id"       | false
+  digit    | "7"        | false
+  quarter  | "¼"        | false
+  roman    | "Ⅳ"        | false
+  arabic   | "٣"        | false
+  han      | "石"       | false
+}
+
+// Each has no letter or number, so it parts two words.
+const gaps = [
+  " ",
+  ".",
+  "-",
+  "_",
+  `"`,
+  `" "`,
+  "' '",
+  "»",
+  "«",
+  "\u{201f}",
+  "\u{ff02}",
+  "\u{3003}",
+  "↑",
+  "\u{a0}",
+  "°",
+]
+
+// Returns how the name is read as a crew, at each end of a line and as a monument, or else why not.
+fn readings(name: Str) -> List<Text> {
+  cell = "\"{name.replace("\"", "\"\"")}\""
+  [
+    read_lines("{header}{cell},1887-06-14,A,B,N1E,1,0")[0].tag.crew catch e { e.message },
+    read_lines("{header}H,1887-06-14,{cell},B,N1E,1,0")[0].from catch e { e.message },
+    read_lines("{header}H,1887-06-14,A,{cell},N1E,1,0")[0].to catch e { e.message },
+    read_rows("{cell},1,2").positions.keys()[0] catch e { e.message },
+  ]
+}
+
+fn ditto_refusals() -> List<Text> {
+  ["crew", "from", "to", "name"].map(
+    column => "{column} is a ditto mark, but has to be written out"
+  )
+}
+
+test "a name is refused just when it has no word but a ditto's" (drawn: List<(Word?, u8)>) {
+  // A long name nearly always has a real word, so this tries each short stretch of one.
+  for start in 0..drawn.size {
+    var name = "", is_ditto = true
+    for (word, gap) in drawn[start..].first_items(3) {
+      if word is some(one) {
+        name += one.typed
+        is_ditto = is_ditto and one.is_ditto
+      }
+
+      for typed in [name, name + gaps[Int(gap) % gaps.size]] {
+        trimmed = unicode.trim(typed)
+        if trimmed.is_empty() { continue }  // A blank cell has its own message.
+        expect readings(typed)
+          == if is_ditto { ditto_refusals() } else { List.filled(4, "{trimmed}") }
+      }
+
+      name += gaps[Int(gap) % gaps.size]
+    }
+  }
+}
+
+test "no punctuation or symbol is a name, in any script" {
+  for code in 0..0x2_0000 {
+    mark = Char.of(u32(code)) else continue
+    if unicode.is_punctuation_or_symbol(mark) { expect readings("{mark}") == ditto_refusals() }
+  }
+}
+
 test "a name may have a quote mark in it, or start like a ditto" {
   for name in ["O'Hara", "A'", "A''", "“Big” oak", "Do", "Dittoe"] {
     expect read_rows("{name},1,2\n").positions.keys() == [name]
