@@ -31,6 +31,9 @@
 11. The report shows each line under the names that I gave it.
 12. Files that list each monument under one name give the same report and exit code as they did
     before a monument could have several.
+13. No report has a crew or corner named by a ditto, which is a name with no word other than `do`,
+    `ditto` or `same`, in any case. A name's words are its runs of letters and numbers, in any
+    script, and it may have none.
 
 ## Other rules
 
@@ -79,8 +82,8 @@
 - The report lists monuments that no line names, which shows up many other misspellings. It goes
   name by name, so an unused name is listed even if another name for that monument is used.
 - A column that's read can't be in the header twice. Other columns can.
-- A ditto is never filled in from the row above. A name that's just quote marks, `ditto` or `do.` is
-  refused.
+- A ditto is never filled in from the row above. A blank cell is refused too, but as a missing name
+  and not as a ditto.
 - A cell with a line break (LF or CR) is refused, in any column and in the header, even if it's a
   real note. The message gives the row on which that cell's row starts, unless the row is refused
   for something else, such as text after a closing quote.

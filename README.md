@@ -131,6 +131,10 @@ a closed loop, `no check` if it's the only way to a corner, or `no route from a 
 
 - **A note stays on one line.** Any cell with a line break is refused, since that's also how two
   rows read when a stray quote or a ditto mark has joined them.
+- **Only some dittos are caught.** A crew or corner is refused if its name has no word other than
+  `do`, `ditto` or `same`, in any case. Words are runs of letters and numbers, so `" "`, `»` and
+  `-Do-` are refused, and `¼` and `Same Oak` aren't. Other dittos, such as `id.`, pass as names, and
+  make one crew or one corner of all that they stand for.
 - **A fit with no warning can still be wrong.** The warning only says that the lines in the fit
   disagree. A mistake that's small, that they all share, or that's in another line doesn't raise it.
 - **Only one kind of misspelling is caught.** Two corners' names that differ only in the case of A

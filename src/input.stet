@@ -5,6 +5,7 @@ import unicode
 import ./bearing
 import ./distance
 import ./monuments { Coordinate, Monuments }
+import ./names
 import ./survey { Line, Tag }
 
 // `row` counts the file's lines, from 1.
@@ -235,19 +236,11 @@ fn Sheet.record_line(self) -> Line {
 fn Sheet.name(self, column: Str) -> Str {
   name = @cell(column)
   if name.is_empty() { fail @expected(column, "a name") }
-  if is_ditto(name) {
+  if names.is_ditto(name) {
     fail @mistake("{column} is a ditto mark, but has to be written out")
   }
 
   name
-}
-
-// Straight and curly quotes, primes, and Unicode's own ditto mark.
-const ditto_marks = "\"'“”„‘’\u{2032}\u{2033}\u{3003}"
-
-// Taken as a name, a ditto would make one crew, or one corner, of all that it stands for.
-fn is_ditto(name: Str) -> Bool {
-  name.chars.all(mark => ditto_marks.chars.has(mark)) or name.lower_ascii() is "ditto" | "do."
 }
 
 fn Sheet.whole_number(self, column: Str) -> Int {

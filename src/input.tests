@@ -403,7 +403,7 @@ test "no punctuation or symbol is a name, in any script" {
 }
 
 test "a name may have a quote mark in it, or start like a ditto" {
-  for name in ["O'Hara", "A'", "A''", "“Big” oak", "Do", "Dittoe"] {
+  for name in ["O'Hara", "A'", "A''", "“Big” oak", "Do 2", "Dittoe"] {
     expect read_rows("{name},1,2\n").positions.keys() == [name]
   }
 }

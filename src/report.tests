@@ -132,7 +132,7 @@ test "damaged input is reported or refused, and never causes a panic" (at: u16, 
 
 // Cells that a reader might take for a comment, a heading, a missing value or the end of the file.
 fn odd_cells() -> List<Text> {
-  words: List<Text> = ["//", "--", "crew", "from", "name", "#N/A", "null", "END", "0", "Ångström"]
+  words: List<Text> = ["//a", "--a", "crew", "from", "name", "#N/A", "null", "END", "0", "Ångström"]
   words + List.filled_by(94, at => "{Char(u8(33 + at))}1")
 }
 
