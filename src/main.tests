@@ -969,3 +969,182 @@ test "names that only look like dittos are accepted" with scenarios {
     """
   with_both_files(lines, hale_monuments, () => { expect run_compass() == CommandResult { stdout } })
 }
+
+const misclosed = "compass: a survey has a large misclosure\n"
+
+test "E for W in a line outside the fit isn't a good run" with scenarios {
+  stdout = """
+    Crew          Hale
+    Survey date   1887-06-14
+    Declination   7°29.2' E
+    Chain length  66.1336
+    RMS residual  0.122
+    Warning       large misclosure, so check the lines and monuments
+
+    Lines in the fit
+    Row  From   To    Record      Links  Corrected     Length  Resid N  Resid E
+      2  Stone  Oak   N 42°15' E   2000  N 49°44' E  1322.672   -0.082    0.040
+      3  Oak    Pipe  S 47°45' E   1234  S 40°16' E   816.089    0.064    0.133
+
+    Other lines
+    Row  From  To     Record      Links  Corrected     Length  Result
+      4  Pipe  Post   S 42°15' W   2003  S 49°44' W  1324.656  misclosure N 158.722 E -1196.526, too large
+      5  Post  Stone  N 47°45' E   1234  N 55°14' E   816.089  locates Post
+
+    Predicted corners
+    Corner  Northing   Easting  Run from  Links
+    Post    4534.678  1329.570  Stone      1234
+
+    """
+  with_both_files(hale_lines.replace("N 47°45' W", "N 47°45' E"), hale_monuments, () => {
+    expect run_compass() == CommandResult { exit_code: 1, stdout, stderr: misclosed }
+  })
+}
+
+test "a misclosure is too large only if it's over both limits" with scenarios {
+  // Ames and Hale miss by 81 and 82 links in about 4,080, and Ward by 9 and 11 in about 110.
+  lines = """
+    crew,date,from,to,bearing,chains,links
+    Ames,1887-06-14,A,B,N0E,40,0
+    Ames,1887-06-14,B,C,N90E,40,0
+    Ames,1887-06-14,A,Post,N90E,10,0
+    Ames,1887-06-14,Post,Stake,N90E,18,81
+    Ames,1887-06-14,Stake,D,N90E,12,0
+    Hale,1887-06-14,A,B,N0E,40,0
+    Hale,1887-06-14,B,C,N90E,40,0
+    Hale,1887-06-14,A,Post,N90E,10,0
+    Hale,1887-06-14,Post,Stake,N90E,18,82
+    Hale,1887-06-14,Stake,D,N90E,12,0
+    Ward,1887-06-14,A,B,N0E,40,0
+    Ward,1887-06-14,B,C,N90E,40,0
+    Ward,1887-06-14,A,Pin,N90E,0,40
+    Ward,1887-06-14,Pin,Elm,N90E,0,69
+    Ward,1887-06-14,A,Nail,N90E,0,40
+    Ward,1887-06-14,Nail,Elm,N90E,0,71
+
+    """
+  monuments = "name,northing,easting\nA,0,0\nB,2640,0\nC,2640,2640\nD,0,2640\nElm,0,66\n"
+  stdout = """
+    Crew          Ames
+    Survey date   1887-06-14
+    Declination   0°00.0'
+    Chain length  66.0000
+    RMS residual  0.000
+
+    Lines in the fit
+    Row  From  To  Record      Links  Corrected     Length  Resid N  Resid E
+      2  A     B   N 0°00' E    4000  N 0°00' E   2640.000    0.000    0.000
+      3  B     C   N 90°00' E   4000  N 90°00' E  2640.000    0.000    0.000
+
+    Other lines
+    Row  From   To     Record      Links  Corrected     Length  Result
+      4  A      Post   N 90°00' E   1000  N 90°00' E   660.000  locates Post
+      5  Post   Stake  N 90°00' E   1881  N 90°00' E  1241.460  misclosure N 0.000 E -53.460
+      6  Stake  D      N 90°00' E   1200  N 90°00' E   792.000  locates Stake
+
+    Predicted corners
+    Corner  Northing   Easting  Run from  Links
+    Post       0.000   660.000  A          1000
+    Stake      0.000  1848.000  D          1200
+
+
+    Crew          Hale
+    Survey date   1887-06-14
+    Declination   0°00.0'
+    Chain length  66.0000
+    RMS residual  0.000
+    Warning       large misclosure, so check the lines and monuments
+
+    Lines in the fit
+    Row  From  To  Record      Links  Corrected     Length  Resid N  Resid E
+      7  A     B   N 0°00' E    4000  N 0°00' E   2640.000    0.000    0.000
+      8  B     C   N 90°00' E   4000  N 90°00' E  2640.000    0.000    0.000
+
+    Other lines
+    Row  From   To     Record      Links  Corrected     Length  Result
+      9  A      Post   N 90°00' E   1000  N 90°00' E   660.000  locates Post
+     10  Post   Stake  N 90°00' E   1882  N 90°00' E  1242.120  misclosure N 0.000 E -54.120, too large
+     11  Stake  D      N 90°00' E   1200  N 90°00' E   792.000  locates Stake
+
+    Predicted corners
+    Corner  Northing   Easting  Run from  Links
+    Post       0.000   660.000  A          1000
+    Stake      0.000  1848.000  D          1200
+
+
+    Crew          Ward
+    Survey date   1887-06-14
+    Declination   0°00.0'
+    Chain length  66.0000
+    RMS residual  0.000
+    Warning       large misclosure, so check the lines and monuments
+
+    Lines in the fit
+    Row  From  To  Record      Links  Corrected     Length  Resid N  Resid E
+     12  A     B   N 0°00' E    4000  N 0°00' E   2640.000    0.000    0.000
+     13  B     C   N 90°00' E   4000  N 90°00' E  2640.000    0.000    0.000
+
+    Other lines
+    Row  From  To    Record      Links  Corrected   Length  Result
+     14  A     Pin   N 90°00' E     40  N 90°00' E  26.400  locates Pin
+     15  Pin   Elm   N 90°00' E     69  N 90°00' E  45.540  misclosure N 0.000 E -5.940
+     16  A     Nail  N 90°00' E     40  N 90°00' E  26.400  locates Nail
+     17  Nail  Elm   N 90°00' E     71  N 90°00' E  46.860  misclosure N 0.000 E -7.260, too large
+
+    Predicted corners
+    Corner  Northing  Easting  Run from  Links
+    Pin        0.000   26.400  A            40
+    Nail       0.000   26.400  A            40
+
+    """
+  with_both_files(lines, monuments, () => {
+    expect run_compass() == CommandResult { exit_code: 1, stdout, stderr: misclosed }
+  })
+}
+
+test "with --adjust, a loop's residual is judged against its own line" with scenarios {
+  lines = """
+    crew,date,from,to,bearing,chains,links
+    Hale,1887-06-14,A,B,N0E,40,0
+    Hale,1887-06-14,B,C,N90E,40,0
+    Hale,1887-06-14,C,Post,N0E,5,0
+    Hale,1887-06-14,Post,Axle,N90E,10,0
+    Hale,1887-06-14,Axle,Cairn,N0E,10,0
+    Hale,1887-06-14,Cairn,Elm,N90W,10,0
+    Hale,1887-06-14,Elm,Post,S0E,11,0
+
+    """
+  stdout = """
+    Crew          Hale
+    Survey date   1887-06-14
+    Method        adjusted
+    Declination   0°00.0'
+    Chain length  66.0000
+    RMS residual  0.000
+    Warning       large misclosure, so check the lines and monuments
+
+    Lines in the fit
+    Row  From  To  Record      Links  Corrected     Length  Resid N  Resid E
+      2  A     B   N 0°00' E    4000  N 0°00' E   2640.000    0.000    0.000
+      3  B     C   N 90°00' E   4000  N 90°00' E  2640.000    0.000    0.000
+
+    Other lines
+    Row  From   To     Record      Links  Corrected    Length  Result
+      4  C      Post   N 0°00' E     500  N 0°00' E   330.000  no check
+      5  Post   Axle   N 90°00' E   1000  N 90°00' E  660.000  residual N 16.098 E 0.000, too large
+      6  Axle   Cairn  N 0°00' E    1000  N 0°00' E   660.000  residual N 16.098 E 0.000, too large
+      7  Cairn  Elm    N 90°00' W   1000  N 90°00' W  660.000  residual N 16.098 E 0.000, too large
+      8  Elm    Post   S 0°00' E    1100  S 0°00' E   726.000  residual N 17.707 E 0.000, too large
+
+    Predicted corners
+    Corner  Northing   Easting
+    Post    2970.000  2640.000
+    Axle    2986.098  3300.000
+    Cairn   3662.195  3300.000
+    Elm     3678.293  2640.000
+
+    """
+  with_both_files(lines, "name,northing,easting\nA,0,0\nB,2640,0\nC,2640,2640\n", () => {
+    expect run_adjusted() == CommandResult { exit_code: 1, stdout, stderr: misclosed }
+  })
+}
