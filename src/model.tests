@@ -86,6 +86,34 @@ fn is_poor(ties: [Entry]) -> Bool {
   2500.0 * ties.sum(tie => best.miss(tie).squared()) > ties.sum(tie => best.run(tie).squared())
 }
 
+// A miss that's on a limit, to within the billionth that NOTES.md allows, isn't more than it.
+fn Setting.is_too_large(self, miss: Point, run: Int) -> Bool {
+  links = miss.squared().sqrt() / (@chain / 100.0) / 1.000_000_001
+  links > 10.0 and 50.0 * links > F64(run)
+}
+
+// Checks the result of a line that has a misclosure or a residual.
+fn expect_miss(result: Str, kind: Str, miss: Point, is_too_large: Bool, slack: F64 = 0.0) {
+  expect result.ends_with(", too large") == is_too_large
+  words = result.trim_suffix(", too large").words().list()
+  expect words.size == 5 and words[0] == kind and miss.is_printed_as(words[2], words[4], slack)
+}
+
+// The heading ends with the RMS residual, and then just these warnings.
+fn expect_warnings(text: Str, is_poor_fit: Bool, is_misclosed: Bool) {
+  var wanted = List<Str>()
+  if is_poor_fit {
+    wanted.push("Warning       poor fit, so check the lines and monuments")
+  }
+
+  if is_misclosed {
+    wanted.push("Warning       large misclosure, so check the lines and monuments")
+  }
+
+  heading = text.cut_text("\n\n").0
+  expect heading[heading.find_bytes("RMS residual") else panic("no RMS")..].lines()[1..] == wanted
+}
+
 fn is_same_direction(minutes: F64, radians: F64, within_minutes: F64) -> Bool {
   apart = (minutes / 60.0).to_radians() - radians
   apart.sin().atan2(apart.cos()).abs().to_degrees() * 60.0 <= within_minutes + 1e-6
@@ -105,10 +133,6 @@ fn expect_fit(text: Str, ties: [Entry]) {
 
   mean_square = ties.sum(tie => best.miss(tie).squared()) / F64(ties.size)
   expect is_printed(words_after(text, "RMS residual")[0], mean_square.sqrt())
-
-  // The RMS residual is on the fifth line.
-  warning = "Warning       poor fit, so check the lines and monuments"
-  expect text.lines()[5] == if is_poor(ties) { warning } else { "" }
 
   rows = table_rows(text, "Lines in the fit")
   expect rows.size == ties.size
@@ -172,6 +196,7 @@ fn expect_predictions(text: Str, entries: [Entry]) {
   }
 
   expect places.size == shortest.size
+  var is_misclosed = false
   for at, entry in others {
     expect_corrected(rows[at], entry, best)
     words = rows[at][7].words().list()
@@ -182,9 +207,14 @@ fn expect_predictions(text: Str, entries: [Entry]) {
       expect rows.count(row => row[7] == rows[at][7]) == 1
     } else {
       misclosure = places[entry.to].0.less(places[entry.from].0).less(best.run(entry))
-      expect words[0] == "misclosure" and misclosure.is_printed_as(words[2], words[4])
+      run = shortest[entry.from] + entry.links + shortest[entry.to]
+      is_too_large = best.is_too_large(misclosure, run)
+      expect_miss(rows[at][7], "misclosure", misclosure, is_too_large)
+      if is_too_large { is_misclosed = true }
     }
   }
+
+  expect_warnings(text, is_poor(ties_in(entries)), is_misclosed)
 
   ends = Set.of(others.flat_map(entry => [entry.from, entry.to]))
   corners = table_rows(text, "Predicted corners")
@@ -257,8 +287,9 @@ type PerMille = Int where -35 <= it <= 35
 // A line between monuments is nearly right, and any other is as it was drawn.
 data Sloppy { entry: Entry, turn: Minutes, stretch: PerMille }
 
-fn Sloppy.recorded(self) -> Entry {
-  ground = @entry.ground() else return @entry
+fn Sloppy.recorded(self) -> Entry { @measuring(@entry.ground() else return @entry) }
+
+fn Sloppy.measuring(self, ground: Point) -> Entry {
   minutes = (ground.east.atan2(ground.north).to_degrees() * 60.0).to_int() else panic("finite")
   links = (ground.squared().sqrt() / 660.0 * F64(1000 + @stretch)).to_int() else panic("finite")
   Entry { ..@entry, azimuth: (minutes + @turn).floor_mod(21_600), links }
@@ -443,7 +474,6 @@ fn expect_adjusted_fit(made: Report, model: Adjusted, fitted: [Listed]) {
   )
   expect made.has_poor_fit
     == (2500.0 * squares > fitted.sum(line => best.run(line.entry).squared()))
-  expect text.lines()[6].starts_with("Warning       poor fit") == made.has_poor_fit
 
   rows = table_rows(text, "Lines in the fit")
   expect_rows(rows, fitted)
@@ -453,21 +483,26 @@ fn expect_adjusted_fit(made: Report, model: Adjusted, fitted: [Listed]) {
   }
 }
 
-fn expect_checks(text: Str, model: Adjusted, others: [Listed]) {
+fn expect_checks(made: Report, model: Adjusted, others: [Listed]) {
+  text = made.text
   rows = table_rows(text, "Other lines")
   expect text.contains("Other lines") == not others.is_empty()
   expect_rows(rows, others)
+  var is_misclosed = false
   for at, line in others {
     expect_corrected(rows[at], line.entry, model.setting, model.slack())
     if line.role == "in_loop" {
-      words = rows[at][7].words().list()
-      expect words[0] == "residual"
-        and model.miss(line.entry).is_printed_as(words[2], words[4], model.slack())
+      residual = model.miss(line.entry)
+      is_too_large = model.setting.is_too_large(residual, line.entry.links)
+      expect_miss(rows[at][7], "residual", residual, is_too_large, model.slack())
+      if is_too_large { is_misclosed = true }
     } else {
       expect rows[at][7]
         == if line.role == "unchecked" { "no check" } else { "no route from a monument" }
     }
   }
+
+  expect_warnings(text, made.has_poor_fit, is_misclosed)
 }
 
 fn expect_adjusted_corners(made: Report, model: Adjusted, entries: [Entry]) {
@@ -510,7 +545,7 @@ fn expect_adjusted(entries: [Entry]) {
   }
 
   expect_adjusted_fit(made, model, lines.filter(line => line.role == "on_traverse"))
-  expect_checks(made.text, model, lines.filter(line => line.role != "on_traverse"))
+  expect_checks(made, model, lines.filter(line => line.role != "on_traverse"))
   expect_adjusted_corners(made, model, entries)
 }
 
@@ -538,5 +573,44 @@ test "an adjusted fit near the limit has a warning just when the model calls it 
   drawn: Few<Sloppy>,
 ) {
   entries = drawn.filter(one => one.entry.is_allowed()).map(one => one.recorded())
+  expect_adjusted(entries)
+}
+
+type Slip = Int where -25 <= it <= 25
+
+// A line to a lost corner, which is nearly right.
+data Rough { sloppy: Sloppy, slip: Slip }
+
+// Two lost corners are within a few chains of monument a, where the limit of 10 links matters.
+table true_place(corner: Corner) -> Point {
+  :p   => Point { north: 40.0, east: 30.0 }
+  :q   => Point { north: 90.0, east: -20.0 }
+  :r   => Point { north: -900.0, east: -500.0 }
+  else => monument(corner) else panic("the rest are monuments")
+}
+
+fn Rough.recorded(self) -> Entry {
+  entry = @sloppy.measuring(true_place(@sloppy.entry.to).less(true_place(@sloppy.entry.from)))
+  Entry { ..entry, links: entry.links + @slip }
+}
+
+// Lines that are drawn freely nearly always miss by too much. These fall on both sides of each
+// limit.
+test "a line near the limits is marked just when the model calls it too large" (drawn: Few<Rough>) {
+  // With only a to start from, the lost corners are on loops and not on traverses.
+  is_from_a = each(false, true)
+  rough = drawn
+    .filter(one => one.sloppy.entry.is_allowed())
+    .map(one => one.recorded())
+    .filter(entry => {
+      is_near_a = [entry.from, entry.to].all(end => retyped(end) is :a | :p | :q | :r)
+      entry.ground() is none and (is_near_a or not is_from_a)
+    })
+
+  entries = rough + [
+    Entry { from: :a, to: :b, azimuth: 301, links: 1006 },
+    Entry { from: :b, to: :c, azimuth: 5705, links: 1206 },
+  ]
+  expect_figures(report_of(entries.map(entry => entry.row("Hale,1887-06-14"))).text, entries)
   expect_adjusted(entries)
 }
