@@ -23,8 +23,8 @@
 6. None of my lines is dropped or guessed at without my being told.
 7. In a file that's accepted, each line of text below the header that isn't blank or an empty row is
    one record line or one name of a monument.
-8. Exit code 0 means that every survey has a fit, no fit is poor, every lost corner has a position,
-   and the whole report was written.
+8. Exit code 0 means that every survey has a fit, no fit is poor, no misclosure is too large, every
+   lost corner has a position, and the whole report was written.
 9. No report has two corners whose names differ only in the case of A to Z.
 10. With `--adjust`, neither the order of the rows nor the end from which a line is written changes
     a fit or moves a corner, beyond rounding in the last printed digit.
@@ -62,7 +62,10 @@
   twice has its say twice.
 - A fit's RMS residual is compared with its limit in floating point, before rounding for print, and
   with no tolerance. So decimal coordinates that land exactly on the limit may fall on either side.
-- A run with a poor fit, and also a survey or a corner that's unsolved, prints a message for each.
+- A misclosure has to pass its limit by more than a billionth of that limit to be too large. Records
+  are in whole links, so one of exactly 10 links is common, and rounding error mustn't mark it.
+- A run prints one message for each kind of trouble that it has: a poor fit, then a large
+  misclosure, and then a survey or a corner that's unsolved.
 - A survey whose lines cancel out, to within a billionth, gets no fit, since no declination is best.
   With `--adjust`, that's judged by the adjustment's own weights, over the lines on traverses. It
   also refuses traverses that wander a billion times as far as their monuments are apart.

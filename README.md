@@ -58,11 +58,18 @@ The report has a part like this for each crew and date:
 - A fit is **poor** if its RMS residual is more than one fiftieth of the root mean square of the
   corrected lengths of the lines in that fit. It's still reported in full, but its RMS residual is
   followed by the line `Warning       poor fit, so check the lines and monuments`.
+- Under "Other lines", a misclosure is **too large** if its length, in the crew's fitted links, is
+  more than 10 links and also more than one fiftieth of its run. The run is the line's record links,
+  plus those of the route to each of its ends, which is 0 for a monument. The row then ends with
+  `, too large`, and the survey's RMS residual and any other warning are followed by the line
+  `Warning       large misclosure, so check the lines and monuments`. **A marked row needn't be the
+  wrong one,** since the mistake may be on the route to either end, or in a monument.
 - **Run from** is the monument with the shortest record route to the corner, under the name that the
   route's first line uses.
 
-It exits with 0 if all went well, 1 if a survey has a poor fit or no fit, or a corner has no
-position (the rest is still reported), 2 for bad input, and 3 if the report couldn't be written.
+It exits with 0 if all went well, 1 if a survey has a poor fit, no fit or a misclosure that's too
+large, or a corner has no position (the rest is still reported), 2 for bad input, and 3 if the
+report couldn't be written. With 1, standard error says which.
 
 ## Listing a stone under several names
 
@@ -99,8 +106,8 @@ survey is still one crew and one date, and the monuments stay where you measured
   makes the sum of those least. So a lone traverse shares out its misclosure by record length, as
   the compass rule does. A loop that's on no traverse is closed the same way, but doesn't change the
   fit.
-- The **RMS residual** and the warning are as above, over the lines in the fit, unweighted and in
-  your coordinates' unit. So are the exit codes.
+- The **RMS residual** and the warning of a poor fit are as above, over the lines in the fit,
+  unweighted and in your coordinates' unit. So are the exit codes.
 
 **Adjusting spreads a blunder over the lines near it.** One wrong bearing or distance shows as
 smaller residuals on many lines, moves the corners around it, and may raise no warning. The line
@@ -125,7 +132,9 @@ with the largest residual needn't be the wrong one.
     Post    4377.011  2526.786
 
 Any line that's on no traverse is under "Other lines". Its result is its `residual` if it's part of
-a closed loop, `no check` if it's the only way to a corner, or `no route from a monument`.
+a closed loop, `no check` if it's the only way to a corner, or `no route from a monument`. Such a
+residual is marked `too large` as a misclosure is, with the same warning and exit code, but its run
+is just the line's own record links.
 
 ## Limits
 
@@ -135,8 +144,8 @@ a closed loop, `no check` if it's the only way to a corner, or `no route from a 
   `do`, `ditto` or `same`, in any case. Words are runs of letters and numbers, so `" "`, `»` and
   `-Do-` are refused, and `¼` and `Same Oak` aren't. Other dittos, such as `id.`, pass as names, and
   make one crew or one corner of all that they stand for.
-- **A fit with no warning can still be wrong.** The warning only says that the lines in the fit
-  disagree. A mistake that's small, that they all share, or that's in another line doesn't raise it.
+- **A fit with no warning can still be wrong.** The warnings only say that lines disagree. A mistake
+  that's small, that they all share, or that's in a line which nothing checks raises neither.
 - **Only one kind of misspelling is caught.** Two corners' names that differ only in the case of A
   to Z, such as `Stone` and `stone`, are refused. Other misspellings aren't caught: `Stoen` is taken
   for a lost corner, and the crew `hale` isn't `Hale`.
@@ -176,8 +185,9 @@ report are only tested, and that goes for every rule.
   the header that isn't blank gives one line, or one name of a monument. Each line goes into exactly
   one survey. If that survey has a fit, the line is either in the fit or among the other lines, and
   each lost corner has an entry, located or not.
-- **Exit code 0** means that every survey has a fit, no fit was judged poor, every lost corner has a
-  position, and the whole report was written, unless you only asked for help.
+- **Exit code 0** means that every survey has a fit, no fit was judged poor, no misclosure or
+  residual was judged too large, every lost corner has a position, and the whole report was written,
+  unless you only asked for help. The judging itself is only tested.
 
 In all of these, names with the same coordinates count as one monument. The proofs rely on what
 Stet's libraries claim. They don't rule out a crash or running out of memory.
@@ -199,6 +209,8 @@ Only tested:
   a monument's other names changes no figure. Also monuments with 50,000 names (test/names.sh).
 - That just the poor fits have a warning, that they're still reported in full, and that lines which
   cancel out are refused.
+- That just the misclosures and residuals that are too large are marked, and give their survey a
+  warning.
 - The messages for invalid files, the other exit codes, and the report's layout and order.
 - That damaged files and extreme numbers cause no panic, and a file of 220,000 lines (test/run.sh).
 - That `--adjust` solves grids and traverses of 20,000 lines in under ten seconds (test/adjust.sh).

@@ -1,7 +1,7 @@
 // Solves a whole survey at once: its declination, its chain length and its lost corners.
 import vectors { Vec2 }
 import ./bearing
-import ./correction { Correction, Quality, Tie, Vector }
+import ./correction { Correction, Miss, Quality, Tie, Vector }
 import ./fit { Refusal }
 import ./monuments { Monuments }
 import ./network { Leg }
@@ -9,7 +9,7 @@ import ./survey { Line, Survey, Tag }
 import ./traverse { Role }
 
 // What became of a line that's on no traverse.
-pub type Check = residual(Vector) | unchecked | unconnected
+pub type Check = residual(Miss) | unchecked | unconnected
 
 // Only this module can make one, so these claims hold of every adjustment that's reported.
 pub type Adjustment {
@@ -171,7 +171,8 @@ fn Layout.tie(self, line: Line) -> Tie {
 
 fn Layout.check(self, line: Line, role: Role, correction: Correction) -> Check {
   match role {
-    :on_traverse | :in_loop => :residual(correction.residual(@tie(line)))
+    :on_traverse | :in_loop =>
+      :residual(correction.judge(correction.residual(@tie(line)), line.links))
     :unchecked => :unchecked
     :unconnected => :unconnected
   }

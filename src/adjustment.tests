@@ -40,8 +40,8 @@ test "a loop on no traverse is closed, and its blunder leaves the fit alone" {
   )
   expect found.correction == without.correction and found.quality.rms_residual < 1e-9
   expect found.is_at("P", 264.0, 0.0) and found.is_at("Q", 264.0, 0.0)
-  expect found.checks[0] is :residual(short) and is_near(short, vec2(0.0, -66.0))
-  expect found.checks[1] is :residual(long) and is_near(long, vec2(0.0, -198.0))
+  expect found.checks[0] is :residual(short) and is_near(short.offset, vec2(0.0, -66.0))
+  expect found.checks[1] is :residual(long) and is_near(long.offset, vec2(0.0, -198.0))
 }
 
 test "a loop back to a monument's other name is closed, and isn't a traverse" {
@@ -51,8 +51,8 @@ test "a loop back to a monument's other name is closed, and isn't a traverse" {
   found = adjust(three_ties() + loop_lines)
   expect found.correction == adjust(three_ties()).correction
   expect found.other_lines == loop_lines and found.is_at("Q", 0.0, 0.0)
-  expect found.checks[0] is :residual(short) and is_near(short, vec2(0.0, -66.0))
-  expect found.checks[1] is :residual(long) and is_near(long, vec2(0.0, -198.0))
+  expect found.checks[0] is :residual(short) and is_near(short.offset, vec2(0.0, -66.0))
+  expect found.checks[1] is :residual(long) and is_near(long.offset, vec2(0.0, -198.0))
 }
 
 test "a dead end has no check, and a corner with no route has no position" {

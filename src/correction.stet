@@ -73,6 +73,21 @@ pub fn Correction.quality(self, ties: [Tie]) -> Quality {
   Quality { rms_residual, is_poor: rms_residual > limit }
 }
 
+// The misclosure or the residual of a line that isn't in the fit.
+pub data Miss { offset: Vector, is_too_large: Bool }
+
+// Records are in whole links, so a miss can be exactly on its limit. This keeps rounding error from
+// tipping it over.
+const rounding_allowance = 1e-9
+
+// A miss is too large if it's more than 10 of the crew's links, and more than a fiftieth of `run`,
+// which is the record links that it built up over.
+pub fn Correction.judge(self, offset: Vector, run: Int) -> Miss {
+  links = (offset / @chain_length).length() * F64(links_per_chain)
+  limit = max(10.0, F64(run) / 50.0)
+  Miss { offset, is_too_large: links > limit * (1.0 + rounding_allowance) }
+}
+
 fn rms_length(offsets: [Vector]) -> F64 {
   // This keeps a tiny offset's square from rounding to 0. As a power of two, it changes no digits.
   scale = 2.0.powi(200)

@@ -8,8 +8,9 @@ import ./input
 import ./report { Method, Report }
 
 // Fits each survey crew's compass declination and chain length, and predicts where its lost corners
-// lie. Exits with 1 if a survey has a poor fit or no fit, or a corner can't be located, and with 2
-// for bad input.
+// lie. Exits with 1 if a survey has a poor fit, no fit or a misclosure that's too large, or a
+// corner can't be located, and with 2 for bad input. A misclosure is too large if it's more than 10
+// links and more than a fiftieth of its run. Its row is then marked, and its survey has a warning.
 data Options {
   lines: cli.File,      // CSV with the columns crew, date, from, to, bearing, chains and links
   monuments: cli.File,  // CSV with the columns name, northing and easting
@@ -48,7 +49,10 @@ fn main() -> u8 {
   claim if result == 0 {
     cli.report returned 0
       or any Report.of returned made {
-        made.is_complete and not made.has_poor_fit and io.printed() == made.text
+        made.is_complete
+          and not made.has_poor_fit
+          and not made.has_large_misclosure
+          and io.printed() == made.text
       }
   }
 
@@ -68,6 +72,7 @@ fn main() -> u8 {
 
   var exit_code: u8 = 0
   if made.has_poor_fit { exit_code = stop(1, "a survey has a poor fit") }
+  if made.has_large_misclosure { exit_code = stop(1, "a survey has a large misclosure") }
   if not made.is_complete {
     exit_code = stop(1, "a survey has no fit, or a corner has no position")
   }

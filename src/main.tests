@@ -229,6 +229,7 @@ test "swapped northings and eastings are reported in full, as a poor fit" with s
     Chain length  29.6627
     RMS residual  982.224
     Warning       poor fit, so check the lines and monuments
+    Warning       large misclosure, so check the lines and monuments
 
     Lines in the fit
     Row  From   To    Record      Links  Corrected    Length  Resid N   Resid E
@@ -237,7 +238,7 @@ test "swapped northings and eastings are reported in full, as a poor fit" with s
 
     Other lines
     Row  From  To     Record      Links  Corrected    Length  Result
-      4  Pipe  Post   S 42°15' W   2003  S 40°15' W  594.145  misclosure N -1319.965 E 431.186
+      4  Pipe  Post   S 42°15' W   2003  S 40°15' W  594.145  misclosure N -1319.965 E 431.186, too large
       5  Post  Stone  N 47°45' W   1234  N 49°45' W  366.038  locates Post
 
     Predicted corners
@@ -249,7 +250,7 @@ test "swapped northings and eastings are reported in full, as a poor fit" with s
     hale_lines,
     hale_monuments.replace("northing,easting", "easting,northing"),
     () => {
-      expect run_compass() == CommandResult { exit_code: 1, stdout, stderr: poor }
+      expect run_compass() == CommandResult { exit_code: 1, stdout, stderr: poor + misclosed }
     },
   )
 }
@@ -1146,5 +1147,50 @@ test "with --adjust, a loop's residual is judged against its own line" with scen
     """
   with_both_files(lines, "name,northing,easting\nA,0,0\nB,2640,0\nC,2640,2640\n", () => {
     expect run_adjusted() == CommandResult { exit_code: 1, stdout, stderr: misclosed }
+  })
+}
+
+test "a miss that's exactly on a limit isn't too large, whichever way it points" with scenarios {
+  // One line is entered with two lengths. Without --adjust, it misses by their difference, in a run
+  // of their sum. With it, each row misses by that same share of its own length.
+  (option, short, long) =
+    each(("", 100, 110), ("", 4900, 5100), ("--adjust ", 15, 30), ("--adjust ", 4900, 5100))
+  is_over = each(false, true)
+  var lines = with_second_course("S47-45E,12,34")
+  for degrees in 0..90 {
+    for links in [short, if is_over { long + 1 } else { long }] {
+      lines += "Hale,1887-06-14,Oak,P{degrees},N{degrees}-07W,0,{links}\n"
+    }
+  }
+
+  with_both_files(lines, hale_monuments, () => {
+    ran = run_command("{option}lines.csv monuments.csv")
+    expect (ran.exit_code, ran.stderr) == if is_over { (1, misclosed) } else { (0, "") }
+    expect if is_over {
+      ran.stdout.count("too large") >= 90
+    } else {
+      not ran.stdout.contains("large")
+    }
+  })
+}
+
+test "a large misclosure hides no other trouble" with scenarios {
+  lines = hale_lines.replace("N 47°45' W", "N 47°45' E")
+    + "Moss,1850-01-01,Stone,Oak,N42-15E,20,0\n"
+    + "Moss,1850-01-01,Oak,Pipe,N47-45W,12,34\n"
+    + "Lee,1895-01-01,Stone,Oak,N42-15E,20,0\n"
+  with_both_files(lines, hale_monuments, () => {
+    ran = run_compass()
+    expect (ran.exit_code, ran.stderr) == (1, poor + misclosed + incomplete)
+  })
+}
+
+test "the help says when a misclosure gives exit code 1" with scenarios {
+  with_files(example_lines, () => {
+    help = run_command("--help").stdout.words().list().join(" ")
+    expect help.contains(
+      "Exits with 1 if a survey has a poor fit, no fit or a misclosure that's too"
+    )
+    expect help.contains("more than 10 links and more than a fiftieth of its run")
   })
 }

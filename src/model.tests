@@ -260,6 +260,7 @@ test "a survey's report has the model's figures, however poor the fit" (drawn: L
   expect_figures(made.text, entries)
   expect made.is_complete == is_solved(entries)
   expect made.has_poor_fit == (has_fit(entries) and is_poor(ties_in(entries)))
+  expect made.has_large_misclosure == made.text.contains("too large")
 }
 
 // The heading, and then each lost corner's name and position.
@@ -503,6 +504,7 @@ fn expect_checks(made: Report, model: Adjusted, others: [Listed]) {
   }
 
   expect_warnings(text, made.has_poor_fit, is_misclosed)
+  expect made.has_large_misclosure == is_misclosed
 }
 
 fn expect_adjusted_corners(made: Report, model: Adjusted, entries: [Entry]) {
@@ -536,7 +538,7 @@ fn expect_adjusted(entries: [Entry]) {
 
   is_enough = walks.pairs_joined(every_walk, monument_names()) >= 2
   model = (if is_enough { adjusted(entries) } else { none }) else {
-    expect not made.is_complete and not made.has_poor_fit
+    expect not made.is_complete and not made.has_poor_fit and not made.has_large_misclosure
     expect words_after(made.text, "No fit")[0] == if is_enough { "the" } else { "fewer" }
     rows = table_rows(made.text, "Lines left uncorrected")
     expect_rows(rows, lines)

@@ -1,6 +1,6 @@
 // Runs a fit's corrected lines out from the monuments, to where the lost corners should be.
 import graph
-import ./correction { Vector }
+import ./correction { Miss, Vector }
 import ./fit { Fit }
 import ./monuments { Monuments }
 
@@ -11,8 +11,8 @@ pub data Location { position: Vector, monument: Text, links: Int }
 // What became of a line that isn't in the fit.
 pub type Outcome =
   | locates(corner: Text)
-  | checks(misclosure: Vector)  // Other lines located both ends. This is that offset less its own.
-  | unconnected                 // The survey has no route to it from a monument.
+  | checks(misclosure: Miss)  // Other lines located both ends. This is that offset less its own.
+  | unconnected               // The survey has no route to it from a monument.
 
 pub data Prediction {
   // Every lost corner, in the order that the lines name them. It's none if no route reaches it.
@@ -82,7 +82,9 @@ pub fn predict(fit: Fit, monuments: Monuments) -> Prediction {
   for edge, (from, to) in edges {
     if outcomes[edge] is :locates(_) { continue }
     (some(start), some(end)) = (locations[from], locations[to]) else continue
-    outcomes[edge] = :checks(end.position - start.position - fit.correction.apply(lines[edge]))
+    line = lines[edge]
+    misclosure = end.position - start.position - fit.correction.apply(line)
+    outcomes[edge] = :checks(fit.correction.judge(misclosure, start.links + line.links + end.links))
   }
 
   var lost_corners = Map<Text, Location?>()

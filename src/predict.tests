@@ -34,7 +34,7 @@ test "the shortest route locates a corner, and the other shows its misclosure" {
 
   expect found.location("D").monument == "C"
   expect is_near(found.location("D").position, vec2(0.0, 660.0))
-  expect found.outcomes[0] is :checks(misclosure) and is_near(misclosure, vec2(0.0, -6.6))
+  expect found.outcomes[0] is :checks(misclosure) and is_near(misclosure.offset, vec2(0.0, -6.6))
 }
 
 test "row order settles a tie between routes" {

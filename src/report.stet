@@ -3,7 +3,7 @@ import unicode { Align }
 import extra/space
 import ./adjustment { Adjustment, Check }
 import ./bearing
-import ./correction { Correction, Quality, Tie, Vector }
+import ./correction { Correction, Miss, Quality, Tie, Vector }
 import ./fit { Fit, Refusal }
 import ./input
 import ./monuments { Monuments }
@@ -16,7 +16,7 @@ pub type Method =
   | adjusted  // Solve the whole survey together.
 
 // It's complete if every survey has a fit, and every lost corner a position.
-pub data Report { text: Text, is_complete: Bool, has_poor_fit: Bool }
+pub data Report { text: Text, is_complete: Bool, has_poor_fit: Bool, has_large_misclosure: Bool }
 
 pub fn Report.of(lines: [Line], monuments: Monuments, method: Method = :direct) -> Report {
   proved require input.has_different_ends(lines, monuments)
@@ -24,6 +24,8 @@ pub fn Report.of(lines: [Line], monuments: Monuments, method: Method = :direct) 
   claim result.is_complete == every one in survey.split(lines) { is_solved(one, monuments, method) }
   claim result.has_poor_fit
     == any one in survey.split(lines) { fits_poorly(one, monuments, method) }
+  claim result.has_large_misclosure
+    == any one in survey.split(lines) { closes_badly(one, monuments, method) }
 
   surveys = survey.split(lines).map(survey => match method {
     :direct => direct_report(survey, monuments)
@@ -43,6 +45,7 @@ pub fn Report.of(lines: [Line], monuments: Monuments, method: Method = :direct) 
     text: sections.join("\n\n"),
     is_complete: surveys.all(one => one.is_complete),
     has_poor_fit: surveys.any(one => one.has_poor_fit),
+    has_large_misclosure: surveys.any(one => one.has_large_misclosure),
   }
 }
 
@@ -65,20 +68,35 @@ spec fn fits_poorly(survey: Survey, monuments: Monuments, method: Method) -> Boo
   }
 }
 
+spec fn closes_badly(survey: Survey, monuments: Monuments, method: Method) -> Bool {
+  match method {
+    :direct => Fit.of(survey, monuments) returns found
+      and predict.predict(found, monuments) returns _
+      and any outcome in predict.predict(found, monuments).outcomes {
+        outcome is :checks(miss) and miss.is_too_large
+      }
+    :adjusted => Adjustment.of(survey, monuments) returns found
+      and any check in found.checks { check is :residual(miss) and miss.is_too_large }
+  }
+}
+
 fn direct_report(survey: Survey, monuments: Monuments) -> Report {
   claim result.is_complete == is_solved(survey, monuments, :direct)
   claim result.has_poor_fit == fits_poorly(survey, monuments, :direct)
+  claim result.has_large_misclosure == closes_badly(survey, monuments, :direct)
 
   found = Fit.of(survey, monuments) catch refusal {
     joining = survey.lines.map(line => fit.is_tied(line, monuments))
     text = refusal_text(survey, :direct, refusal, joining)
-    return Report { text, is_complete: false, has_poor_fit: false }
+    return Report { text, is_complete: false, has_poor_fit: false, has_large_misclosure: false }
   }
 
   prediction = predict.predict(found, monuments)
   quality = found.quality()
+  has_large_misclosure =
+    prediction.outcomes.any(outcome => outcome is :checks(miss) and miss.is_too_large)
   var parts: List<Text> = [
-    heading(found.tag, :direct, summary(found.correction, quality)),
+    heading(found.tag, :direct, summary(found.correction, quality, has_large_misclosure)),
     ties_table(found.ties, found.correction),
   ]
   if not found.other_lines.is_empty() {
@@ -88,21 +106,28 @@ fn direct_report(survey: Survey, monuments: Monuments) -> Report {
   }
 
   is_complete = prediction.lost_corners.all((_, location) => location is not none)
-  Report { text: parts.join("\n"), is_complete, has_poor_fit: quality.is_poor }
+  Report {
+    text: parts.join("\n"),
+    is_complete,
+    has_poor_fit: quality.is_poor,
+    has_large_misclosure,
+  }
 }
 
 fn adjusted_report(survey: Survey, monuments: Monuments) -> Report {
   claim result.is_complete == is_solved(survey, monuments, :adjusted)
   claim result.has_poor_fit == fits_poorly(survey, monuments, :adjusted)
+  claim result.has_large_misclosure == closes_badly(survey, monuments, :adjusted)
 
   found = Adjustment.of(survey, monuments) catch refusal {
     joining = traverse.roles(survey.lines, monuments).map(role => role is :on_traverse)
     text = refusal_text(survey, :adjusted, refusal, joining)
-    return Report { text, is_complete: false, has_poor_fit: false }
+    return Report { text, is_complete: false, has_poor_fit: false, has_large_misclosure: false }
   }
 
+  has_large_misclosure = found.checks.any(check => check is :residual(miss) and miss.is_too_large)
   var parts: List<Text> = [
-    heading(found.tag, :adjusted, summary(found.correction, found.quality)),
+    heading(found.tag, :adjusted, summary(found.correction, found.quality, has_large_misclosure)),
     ties_table(found.ties, found.correction),
   ]
   if not found.other_lines.is_empty() {
@@ -112,7 +137,12 @@ fn adjusted_report(survey: Survey, monuments: Monuments) -> Report {
   if not found.lost_corners.is_empty() { parts.push(adjusted_corners_table(found.lost_corners)) }
 
   is_complete = found.lost_corners.all((_, position) => position is not none)
-  Report { text: parts.join("\n"), is_complete, has_poor_fit: found.quality.is_poor }
+  Report {
+    text: parts.join("\n"),
+    is_complete,
+    has_poor_fit: found.quality.is_poor,
+    has_large_misclosure,
+  }
 }
 
 // `joining` says, for each of the survey's lines, whether it joins monuments by that method.
@@ -132,7 +162,11 @@ fn refusal_text(survey: Survey, method: Method, refusal: Refusal, joining: [Bool
     + titled("Lines left uncorrected", rows, line_alignments)
 }
 
-fn summary(correction: Correction, quality: Quality) -> List<List<Text>> {
+fn summary(
+  correction: Correction,
+  quality: Quality,
+  has_large_misclosure: Bool,
+) -> List<List<Text>> {
   var facts: List<List<Text>> = [
     ["Declination", declination_text(correction.declination)],
     ["Chain length", correction.chain_length.to_fixed(4)],
@@ -140,6 +174,10 @@ fn summary(correction: Correction, quality: Quality) -> List<List<Text>> {
   ]
   if quality.is_poor {
     facts.push(["Warning", "poor fit, so check the lines and monuments"])
+  }
+
+  if has_large_misclosure {
+    facts.push(["Warning", "large misclosure, so check the lines and monuments"])
   }
 
   facts
@@ -170,17 +208,22 @@ fn other_lines_table(lines: [Line], results: [Text], correction: Correction) -> 
 fn outcome_text(outcome: Outcome) -> Text {
   match outcome {
     :locates(corner) => "locates {corner}"
-    :checks(misclosure) => "misclosure N {measure(misclosure.x)} E {measure(misclosure.y)}"
+    :checks(misclosure) => "misclosure {miss_text(misclosure)}"
     :unconnected => no_route
   }
 }
 
 fn check_text(check: Check) -> Text {
   match check {
-    :residual(residual) => "residual N {measure(residual.x)} E {measure(residual.y)}"
+    :residual(residual) => "residual {miss_text(residual)}"
     :unchecked => "no check"
     :unconnected => no_route
   }
+}
+
+fn miss_text(miss: Miss) -> Text {
+  mark = if miss.is_too_large { ", too large" } else { "" }
+  "N {measure(miss.offset.x)} E {measure(miss.offset.y)}{mark}"
 }
 
 fn corners_table(prediction: Prediction) -> Text {

@@ -54,7 +54,7 @@ test "a crew's true compass, chain and corners are recovered" (crew: Crew) {
     return
   }
 
-  expect made.is_complete and not made.has_poor_fit
+  expect made.is_complete and not made.has_poor_fit and not made.has_large_misclosure
   expect words_after(made.text, "Declination").join(" ")
     == declination_text((F64(crew.declination) / 600.0).to_radians())
   expect words_after(made.text, "Chain length")[0] == (F64(crew.chain) / 1000.0).to_fixed(4)
@@ -223,7 +223,7 @@ test "--adjust recovers a crew's compass, chain and corners, with no line betwee
   }
 
   made = report_of(if network.is_run_twice { lines + lines } else { lines }, monuments, :adjusted)
-  expect made.is_complete and not made.has_poor_fit
+  expect made.is_complete and not made.has_poor_fit and not made.has_large_misclosure
   expect words_after(made.text, "Declination").join(" ")
     == declination_text((F64(crew.declination) / 600.0).to_radians())
   expect words_after(made.text, "Chain length")[0] == (F64(crew.chain) / 1000.0).to_fixed(4)

@@ -58,6 +58,12 @@ Hale,1887-06-14,Q,R,N90W,42949672,95
 Hale,1887-06-14,R,S,N90E,42949672,95
 END
 printf 'name,northing,easting\nA,-1e12,-1e12\nB,1e12,-1e12\nC,1e12,1e12\n' > monuments.csv
-"$PROGRAM" --adjust lines.csv monuments.csv > out
+
+# The two lines from Q to R run opposite ways, so both residuals are too large.
+code=0
+"$PROGRAM" --adjust lines.csv monuments.csv > out 2> err || code=$?
+[ "$code" = 1 ]
+[ "$(cat err)" = "compass: a survey has a large misclosure" ]
+[ "$(grep -c ', too large$' out)" = 2 ]
 grep -qx "Declination   0°00.0'" out
 if grep -E 'NaN|Infinity' out; then exit 1; fi
