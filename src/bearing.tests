@@ -28,7 +28,7 @@ test "a cardinal direction has one normalized text" {
 }
 
 test "other ways to type a bearing are normalized" {
-  typed = each("N7°5'E", " n 07 05 e ", "N7-05E", "N 7º 05′ E", "N 7 ° 05’ E")
+  typed = each("N7°5'E", " n 07 05 e ", "N7-05E", "N07-05E", "N 7º 05′ E", "N 7 ° 05’ E")
   expect rewritten(typed) == "N 7°05' E"
   expect rewritten(each("S 42° W", "S42W")) == "S 42°00' W"
 }
@@ -54,6 +54,12 @@ test "what isn't a quadrant bearing is refused" {
     "N 42 15 30 E",
     "N 15' E",
     "N 4215 E",
+    "N0045E",
+    "N045E",
+    "N000E",
+    "N007-05E",
+    "N7-005E",
+    "N 7°0030' E",
     "N 9223372036854775807° E",
     "N 42°°15' E",
   ] {

@@ -1194,3 +1194,12 @@ test "the help says when a misclosure gives exit code 1" with scenarios {
     expect help.contains("more than 10 links and more than a fiftieth of its run")
   })
 }
+
+test "degrees and minutes that are run together aren't read as degrees" with scenarios {
+  expect_refusal(
+    with_second_course("S47-45E,12,34") + "Hale,1887-06-14,Pipe,Post,N0045E,40,0\n",
+    hale_monuments,
+    `lines.csv:4: bearing is "N0045E", but has to be whole degrees and minutes up to 90°, `
+      + "such as N 42°15' E",
+  )
+}
