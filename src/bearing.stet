@@ -94,20 +94,21 @@ fn Bearing.text(self) -> Text {
 
 spec fn is_digit(byte: u8) -> Bool { '0' <= byte <= '9' }
 
-// The value of each run of digits in the text.
-spec fn numbers_in(text: [u8]) -> [Int] {
+// The value of each run of digits in the text. A run of more than two has none, since it could be
+// degrees and minutes that were run together.
+spec fn numbers_in(text: [u8]) -> [Int?] {
   decreases text.size
 
   if text.size == 0 { return [] }
   if not is_digit(text[0]) { return numbers_in(text[1..]) }
   end = text.skip(0, digits)
-  [value_of_digits(text[..end], 10)] + numbers_in(text[end..])
+  [if end <= 2 { some(value_of_digits(text[..end], 10)) } else { none }] + numbers_in(text[end..])
 }
 
 // The text's only numbers are the angle's degrees and then its minutes, which may be left out if 0.
 spec fn states_angle(text: [u8], angle: Int) -> Bool {
-  numbers_in(text) == [angle / 60, angle % 60]
-    or (numbers_in(text) == [angle / 60] and angle % 60 == 0)
+  numbers_in(text) == [some(angle / 60), some(angle % 60)]
+    or (numbers_in(text) == [some(angle / 60)] and angle % 60 == 0)
 }
 
 spec fn states(text: [u8], bearing: Bearing) -> Bool {

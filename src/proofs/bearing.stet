@@ -74,12 +74,14 @@ proof fn stripping_keeps_numbers(text: Str, marks: [Str]) {
 
 proof fn leading_number_is_first(text: Str) {
   claim if leading_number(text) is some((number, rest)) {
-    number >= 0 and numbers_in(text) == [number] + numbers_in(rest)
+    number >= 0 and numbers_in(text) == [some(number)] + numbers_in(rest)
   }
 }
 
 proof fn parsed_minutes_are_stated(text: Str) {
-  claim if parse_minutes(text) is some(minutes) { minutes >= 0 and numbers_in(text) == [minutes] }
+  claim if parse_minutes(text) is some(minutes) {
+    minutes >= 0 and numbers_in(text) == [some(minutes)]
+  }
 
   if leading_number(text) is some((_, rest)) { stripping_keeps_numbers(rest, ["'", "′", "’"]) }
 }
