@@ -19,7 +19,8 @@ first has the record lines:
     Hale,1887-06-14,Pipe,Post,S 42°15' W,20,3
     Hale,1887-06-14,Post,Stone,N 47°45' W,12,34
 
-A bearing may also be typed as `N42-15E`, `n 42 15 e` or `N 42° E`. The second file has the
+A bearing may also be typed as `N42-15E`, `n 42 15 e` or `N 42° E`. Degrees and minutes may have
+at most two digits each, so `N07-05E` is accepted and `N0045E` is refused. The second file has the
 recovered monuments, in any one unit. Every corner that it doesn't list is lost.
 
     name,northing,easting
@@ -177,9 +178,9 @@ report are only tested, and that goes for every rule.
 - **One spelling.** No report is made if two corners' names differ only in the case of A to Z, and
   the check for that refuses no other names.
 - **Bearings.** A bearing that's accepted is read as the right azimuth, from 0 to 21,599 minutes,
-  taking its first number as degrees and any second one as minutes. It's written back in the
-  standard form, such as N 42°15' E, and that form is always accepted. That a fraction such as 42.5°
-  is refused, and not misread, is only tested.
+  taking its first number as degrees and any second one as minutes, and neither has more than two
+  digits. It's written back in the standard form, such as N 42°15' E, and that form is always
+  accepted. That a fraction such as 42.5° is refused, and not misread, is only tested.
 - **Distances.** Chains and links convert to chains times 100 plus links.
 - **Nothing dropped.** In a file that's accepted, no cell has a line break, and each CSV row below
   the header that isn't blank gives one line, or one name of a monument. Each line goes into exactly

@@ -165,9 +165,11 @@ fn parse_minutes(text: Str) -> Int? {
   if strip_mark(rest, ["'", "′", "’"]).is_empty() { minutes } else { none }
 }
 
-// Returns the number that the text starts with, and what follows it.
+// Returns the number of one or two digits that the text starts with, and what follows it. A longer
+// one, as in N0045E, may be degrees and minutes that were run together.
 fn leading_number(text: Str) -> (Int, Str)? {
   end = text.bytes.skip(0, digits)
+  if end > 2 { return none }
   (try text.bytes[..end].parse_digits(10), text[end..])
 }
 
