@@ -1203,3 +1203,43 @@ test "degrees and minutes that are run together aren't read as degrees" with sce
       + "such as N 42°15' E",
   )
 }
+
+test "names that look the same are one corner, or one crew" with scenarios {
+  lines = header
+    + "Hale,1887-06-14,Stone,Peña,N42-15E,20,0\n"
+    + "Hale,1887-06-14,Peña,Pipe,S47-45E,12,34\n"
+    + "Hale\u{200b},1887-06-14,Pipe,Post,S42-15W,20,3\n"
+    + "Hale,1887-06-14,Post,Stone\u{200e},N47-45W,12,34\n"
+  stdout = """
+    Crew          Hale
+    Survey date   1887-06-14
+    Declination   7°29.2' E
+    Chain length  66.1336
+    RMS residual  0.122
+
+    Lines in the fit
+    Row  From   To    Record      Links  Corrected     Length  Resid N  Resid E
+      2  Stone  Peña  N 42°15' E   2000  N 49°44' E  1322.672   -0.082    0.040
+      3  Peña   Pipe  S 47°45' E   1234  S 40°16' E   816.089    0.064    0.133
+
+    Other lines
+    Row  From  To     Record      Links  Corrected     Length  Result
+      4  Pipe  Post   S 42°15' W   2003  S 49°44' W  1324.656  misclosure N 1.300 E 1.342
+      5  Post  Stone  N 47°45' W   1234  N 40°16' W   816.089  locates Post
+
+    Predicted corners
+    Corner  Northing   Easting  Run from  Links
+    Post    4377.256  2527.437  Stone      1234
+
+    """
+  with_both_files(lines, hale_monuments.replace("Oak", "Pen\u{303}a"), () => {
+    expect run_compass() == CommandResult { stdout }
+  })
+}
+
+test "an accent still makes a different name" with scenarios {
+  monuments = hale_monuments.replace("Stone", each("Peña", "Pen\u{303}a"))
+  with_both_files(hale_lines.replace("Stone", "Pena"), monuments, () => {
+    expect run_compass().stdout.ends_with("Monuments that no line names\nPeña\n")
+  })
+}
