@@ -402,6 +402,24 @@ test "no punctuation or symbol is a name, in any script" {
   }
 }
 
+test "every invisible character is left out of a name, and isn't a name by itself" {
+  for code in 0..0x11_0000 {
+    hidden = Char.of(u32(code)) else continue
+    if not unicode.is_default_ignorable(hidden) { continue }
+    expect readings("{hidden} Pen{hidden}\u{303}a {hidden}") == List.filled(4, "Peña")
+    expect readings("{hidden}") == ditto_refusals()
+  }
+}
+
+test "names are the same if they're canonically equivalent, and not if they're only alike" {
+  expect readings(each("Vie\u{323}\u{302}t", "Vie\u{302}\u{323}t", "Vi\u{ea}\u{323}t"))
+    == readings("Vi\u{1ec7}t")
+  expect readings("\u{212b}s") == readings("\u{c5}s")
+  for name in ["¼", "1\u{2044}4", "\u{fb01}r", "Cor\u{a0}1", "Cor  1", "\u{ff21}"] {
+    expect readings(name) == List.filled(4, "{name}")
+  }
+}
+
 test "a name may have a quote mark in it, or start like a ditto" {
   for name in ["O'Hara", "A'", "A''", "“Big” oak", "Do 2", "Dittoe"] {
     expect read_rows("{name},1,2\n").positions.keys() == [name]
