@@ -2,6 +2,10 @@
 
 ## Open questions about the spec
 
+- Should `PEÑA` and `Peña` be refused, as differing only in case? Only A to Z have a case here, and
+  with its tilde as a separate character, `Ñ` is an `N`. But the encoding mustn't matter, so names
+  are compared with their accents composed, and those are two corners in either encoding. `peña` and
+  `Peña` are refused in either.
 - Do coordinates that differ only past about the 16th significant digit have to be two monuments?
   Coordinates are read as 64-bit floats, so 5854.76 and 5854.7600000000002 are one number, and two
   such rows are one monument. No figure could tell them apart, and as two monuments they'd let one
@@ -34,6 +38,9 @@
 13. No report has a crew or corner named by a ditto, which is a name with no word other than `do`,
     `ditto` or `same`, in any case. A name's words are its runs of letters and numbers, in any
     script, and it may have none.
+14. Invisible characters in names (Unicode's default ignorables), and how their accents are encoded
+    (canonical equivalence), change no figure or exit code. Names that differ only in those ways are
+    one name, in every rule here.
 
 ## Other rules
 
@@ -78,10 +85,13 @@
   corners. One from a monument's name to another of its names is refused, with both names.
 - A coordinate is from -1e12 to 1e12, and -0 is 0. A name can't be listed twice, or in two cases,
   even at the same coordinates.
-- Names of crews and corners have to match exactly, apart from spaces around them. Two corners'
-  names that differ only in the case of A to Z are refused, in either file or one in each, and in
-  one survey or two. The message gives both, and the row of the later one, where the monuments count
-  as coming first. Crews' names that differ in case are different crews.
+- Reports and messages give a name with its accents composed (NFC), and without its invisible
+  characters. A cell of only invisible characters isn't blank, and as a name it's refused as a
+  ditto.
+- Names of crews and corners have to match exactly, apart from that and spaces around them. Two
+  corners' names that differ only in the case of A to Z are refused, in either file or one in each,
+  and in one survey or two. The message gives both, and the row of the later one, where the
+  monuments count as coming first. Crews' names that differ in case are different crews.
 - The report lists monuments that no line names, which shows up many other misspellings. It goes
   name by name, so an unused name is listed even if another name for that monument is used.
 - A column that's read can't be in the header twice. Other columns can.

@@ -28,6 +28,9 @@ recovered monuments, in any one unit. Every corner that it doesn't list is lost.
     Oak,5854.76,3009.35
     Pipe,5232.08,3536.92
 
+Spaces around a name, invisible characters in it, and how its accents are encoded make no
+difference, to a crew or a corner. `Pena` is still not `Peña`.
+
 The report has a part like this for each crew and date:
 
     Crew          Hale
@@ -190,13 +193,14 @@ report are only tested, and that goes for every rule.
   residual was judged too large, every lost corner has a position, and the whole report was written,
   unless you only asked for help. The judging itself is only tested.
 
-In all of these, names with the same coordinates count as one monument. The proofs rely on what
-Stet's libraries claim. They don't rule out a crash or running out of memory.
+In all of these, names with the same coordinates count as one monument, and a name is as it's
+printed. The proofs rely on what Stet's libraries claim. They don't rule out a crash or running out of memory.
 
 Only tested:
 
 - That each CSV row is one line of text, that each cell is read correctly and into the right field,
   and that a ditto is refused as a name.
+- That invisible characters in names, and how their accents are encoded, change nothing.
 - That the report prints every line, fit and corner, each under its own survey.
 - That valid files are accepted, that a survey with enough lines gets a fit unless they cancel out,
   and that a good run exits with 0.

@@ -233,9 +233,11 @@ fn Sheet.record_line(self) -> Line {
   Line { row: @reader.line, tag: Tag { crew, date }, from, to, azimuth, links }
 }
 
-fn Sheet.name(self, column: Str) -> Str {
-  name = @cell(column)
-  if name.is_empty() { fail @expected(column, "a name") }
+fn Sheet.name(self, column: Str) -> Text {
+  typed = @cell(column)
+  if typed.is_empty() { fail @expected(column, "a name") }
+
+  name = names.normalized(typed)
   if names.is_ditto(name) {
     fail @mistake("{column} is a ditto mark, but has to be written out")
   }

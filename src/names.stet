@@ -1,6 +1,14 @@
 // What counts as the name of a crew or a corner.
 import unicode
 
+// Returns the one form of a name that's compared and printed. It has no invisible characters, no
+// spaces around it, and composed accents. The invisible characters go first, since one can hide a
+// space, or come between a letter and its accent.
+pub fn normalized(typed: Str) -> Text {
+  visible = unicode.split_where(typed, unicode.is_default_ignorable).join("")
+  unicode.nfc(unicode.trim(visible))
+}
+
 const ditto_words = ["do", "ditto", "same"]
 
 // Taken as a name, a ditto would make one crew, or one corner, of all that it stands for. Any marks
