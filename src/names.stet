@@ -5,6 +5,8 @@ import unicode
 // spaces around it, and composed accents. The invisible characters go first, since one can hide a
 // space, or come between a letter and its accent.
 pub fn normalized(typed: Str) -> Text {
+  if typed.is_ascii() { return unicode.trim(typed) }  // This only saves time.
+
   visible = unicode.split_where(typed, unicode.is_default_ignorable).join("")
   unicode.nfc(unicode.trim(visible))
 }
