@@ -150,6 +150,12 @@ is just the line's own record links.
   make one crew or one corner of all that they stand for.
 - **A fit with no warning can still be wrong.** The warnings only say that lines disagree. A mistake
   that's small, that they all share, or that's in a line which nothing checks raises neither.
+- **A short line checks almost nothing.** It counts as a second independent line, but the fit and the
+  limit for a poor fit both go by the long lines. Fit an 80-chain line, mistyped as `N7E` for `N7W`,
+  with only a 50-link tie, and there's no warning, though a corner 40 chains away is 640 feet off.
+- **A fit of only short ties magnifies their errors,** since it's applied to lines of any length.
+  Ties of 20 and 30 links, to trees that are measured 0.2 and 0.3 feet too far out, fit perfectly,
+  and put a corner 80 chains away 80 feet off. So fit two or more long lines where you can.
 - **Only one kind of misspelling is caught.** Two corners' names that differ only in the case of A
   to Z, such as `Stone` and `stone`, are refused. Other misspellings aren't caught: `Stoen` is taken
   for a lost corner, and the crew `hale` isn't `Hale`.
