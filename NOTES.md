@@ -6,10 +6,6 @@
   with its tilde as a separate character, `Ñ` is an `N`. But the encoding mustn't matter, so names
   are compared with their accents composed, and those are two corners in either encoding. `peña` and
   `Peña` are refused in either.
-- Do coordinates that differ only past about the 16th significant digit have to be two monuments?
-  Coordinates are read as 64-bit floats, so 5854.76 and 5854.7600000000002 are one number, and two
-  such rows are one monument. No figure could tell them apart, and as two monuments they'd let one
-  line pass for two independent ones.
 
 ## Rules that must always hold
 
@@ -33,12 +29,10 @@
 10. With `--adjust`, neither the order of the rows nor the end from which a line is written changes
     a fit or moves a corner, beyond rounding in the last printed digit.
 11. The report shows each line under the names that I gave it.
-12. Files that list each monument under one name give the same report and exit code as they did
-    before a monument could have several.
-13. No report has a crew or corner named by a ditto, which is a name with no word other than `do`,
+12. No report has a crew or corner named by a ditto, which is a name with no word other than `do`,
     `ditto` or `same`, in any case. A name's words are its runs of letters and numbers, in any
     script, and it may have none.
-14. Invisible characters in names (Unicode's default ignorables), and how their accents are encoded
+13. Invisible characters in names (Unicode's default ignorables), and how their accents are encoded
     (canonical equivalence), change no figure or exit code. Names that differ only in those ways are
     one name, in every rule here.
 
@@ -63,7 +57,8 @@
 - With `--adjust`, a survey with no fit has "Joins monuments" as `yes` for each line on a traverse.
 - A survey date is one day, as in 1887-06-14. Lines that were run over several days are fitted
   together only if they're all given one date.
-- Monuments at different coordinates are different monuments, however close.
+- Monuments at different coordinates are different monuments, however close. But coordinates that
+  differ only past about the 16th significant digit are read as one number, and so as one monument.
 - Without `--adjust`, the fit is by least squares on the lines' north and east residuals, with equal
   weights. So a long line has more say than a short one. With it or without, a line that's entered
   twice has its say twice.
