@@ -186,6 +186,8 @@ report are only tested, and that goes for every rule.
   for that refuses no other line.
 - **One spelling.** No report is made if two corners' names differ only in the case of A to Z, and
   the check for that refuses no other names.
+- **No dittos.** No report is made with a crew or corner whose name was judged a ditto. Which names
+  are judged so is only tested.
 - **Bearings.** A bearing that's accepted is read as the right azimuth, from 0 to 21,599 minutes,
   taking its first number as degrees and any second one as minutes, and neither has more than two
   digits. It's written back in the standard form, such as N 42°15' E, and that form is always
@@ -200,12 +202,13 @@ report are only tested, and that goes for every rule.
   unless you only asked for help. The judging itself is only tested.
 
 In all of these, names with the same coordinates count as one monument, and a name is as it's
-printed. The proofs rely on what Stet's libraries claim. They don't rule out a crash or running out of memory.
+printed. The proofs rely on what Stet's libraries claim. They don't rule out a crash or running out
+of memory.
 
 Only tested:
 
 - That each CSV row is one line of text, that each cell is read correctly and into the right field,
-  and that a ditto is refused as a name.
+  and that a name is judged a ditto just when it has no word but `do`, `ditto` or `same`.
 - That invisible characters in names, and how their accents are encoded, change nothing.
 - That the report prints every line, fit and corner, each under its own survey.
 - That valid files are accepted, that a survey with enough lines gets a fit unless they cancel out,

@@ -33,8 +33,21 @@ spec fn has_one_line_rows(text: [u8]) -> Bool {
   }
 }
 
+spec fn is_written_out(line: Line) -> Bool {
+  not (names.is_ditto(line.tag.crew) or names.is_ditto(line.from) or names.is_ditto(line.to))
+}
+
+pub spec fn has_no_ditto(lines: [Line], monuments: Monuments) -> Bool {
+  (every line in lines { is_written_out(line) })
+    and every name, _ in monuments.positions { not names.is_ditto(name) }
+}
+
 pub fn read_lines(text: Str) -> List<Line> {
   claim if succeeds { result.size == rows_in(text) }
+  claim if succeeds {
+    every line in result { is_written_out(line) }
+  }
+
   claim if succeeds { has_one_line_rows(csv.without_bom(text, true)) }
 
   var lines = List<Line>()
@@ -55,6 +68,10 @@ pub fn read_lines(text: Str) -> List<Line> {
 
 pub fn read_monuments(text: Str) -> Monuments {
   claim if succeeds { result.positions.size == rows_in(text) }
+  claim if succeeds {
+    every name, _ in result.positions { not names.is_ditto(name) }
+  }
+
   claim if succeeds { has_one_line_rows(csv.without_bom(text, true)) }
 
   var found = Monuments.new()

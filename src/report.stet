@@ -20,6 +20,7 @@ pub data Report { text: Text, is_complete: Bool, has_poor_fit: Bool, has_large_m
 
 pub fn Report.of(lines: [Line], monuments: Monuments, method: Method = :direct) -> Report {
   proved require input.has_different_ends(lines, monuments)
+  proved require input.has_no_ditto(lines, monuments)
   proved require input.has_one_spelling_each(lines, monuments)
   claim result.is_complete == every one in survey.split(lines) { is_solved(one, monuments, method) }
   claim result.has_poor_fit
