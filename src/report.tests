@@ -198,10 +198,9 @@ data Branch { from: u8, leg: Leg }
 // those.
 data Network { branches: List<Branch>, ties: [Branch; 3], is_run_twice: Bool }
 
-test "--adjust recovers a crew's compass, chain and corners, with no line between monuments" (
-  crew: Crew,
-  network: Network,
-) {
+fn distance(a: (F64, F64), b: (F64, F64)) -> F64 { (a.0 - b.0).hypot(a.1 - b.1) }
+
+fn expect_recovered(crew: Crew, network: Network) {
   who = "Hale,1887-06-14"
   var lines = List<Text>(), corners: List<(F64, F64)> = [(5000.0, -2000.0)]
   for branch in network.branches {
@@ -216,7 +215,7 @@ test "--adjust recovers a crew's compass, chain and corners, with no line betwee
     place = crew.walk(corners[from], tie.leg)
 
     // Monuments that differ only by this test's rounding would be one place on the ground.
-    if places.any(other => (other.0 - place.0).hypot(other.1 - place.1) < 1e-7) { return }
+    if places.any(other => distance(other, place) < 1e-7) { return }
     lines.push(tie.leg.row(who, "P{from}", "M{at}"))
     monuments += "M{at},{place.0},{place.1}\n"
     places.push(place)
@@ -228,10 +227,39 @@ test "--adjust recovers a crew's compass, chain and corners, with no line betwee
     == declination_text((F64(crew.declination) / 600.0).to_radians())
   expect words_after(made.text, "Chain length")[0] == (F64(crew.chain) / 1000.0).to_fixed(4)
   expect words_after(made.text, "RMS residual")[0] == "0.000"
+
+  // The monuments that this test writes are rounded to floats. Even an exact solver magnifies that
+  // by how far a corner is from them, over how far they are apart.
+  rounding = 2.0 * F64.epsilon() * distance(places[0], (0.0, 0.0))
+  spread = max(distance(places[0], places[1]), distance(places[0], places[2]))
   for at, corner in corners {
     words = words_after(made.text, "P{at} ")
-    expect is_printed(words[0], corner.0) and is_printed(words[1], corner.1)
+    slack = rounding * distance(places[0], corner) / spread
+    expect is_printed(words[0], corner.0, slack) and is_printed(words[1], corner.1, slack)
   }
+}
+
+test "--adjust recovers a crew's compass, chain and corners, with no line between monuments" (
+  crew: Crew,
+  network: Network,
+) {
+  expect_recovered(crew, network)
+}
+
+fn branch(from: u8, azimuth: Azimuth, links: Length) -> Branch {
+  Branch { from, leg: Leg { azimuth, links, is_recorded_backward: false } }
+}
+
+test "--adjust recovers a corner 80 chains from monuments that nearly touch" {
+  unused = branch(0, 0, 1).leg
+  expect_recovered(
+    Crew { declination: 1, chain: 41_349, first: unused, second: unused, traverse: [] },
+    Network {
+      branches: [branch(0, 1, 2), branch(1, 0, 8000), branch(2, 2, 4)],
+      ties: [branch(0, 0, 2), branch(0, 2, 2), branch(0, 1, 2)],
+      is_run_twice: false,
+    },
+  )
 }
 
 // The heading, and then the corners by name.
