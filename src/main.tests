@@ -1316,3 +1316,326 @@ test "invisible characters in names, and their accents' encoding, change nothing
     expect [run_compass(), run_adjusted()] == plain
   })
 }
+
+test "a survey whose lines cancel out still lists its line to a lost corner" with scenarios {
+  lines = header + """
+    Hale,1887-06-14,A,B,N0E,10,0
+    Hale,1887-06-14,B,C,N90W,10,0
+    Hale,1887-06-14,C,Post,S0E,5,0
+
+    """
+  monuments = "name,northing,easting\nA,0,0\nB,660,0\nC,660,660\n"
+  stdout = """
+    Crew         Hale
+    Survey date  1887-06-14
+    No fit       the lines between recovered monuments contradict each other
+
+    Lines left uncorrected
+    Row  From  To    Record      Links  Joins monuments
+      2  A     B     N 0°00' E    1000  yes
+      3  B     C     N 90°00' W   1000  yes
+      4  C     Post  S 0°00' E     500  no
+
+    """
+  with_both_files(lines, monuments, () => {
+    expect run_compass() == CommandResult { exit_code: 1, stdout, stderr: incomplete }
+  })
+}
+
+test "surveys come by date and then by crew, and a crew's name in another case is another crew"
+    with scenarios {
+  lines = header + """
+    Ward,1902-09-03,A,B,N4-30E,9,98
+    Ward,1902-09-03,B,C,S85-30E,9,99
+    Ward,1902-09-03,Post,Elm,N4-30E,3,0
+    hale,1887-06-14,A,B,N3-15E,10,2
+    hale,1887-06-14,B,C,S86-45E,10,1
+    hale,1887-06-14,C,Post,S3-15W,5,0
+    Hale,1887-06-14,A,B,N3-10E,10,0
+    Hale,1887-06-14,B,C,S86-48E,10,1
+    Hale,1887-06-14,Post,C,N3-10E,4,101
+
+    """
+  monuments = "name,northing,easting\nA,1000,500\nB,1201.17,500\nC,1201.17,701.2\n"
+  stdout = """
+    Crew          Hale
+    Survey date   1887-06-14
+    Declination   3°11.0' W
+    Chain length  20.1084
+    RMS residual  0.104
+
+    Lines in the fit
+    Row  From  To  Record      Links  Corrected    Length  Resid N  Resid E
+      8  A     B   N 3°10' E    1000  N 0°01' W   201.084    0.086    0.059
+      9  B     C   S 86°48' E   1001  S 89°59' E  201.285    0.059   -0.085
+
+    Other lines
+    Row  From  To  Record     Links  Corrected   Length  Result
+     10  Post  C   N 3°10' E    501  N 0°01' W  100.743  locates Post
+
+    Predicted corners
+    Corner  Northing  Easting  Run from  Links
+    Post    1100.427  701.229  C           501
+
+
+    Crew          hale
+    Survey date   1887-06-14
+    Declination   3°15.0' W
+    Chain length  20.0884
+    RMS residual  0.115
+
+    Lines in the fit
+    Row  From  To  Record      Links  Corrected    Length  Resid N  Resid E
+      5  A     B   N 3°15' E    1002  N 0°00' E   201.285   -0.115    0.000
+      6  B     C   S 86°45' E   1001  N 90°00' E  201.085    0.000    0.115
+
+    Other lines
+    Row  From  To    Record     Links  Corrected   Length  Result
+      7  C     Post  S 3°15' W    500  S 0°00' E  100.442  locates Post
+
+    Predicted corners
+    Corner  Northing  Easting  Run from  Links
+    Post    1100.728  701.200  C           500
+
+
+    Crew          Ward
+    Survey date   1902-09-03
+    Declination   4°30.0' W
+    Chain length  20.1487
+    RMS residual  0.086
+
+    Lines in the fit
+    Row  From  To  Record      Links  Corrected    Length  Resid N  Resid E
+      2  A     B   N 4°30' E     998  N 0°00' E   201.084    0.086    0.000
+      3  B     C   S 85°30' E    999  N 90°00' E  201.286    0.000   -0.086
+
+    Other lines
+    Row  From  To   Record     Links  Corrected  Length  Result
+      4  Post  Elm  N 4°30' E    300  N 0°00' E  60.446  no route from a monument
+
+    Predicted corners
+    Corner  Northing  Easting  Run from  Links
+    Post     unknown  unknown
+    Elm      unknown  unknown
+
+    """
+  with_both_files(lines, monuments, () => {
+    expect run_compass() == CommandResult { exit_code: 1, stdout, stderr: incomplete }
+  })
+}
+
+test "of two equally short routes, the one in the earlier row locates the corner" with scenarios {
+  lines = header + """
+    Hale,1887-06-14,A,B,N0E,10,0
+    Hale,1887-06-14,B,C,N90E,10,0
+    Hale,1887-06-14,C,Post,S0E,10,0
+    Hale,1887-06-14,A,Post,N89-30E,10,0
+    Ward,1902-09-03,A,B,N0E,10,0
+    Ward,1902-09-03,B,C,N90E,10,0
+    Ward,1902-09-03,A,Post,N89-30E,10,0
+    Ward,1902-09-03,C,Post,S0E,10,0
+
+    """
+  monuments = "name,northing,easting\nA,0,0\nB,660,0\nC,660,660\n"
+  stdout = """
+    Crew          Hale
+    Survey date   1887-06-14
+    Declination   0°00.0'
+    Chain length  66.0000
+    RMS residual  0.000
+
+    Lines in the fit
+    Row  From  To  Record      Links  Corrected    Length  Resid N  Resid E
+      2  A     B   N 0°00' E    1000  N 0°00' E   660.000    0.000    0.000
+      3  B     C   N 90°00' E   1000  N 90°00' E  660.000    0.000    0.000
+
+    Other lines
+    Row  From  To    Record      Links  Corrected    Length  Result
+      4  C     Post  S 0°00' E    1000  S 0°00' E   660.000  locates Post
+      5  A     Post  N 89°30' E   1000  N 89°30' E  660.000  misclosure N -5.760 E 0.025
+
+    Predicted corners
+    Corner  Northing  Easting  Run from  Links
+    Post       0.000  660.000  C          1000
+
+
+    Crew          Ward
+    Survey date   1902-09-03
+    Declination   0°00.0'
+    Chain length  66.0000
+    RMS residual  0.000
+
+    Lines in the fit
+    Row  From  To  Record      Links  Corrected    Length  Resid N  Resid E
+      6  A     B   N 0°00' E    1000  N 0°00' E   660.000    0.000    0.000
+      7  B     C   N 90°00' E   1000  N 90°00' E  660.000    0.000    0.000
+
+    Other lines
+    Row  From  To    Record      Links  Corrected    Length  Result
+      8  A     Post  N 89°30' E   1000  N 89°30' E  660.000  locates Post
+      9  C     Post  S 0°00' E    1000  S 0°00' E   660.000  misclosure N 5.760 E -0.025
+
+    Predicted corners
+    Corner  Northing  Easting  Run from  Links
+    Post       5.760  659.975  A          1000
+
+    """
+  with_both_files(lines, monuments, () => { expect run_compass() == CommandResult { stdout } })
+}
+
+test "with --adjust, a dead end that's run twice has residuals, and traverses may cancel out"
+    with scenarios {
+  lines = header + """
+    Hale,1887-06-14,A,B,N0E,10,0
+    Hale,1887-06-14,B,C,N90E,10,0
+    Hale,1887-06-14,C,Post,S0E,5,0
+    Hale,1887-06-14,Post,C,N0E,5,4
+    Ward,1902-09-03,A,Pin,N0E,4,0
+    Ward,1902-09-03,Pin,B,N0E,6,0
+    Ward,1902-09-03,B,C,N90W,10,0
+
+    """
+  monuments = "name,northing,easting\nA,0,0\nB,660,0\nC,660,660\n"
+  stdout = """
+    Crew          Hale
+    Survey date   1887-06-14
+    Method        adjusted
+    Declination   0°00.0'
+    Chain length  66.0000
+    RMS residual  0.000
+
+    Lines in the fit
+    Row  From  To  Record      Links  Corrected    Length  Resid N  Resid E
+      2  A     B   N 0°00' E    1000  N 0°00' E   660.000    0.000    0.000
+      3  B     C   N 90°00' E   1000  N 90°00' E  660.000    0.000    0.000
+
+    Other lines
+    Row  From  To    Record     Links  Corrected   Length  Result
+      4  C     Post  S 0°00' E    500  S 0°00' E  330.000  residual N -1.315 E 0.000
+      5  Post  C     N 0°00' E    504  N 0°00' E  332.640  residual N -1.325 E 0.000
+
+    Predicted corners
+    Corner  Northing  Easting
+    Post     328.685  660.000
+
+
+    Crew         Ward
+    Survey date  1902-09-03
+    Method       adjusted
+    No fit       the lines between recovered monuments contradict each other
+
+    Lines left uncorrected
+    Row  From  To   Record      Links  Joins monuments
+      6  A     Pin  N 0°00' E     400  yes
+      7  Pin   B    N 0°00' E     600  yes
+      8  B     C    N 90°00' W   1000  yes
+
+    """
+  with_both_files(lines, monuments, () => {
+    expect run_adjusted() == CommandResult { exit_code: 1, stdout, stderr: incomplete }
+  })
+}
+
+test "only A to Z have a case, so PEÑA and Peña are two corners" with scenarios {
+  lines = header + """
+    Hale,1887-06-14,A,Peña,N0E,10,0
+    Hale,1887-06-14,Peña,C,N90E,10,0
+    Hale,1887-06-14,C,PEÑA,S0E,5,0
+
+    """
+  monuments = "name,northing,easting\nA,0,0\nPeña,660,0\nC,660,660\n"
+  stdout = """
+    Crew          Hale
+    Survey date   1887-06-14
+    Declination   0°00.0'
+    Chain length  66.0000
+    RMS residual  0.000
+
+    Lines in the fit
+    Row  From  To    Record      Links  Corrected    Length  Resid N  Resid E
+      2  A     Peña  N 0°00' E    1000  N 0°00' E   660.000    0.000    0.000
+      3  Peña  C     N 90°00' E   1000  N 90°00' E  660.000    0.000    0.000
+
+    Other lines
+    Row  From  To    Record     Links  Corrected   Length  Result
+      4  C     PEÑA  S 0°00' E    500  S 0°00' E  330.000  locates PEÑA
+
+    Predicted corners
+    Corner  Northing  Easting  Run from  Links
+    PEÑA     330.000  660.000  C           500
+
+    """
+  with_both_files(lines, monuments, () => { expect run_compass() == CommandResult { stdout } })
+}
+
+test "a line from a name to itself is refused before the monuments are read" with scenarios {
+  lines = header + """
+    Hale,1887-06-14,A,B,N0E,10,0
+    Hale,1887-06-14,C,C,N90E,10,0
+
+    """
+  monuments = "name,northing,easting\nA,north,0\nB,660,0\nC,660,660\n"
+  expect_refusal(lines, monuments, "lines.csv:3: the line starts and ends at C")
+}
+
+test "a line between two of a monument's names is refused before an earlier name in the wrong case"
+    with scenarios {
+  lines = header + """
+    Hale,1887-06-14,a,B,N0E,10,0
+    Hale,1887-06-14,B,C,N90E,10,0
+    Hale,1887-06-14,C,Rock,S0E,5,0
+
+    """
+  monuments = "name,northing,easting\nA,0,0\nB,660,0\nC,660,660\nRock,660,660\n"
+  message = "lines.csv:4: the line starts and ends at one monument, since C and Rock "
+    + "have the same coordinates"
+  expect_refusal(lines, monuments, message)
+}
+
+test "--adjust prints the exact answer for monuments that nearly touch" with scenarios {
+  lines = header + """
+    Hale,1887-06-14,P0,P1,N0-01E,0,2
+    Hale,1887-06-14,P1,P2,N0E,80,0
+    Hale,1887-06-14,P2,P3,N0-02E,0,4
+    Hale,1887-06-14,P0,M0,N0E,0,2
+    Hale,1887-06-14,P0,M1,N0-02E,0,2
+    Hale,1887-06-14,P0,M2,N0-01E,0,2
+
+    """
+  monuments = """
+    name,northing,easting
+    M0,5000.826979999651,-1999.9999759441268
+    M1,5000.826979845703,-1999.9994948266967
+    M2,5000.826979957665,-1999.9997353854005
+
+    """
+  stdout = """
+    Crew          Hale
+    Survey date   1887-06-14
+    Method        adjusted
+    Declination   0°00.1' E
+    Chain length  41.3490
+    RMS residual  0.000
+
+    Lines in the fit
+    Row  From  To  Record     Links  Corrected  Length  Resid N  Resid E
+      5  P0    M0  N 0°00' E      2  N 0°00' E   0.827    0.000    0.000
+      6  P0    M1  N 0°02' E      2  N 0°02' E   0.827    0.000    0.000
+      7  P0    M2  N 0°01' E      2  N 0°01' E   0.827    0.000    0.000
+
+    Other lines
+    Row  From  To  Record     Links  Corrected    Length  Result
+      2  P0    P1  N 0°01' E      2  N 0°01' E     0.827  no check
+      3  P1    P2  N 0°00' E   8000  N 0°00' E  3307.920  no check
+      4  P2    P3  N 0°02' E      4  N 0°02' E     1.654  no check
+
+    Predicted corners
+    Corner  Northing    Easting
+    P0      5000.000  -2000.000
+    P1      5000.827  -2000.000
+    P2      8308.747  -1999.904
+    P3      8310.401  -1999.902
+
+    """
+  with_both_files(lines, monuments, () => { expect run_adjusted() == CommandResult { stdout } })
+}
