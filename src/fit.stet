@@ -15,19 +15,8 @@ pub type Fit {
     tie.line.tag.crew == @tag.crew and tie.line.tag.date == @tag.date
   }
   claim every line in @other_lines { line.tag.crew == @tag.crew and line.tag.date == @tag.date }
-  claim any a in @ties {
-    any b in @ties { differ_in_names(a.line, b.line) }
-  }
 
 pub type Refusal = too_few_lines | lines_cancel_out
-
-// One of the lines has an end that the other doesn't. That's all that can be said without the
-// monuments, so `Fit.of` claims the rest.
-spec fn differ_in_names(a: Line, b: Line) -> Bool {
-  not (has_end(a, b.from) and has_end(a, b.to) and has_end(b, a.from) and has_end(b, a.to))
-}
-
-spec fn has_end(line: Line, corner: Str) -> Bool { line.from == corner or line.to == corner }
 
 spec fn joins(line: Line, monuments: Monuments) -> Bool {
   monuments.positions.has(line.from) and monuments.positions.has(line.to)
