@@ -1,36 +1,15 @@
-// Solves a whole survey at once: its declination, its chain length and its lost corners.
+// The method of --adjust. It finds a survey's declination, chain length and lost corners together.
 import vectors { Vec2 }
 import ./bearing
-import ./correction { Correction, Miss, Quality, Tie, Vector }
-import ./fit { Refusal }
+import ./correction { Correction, Tie, Vector }
 import ./monuments { Monuments }
 import ./network { Leg }
-import ./survey { Line, Survey, Tag }
+import ./solution { Location, Outcome, Refusal, Solution }
+import ./survey { Line, Survey }
 import ./traverse { Role }
 
-// What became of a line that's on no traverse.
-pub type Check = residual(Miss) | unchecked | unconnected
-
-// Only this module can make one, so these claims hold of every adjustment that's reported.
-pub type Adjustment {
-  pub readonly tag: Tag,
-  // The lines on traverses, in their order, with the offsets between their adjusted ends.
-  pub readonly ties: List<Tie>,
-  pub readonly other_lines: List<Line>,
-  // One for each of the other lines.
-  pub readonly checks: List<Check>,
-  pub readonly correction: Correction,
-  pub readonly quality: Quality,
-  // Every lost corner, in the order that the lines name them. It's none if no route reaches it.
-  pub readonly lost_corners: Map<Text, Vector?>,
-}
-  claim every tie in @ties {
-    tie.line.tag.crew == @tag.crew and tie.line.tag.date == @tag.date
-  }
-  claim every line in @other_lines { line.tag.crew == @tag.crew and line.tag.date == @tag.date }
-  claim @checks.size == @other_lines.size
-
-pub fn Adjustment.of(survey: Survey, monuments: Monuments) -> Adjustment {
+// The fit has the lines that are on traverses, with the offsets between their adjusted ends.
+pub fn solve(survey: Survey, monuments: Monuments) -> Solution {
   claim (fails :too_few_lines) == not traverse.has_two_pairs(survey.lines, monuments)
   claim if succeeds { result.tag == survey.tag }
 
@@ -64,15 +43,15 @@ pub fn Adjustment.of(survey: Survey, monuments: Monuments) -> Adjustment {
   best = best_correction(fitted, monuments) else fail Refusal.lines_cancel_out
   layout = Layout.of(in_standard_form(survey.lines), monuments, line => best.apply(line))
 
-  Adjustment {
-    tag: survey.tag,
+  Solution(
+    survey.tag,
+    best,
+    quality: best.quality(fitted.map(line => layout.tie(line))),
     ties: on_traverses.map(line => layout.tie(line)),
     other_lines: others.map(((line, _)) => line),
-    checks: others.map(((line, role)) => layout.check(line, role, best)),
-    correction: best,
-    quality: best.quality(fitted.map(line => layout.tie(line))),
+    outcomes: others.map(((line, role)) => layout.outcome(line, role, best)),
     lost_corners: layout.lost_corners(survey.lines, monuments),
-  }
+  )
 }
 
 // Returns the lines that are on a traverse, and then the others with their roles.
@@ -138,14 +117,14 @@ fn Layout.of(lines: [Line], monuments: Monuments, offset_of: fn(Line) -> Vector)
   Layout { places, shifts: network.settle(node_count, legs) }
 }
 
-fn Layout.lost_corners(self, lines: [Line], monuments: Monuments) -> Map<Text, Vector?> {
+fn Layout.lost_corners(self, lines: [Line], monuments: Monuments) -> Map<Text, Location?> {
   claim every name: Text {
     result.has(name)
       == (not monuments.positions.has(name)
         and any line in lines { line.from == name or line.to == name })
   }
 
-  var found = Map<Text, Vector?>()
+  var found = Map<Text, Location?>()
   for at, line in lines {
     invariant every name: Text {
       found.has(name)
@@ -153,15 +132,16 @@ fn Layout.lost_corners(self, lines: [Line], monuments: Monuments) -> Map<Text, V
           and any done in lines[..at] { done.from == name or done.to == name })
     }
 
-    if not monuments.has(line.from) { found[line.from] = @position(line.from) }
-    if not monuments.has(line.to) { found[line.to] = @position(line.to) }
+    if not monuments.has(line.from) { found[line.from] = @location(line.from) }
+    if not monuments.has(line.to) { found[line.to] = @location(line.to) }
   }
 
   found
 }
 
-fn Layout.position(self, corner: Str) -> Vector? {
-  @places.get(corner).map(place => place.origin + @shifts[place.node])
+fn Layout.location(self, corner: Str) -> Location? {
+  place = try @places.get(corner)
+  Location { position: place.origin + @shifts[place.node], route: none }
 }
 
 fn Layout.tie(self, line: Line) -> Tie {
@@ -169,10 +149,10 @@ fn Layout.tie(self, line: Line) -> Tie {
   Tie { line, ground: (to.origin - from.origin) + (@shifts[to.node] - @shifts[from.node]) }
 }
 
-fn Layout.check(self, line: Line, role: Role, correction: Correction) -> Check {
+fn Layout.outcome(self, line: Line, role: Role, correction: Correction) -> Outcome {
   match role {
     :on_traverse | :in_loop =>
-      :residual(correction.judge(correction.residual(@tie(line)), line.links))
+      :checks(correction.judge(correction.residual(@tie(line)), line.links))
     :unchecked => :unchecked
     :unconnected => :unconnected
   }

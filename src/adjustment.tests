@@ -1,10 +1,10 @@
 import vectors { vec2 }
 import ./helpers { is_near, record_line, square, tag }
 
-fn adjust(lines: [Line]) -> Adjustment { Adjustment.of(survey.split(lines)[0], square()) }
+fn adjust(lines: [Line]) -> Solution { solve(survey.split(lines)[0], square()) }
 
-fn Adjustment.is_at(self, corner: Str, north: F64, east: F64) -> Bool {
-  @lost_corners[corner] is some(position) and is_near(position, vec2(north, east))
+fn Solution.is_at(self, corner: Str, north: F64, east: F64) -> Bool {
+  @lost_corners[corner] is some(location) and is_near(location.position, vec2(north, east))
 }
 
 // A crew whose needle pointed 5° east, and whose chain was 66 long, ties A, B and E to P.
@@ -40,8 +40,8 @@ test "a loop on no traverse is closed, and its blunder leaves the fit alone" {
   )
   expect found.correction == without.correction and found.quality.rms_residual < 1e-9
   expect found.is_at("P", 264.0, 0.0) and found.is_at("Q", 264.0, 0.0)
-  expect found.checks[0] is :residual(short) and is_near(short.offset, vec2(0.0, -66.0))
-  expect found.checks[1] is :residual(long) and is_near(long.offset, vec2(0.0, -198.0))
+  expect found.outcomes[0] is :checks(short) and is_near(short.offset, vec2(0.0, -66.0))
+  expect found.outcomes[1] is :checks(long) and is_near(long.offset, vec2(0.0, -198.0))
 }
 
 test "a loop back to a monument's other name is closed, and isn't a traverse" {
@@ -51,15 +51,15 @@ test "a loop back to a monument's other name is closed, and isn't a traverse" {
   found = adjust(three_ties() + loop_lines)
   expect found.correction == adjust(three_ties()).correction
   expect found.other_lines == loop_lines and found.is_at("Q", 0.0, 0.0)
-  expect found.checks[0] is :residual(short) and is_near(short.offset, vec2(0.0, -66.0))
-  expect found.checks[1] is :residual(long) and is_near(long.offset, vec2(0.0, -198.0))
+  expect found.outcomes[0] is :checks(short) and is_near(short.offset, vec2(0.0, -66.0))
+  expect found.outcomes[1] is :checks(long) and is_near(long.offset, vec2(0.0, -198.0))
 }
 
 test "a dead end has no check, and a corner with no route has no position" {
   found = adjust(
     [record_line("Y", "X", "N 1° E", 1), record_line("Q", "P", "N 85° E", 100)] + three_ties()
   )
-  expect found.checks == [:unconnected, :unchecked]
+  expect found.outcomes == [:unconnected, :unchecked]
   expect found.lost_corners.keys() == ["Y", "X", "Q", "P"]
   expect found.lost_corners["X"] is none and found.is_at("Q", 264.0, -66.0)
 }
@@ -67,7 +67,7 @@ test "a dead end has no check, and a corner with no route has no position" {
 test "another crew or date can't supply a line of the second traverse" {
   other = each(tag(crew: "Ward"), tag(date: "1887-06-15"))
   surveys = survey.split(three_ties()[..2] + [record_line("E", "P", "S 5° E", 1600, other)])
-  expect Adjustment.of(surveys[each(0, 1)], square()) fails :too_few_lines
+  expect solve(surveys[each(0, 1)], square()) fails :too_few_lines
 }
 
 test "traverses that cancel out are refused, whatever else the survey has" {

@@ -5,7 +5,8 @@ import cli
 import io
 import system
 import ./input
-import ./report { Method, Report }
+import ./method { Method }
+import ./report { Report }
 
 // Fits each survey crew's compass declination and chain length, and predicts where its lost corners
 // lie. Exits with 1 if a survey has a poor fit, no fit or a misclosure that's too large, or a

@@ -2,8 +2,9 @@
 // arithmetic with the program.
 import ./bearing { Azimuth }
 import ./input
+import ./method { Method }
 import ./printed { declination_minutes, is_printed, number, table_rows, words_after }
-import ./report { Method, Report }
+import ./report { Report }
 import ./walks
 
 type Corner = a | b | c | d | e | f | p | q | r

@@ -1,37 +1,30 @@
 // Runs a fit's corrected lines out from the monuments, to where the lost corners should be.
 import graph
-import ./correction { Miss, Vector }
-import ./fit { Fit }
+import ./correction { Correction, Vector }
 import ./monuments { Monuments }
+import ./solution { Location, Outcome, Route }
+import ./survey { Line }
 
-// `monument` is where the route to the corner starts, as its first line names it, and `links` is
-// that route's record length.
-pub data Location { position: Vector, monument: Text, links: Int }
+// A corner that a route has reached.
+data Reached { position: Vector, route: Route }
 
-// What became of a line that isn't in the fit.
-pub type Outcome =
-  | locates(corner: Text)
-  | checks(misclosure: Miss)  // Other lines located both ends. This is that offset less its own.
-  | unconnected               // The survey has no route to it from a monument.
+fn Reached.location(self) -> Location { Location { position: @position, route: @route } }
 
-pub data Prediction {
-  // Every lost corner, in the order that the lines name them. It's none if no route reaches it.
-  lost_corners: Map<Text, Location?>,
-  // One for each of the fit's other lines, in their order.
-  outcomes: List<Outcome>,
-}
-
-// Error builds up along a route, so each corner is located by its shortest one.
-pub fn predict(fit: Fit, monuments: Monuments) -> Prediction {
-  claim result.outcomes.size == fit.other_lines.size
+// Returns each line's outcome, and the lost corners. Error builds up along a route, so each corner
+// is located by its shortest one.
+pub fn predict(
+  lines: [Line],
+  correction: Correction,
+  monuments: Monuments,
+) -> (List<Outcome>, Map<Text, Location?>) {
+  claim result.0.size == lines.size
   claim every name: Text {
-    result.lost_corners.has(name)
+    result.1.has(name)
       == (not monuments.positions.has(name)
-        and any line in fit.other_lines { line.from == name or line.to == name })
+        and any line in lines { line.from == name or line.to == name })
   }
 
   // A monument is one node, so that its names can't settle a tie between routes.
-  lines = fit.other_lines
   names = Set.of(lines.flat_map(line => [
     monuments.first_name(line.from),
     monuments.first_name(line.to),
@@ -51,10 +44,13 @@ pub fn predict(fit: Fit, monuments: Monuments) -> Prediction {
   // allow(slow-guard): it looks at each start once, which costs less than the search does.
   routes = network.shortest_paths(starts, lines.map(line => u32(line.links)))
 
-  var locations = List<Location?>.filled(names.size, none)
+  var locations = List<Reached?>.filled(names.size, none)
   for node in starts {
     name = names[node]
-    locations[node] = Location { position: monuments.positions[name], monument: name, links: 0 }
+    locations[node] = Reached {
+      position: monuments.positions[name],
+      route: Route { monument: name, links: 0 },
+    }
   }
 
   // Every line has some length, so going nearest first reaches a corner after the one before it.
@@ -63,17 +59,19 @@ pub fn predict(fit: Fit, monuments: Monuments) -> Prediction {
     (previous, edge) = routes.last_step(node) else continue
     start = locations[previous] else panic("a nearer corner is located first")
     line = lines[edge]
-    offset = fit.correction.apply(line)
+    offset = correction.apply(line)
     (near_end, position) = if line.to == names[node] {
       (line.from[..], start.position + offset)
     } else {
       (line.to[..], start.position - offset)
     }
 
-    locations[node] = Location {
+    locations[node] = Reached {
       position,
-      monument: if monuments.has(near_end) { near_end } else { start.monument },
-      links: start.links + line.links,
+      route: Route {
+        monument: if monuments.has(near_end) { near_end } else { start.route.monument },
+        links: start.route.links + line.links,
+      },
     }
 
     outcomes[edge] = :locates(names[node])
@@ -83,8 +81,9 @@ pub fn predict(fit: Fit, monuments: Monuments) -> Prediction {
     if outcomes[edge] is :locates(_) { continue }
     (some(start), some(end)) = (locations[from], locations[to]) else continue
     line = lines[edge]
-    misclosure = end.position - start.position - fit.correction.apply(line)
-    outcomes[edge] = :checks(fit.correction.judge(misclosure, start.links + line.links + end.links))
+    misclosure = end.position - start.position - correction.apply(line)
+    run = start.route.links + line.links + end.route.links
+    outcomes[edge] = :checks(correction.judge(misclosure, run))
   }
 
   var lost_corners = Map<Text, Location?>()
@@ -93,8 +92,10 @@ pub fn predict(fit: Fit, monuments: Monuments) -> Prediction {
       lost_corners.has(corner) == (names[..node].has(corner) and not monuments.has(corner))
     }
 
-    if not monuments.has(name) { lost_corners[name] = locations[node] }
+    if not monuments.has(name) {
+      lost_corners[name] = locations[node].map(one => one.location())
+    }
   }
 
-  Prediction { lost_corners, outcomes }
+  (outcomes, lost_corners)
 }

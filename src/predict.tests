@@ -1,21 +1,26 @@
 import vectors { vec2 }
+import ./direct
 import ./helpers { is_near, record_line, square }
-import ./survey { Line }
+import ./solution { Solution }
 
 // Predicts for a crew whose needle pointed 5° east, and whose chain was 66 long.
-fn predict_lines(lines: [Line]) -> Prediction {
+fn predict_lines(lines: [Line]) -> Solution {
   ties = [record_line("A", "B", "N 5° W", 1000), record_line("B", "C", "N 85° E", 1000)]
-  predict(Fit.of(survey.split(lines + ties)[0], square()), square())
+  direct.solve(survey.split(lines + ties)[0], square())
 }
 
-fn Prediction.location(self, corner: Str) -> Location {
-  @lost_corners[corner] else panic("{corner} wasn't located")
+fn Solution.position(self, corner: Str) -> Vector {
+  @lost_corners[corner]?.position else panic("{corner} wasn't located")
+}
+
+fn Solution.route(self, corner: Str) -> Route {
+  @lost_corners[corner]?.route else panic("{corner} has no route")
 }
 
 test "a line locates its lost end, whichever way it was run" {
   line = each(record_line("A", "D", "N 85° E", 1000), record_line("D", "A", "S 85° W", 1000))
   found = predict_lines([line])
-  expect is_near(found.location("D").position, vec2(0.0, 660.0))
+  expect is_near(found.position("D"), vec2(0.0, 660.0))
   expect found.outcomes == [:locates("D")]
 }
 
@@ -23,24 +28,23 @@ test "a route goes on through lost corners, in any order" {
   found =
     predict_lines([record_line("F", "D", "N 5° W", 500), record_line("A", "D", "N 85° E", 1000)])
 
-  far = found.location("F")
-  expect is_near(far.position, vec2(-330.0, 660.0))
-  expect (far.monument, far.links) == ("A", 1500)
+  expect is_near(found.position("F"), vec2(-330.0, 660.0))
+  expect found.route("F") == Route { monument: "A", links: 1500 }
 }
 
 test "the shortest route locates a corner, and the other shows its misclosure" {
   found =
     predict_lines([record_line("A", "D", "N 85° E", 1010), record_line("C", "D", "S 5° E", 1000)])
 
-  expect found.location("D").monument == "C"
-  expect is_near(found.location("D").position, vec2(0.0, 660.0))
+  expect found.route("D").monument == "C"
+  expect is_near(found.position("D"), vec2(0.0, 660.0))
   expect found.outcomes[0] is :checks(misclosure) and is_near(misclosure.offset, vec2(0.0, -6.6))
 }
 
 test "row order settles a tie between routes" {
   (from_a, from_c) = (record_line("A", "D", "N 85° E", 1000), record_line("C", "D", "S 5° E", 1000))
-  expect predict_lines([from_a, from_c]).location("D").monument == "A"
-  expect predict_lines([from_c, from_a]).location("D").monument == "C"
+  expect predict_lines([from_a, from_c]).route("D").monument == "A"
+  expect predict_lines([from_c, from_a]).route("D").monument == "C"
 }
 
 test "a corner is run from the name that its route's first line uses" {
@@ -49,8 +53,8 @@ test "a corner is run from the name that its route's first line uses" {
     each(record_line("M", "D", "N 85° E", 1000), record_line("D", "M", "S 85° W", 1000)),
     record_line("A", "G", "N 85° E", 10),
   ])
-  expect ["F", "D", "G"].map(corner => found.location(corner).monument).join(" ") == "M M A"
-  expect is_near(found.location("F").position, vec2(-330.0, 660.0))
+  expect ["F", "D", "G"].map(corner => found.route(corner).monument).join(" ") == "M M A"
+  expect is_near(found.position("F"), vec2(-330.0, 660.0))
 }
 
 test "a monument's other name doesn't settle a tie between routes" {
@@ -60,7 +64,7 @@ test "a monument's other name doesn't settle a tie between routes" {
     record_line("C", "D", "S 4° E", 1000),
     record_line(name, "D", "N 85° E", 1000),
   ])
-  expect found.location("D").monument == name
+  expect found.route("D").monument == name
 }
 
 test "corners that no route reaches are listed without a position" {
@@ -86,7 +90,7 @@ data Leg { from: Corner, to: Corner, links: u8 }
 test "routes are as short as a plain search finds, even with ties and loops" (legs: List<Leg>) {
   lines = legs
     .map(leg => record_line(leg.from.label, leg.to.label, "N 30° E", Int(leg.links) % 4 + 1))
-    .filter(line => line.from != line.to and not fit.is_tied(line, square()))
+    .filter(line => line.from != line.to and not direct.is_tied(line, square()))
 
   var shortest = Map<Text, Int>.of_pairs([("A", 0), ("B", 0), ("C", 0)])
   for _ in Corner.all {
@@ -99,7 +103,7 @@ test "routes are as short as a plain search finds, even with ties and loops" (le
   }
 
   found = predict_lines(lines)
-  for name, location in found.lost_corners { expect location?.links == shortest.get(name) }
+  for name, location in found.lost_corners { expect location?.route?.links == shortest.get(name) }
   expect found.outcomes.count(outcome => outcome is :locates(_)) == shortest.size - 3
   for at, line in lines {
     expect (found.outcomes[at] is :unconnected) == not shortest.has(line.from)

@@ -1,19 +1,15 @@
 // Lays out the fits and predictions as plain text.
 import unicode { Align }
 import extra/space
-import ./adjustment { Adjustment, Check }
+import ./adjustment
 import ./bearing
-import ./correction { Correction, Miss, Quality, Tie, Vector }
-import ./fit { Fit, Refusal }
+import ./correction { Correction, Miss, Vector }
+import ./direct
 import ./input
+import ./method { Method }
 import ./monuments { Monuments }
-import ./predict { Outcome, Prediction }
+import ./solution { Location, Outcome, Refusal, Solution }
 import ./survey { Line, Survey, Tag }
-import ./traverse
-
-pub type Method =
-  | direct    // Fit the lines that join two monuments, and run the others out from there.
-  | adjusted  // Solve the whole survey together.
 
 // It's complete if every survey has a fit, and every lost corner a position.
 pub data Report { text: Text, is_complete: Bool, has_poor_fit: Bool, has_large_misclosure: Bool }
@@ -28,11 +24,7 @@ pub fn Report.of(lines: [Line], monuments: Monuments, method: Method = :direct) 
   claim result.has_large_misclosure
     == any one in survey.split(lines) { closes_badly(one, monuments, method) }
 
-  surveys = survey.split(lines).map(survey => match method {
-    :direct => direct_report(survey, monuments)
-    :adjusted => adjusted_report(survey, monuments)
-  })
-
+  surveys = survey.split(lines).map(survey => survey_report(survey, monuments, method))
   var sections = surveys.map(one => one.text)
 
   // A misspelled name would otherwise just turn a monument into a lost corner.
@@ -50,109 +42,57 @@ pub fn Report.of(lines: [Line], monuments: Monuments, method: Method = :direct) 
   }
 }
 
-spec fn is_solved(survey: Survey, monuments: Monuments, method: Method) -> Bool {
+// It's none if the method refuses the survey.
+spec fn solution_of(survey: Survey, monuments: Monuments, method: Method) -> Solution? {
   match method {
-    :direct => Fit.of(survey, monuments) returns found
-      and predict.predict(found, monuments) returns _
-      and every _, location in predict.predict(found, monuments).lost_corners {
-        location is not none
-      }
-    :adjusted => Adjustment.of(survey, monuments) returns found
-      and every _, position in found.lost_corners { position is not none }
+    :direct => if direct.solve(survey, monuments) returns found { found } else { none }
+    :adjusted => if adjustment.solve(survey, monuments) returns found { found } else { none }
   }
+}
+
+spec fn is_solved(survey: Survey, monuments: Monuments, method: Method) -> Bool {
+  solution_of(survey, monuments, method) is some(found)
+    and every _, location in found.lost_corners { location is not none }
 }
 
 spec fn fits_poorly(survey: Survey, monuments: Monuments, method: Method) -> Bool {
-  match method {
-    :direct => Fit.of(survey, monuments) returns found and found.quality().is_poor
-    :adjusted => Adjustment.of(survey, monuments) returns found and found.quality.is_poor
-  }
+  solution_of(survey, monuments, method) is some(found) and found.quality.is_poor
 }
 
 spec fn closes_badly(survey: Survey, monuments: Monuments, method: Method) -> Bool {
-  match method {
-    :direct => Fit.of(survey, monuments) returns found
-      and predict.predict(found, monuments) returns _
-      and any outcome in predict.predict(found, monuments).outcomes {
-        outcome is :checks(miss) and miss.is_too_large
-      }
-    :adjusted => Adjustment.of(survey, monuments) returns found
-      and any check in found.checks { check is :residual(miss) and miss.is_too_large }
-  }
+  solution_of(survey, monuments, method) is some(found)
+    and any outcome in found.outcomes { outcome is :checks(miss) and miss.is_too_large }
 }
 
-fn direct_report(survey: Survey, monuments: Monuments) -> Report {
-  claim result.is_complete == is_solved(survey, monuments, :direct)
-  claim result.has_poor_fit == fits_poorly(survey, monuments, :direct)
-  claim result.has_large_misclosure == closes_badly(survey, monuments, :direct)
+fn survey_report(survey: Survey, monuments: Monuments, method: Method) -> Report {
+  claim result.is_complete == is_solved(survey, monuments, method)
+  claim result.has_poor_fit == fits_poorly(survey, monuments, method)
+  claim result.has_large_misclosure == closes_badly(survey, monuments, method)
 
-  found = Fit.of(survey, monuments) catch refusal {
-    joining = survey.lines.map(line => fit.is_tied(line, monuments))
-    text = refusal_text(survey, :direct, refusal, joining)
+  found = method.solve(survey, monuments) catch refusal {
+    text = refusal_text(survey, monuments, method, refusal)
     return Report { text, is_complete: false, has_poor_fit: false, has_large_misclosure: false }
   }
 
-  prediction = predict.predict(found, monuments)
-  quality = found.quality()
-  has_large_misclosure =
-    prediction.outcomes.any(outcome => outcome is :checks(miss) and miss.is_too_large)
-  var parts: List<Text> = [
-    heading(found.tag, :direct, summary(found.correction, quality, has_large_misclosure)),
-    ties_table(found.ties, found.correction),
-  ]
-  if not found.other_lines.is_empty() {
-    results = prediction.outcomes.map(outcome_text)
-    parts.push(other_lines_table(found.other_lines, results, found.correction))
-    parts.push(corners_table(prediction))
-  }
+  var parts: List<Text> = [heading(found.tag, method, summary(found)), ties_table(found)]
+  if not found.other_lines.is_empty() { parts.push(other_lines_table(found, method)) }
+  if not found.lost_corners.is_empty() { parts.push(corners_table(found, method)) }
 
-  is_complete = prediction.lost_corners.all((_, location) => location is not none)
   Report {
     text: parts.join("\n"),
-    is_complete,
-    has_poor_fit: quality.is_poor,
-    has_large_misclosure,
-  }
-}
-
-fn adjusted_report(survey: Survey, monuments: Monuments) -> Report {
-  claim result.is_complete == is_solved(survey, monuments, :adjusted)
-  claim result.has_poor_fit == fits_poorly(survey, monuments, :adjusted)
-  claim result.has_large_misclosure == closes_badly(survey, monuments, :adjusted)
-
-  found = Adjustment.of(survey, monuments) catch refusal {
-    joining = traverse.roles(survey.lines, monuments).map(role => role is :on_traverse)
-    text = refusal_text(survey, :adjusted, refusal, joining)
-    return Report { text, is_complete: false, has_poor_fit: false, has_large_misclosure: false }
-  }
-
-  has_large_misclosure = found.checks.any(check => check is :residual(miss) and miss.is_too_large)
-  var parts: List<Text> = [
-    heading(found.tag, :adjusted, summary(found.correction, found.quality, has_large_misclosure)),
-    ties_table(found.ties, found.correction),
-  ]
-  if not found.other_lines.is_empty() {
-    parts.push(other_lines_table(found.other_lines, found.checks.map(check_text), found.correction))
-  }
-
-  if not found.lost_corners.is_empty() { parts.push(adjusted_corners_table(found.lost_corners)) }
-
-  is_complete = found.lost_corners.all((_, position) => position is not none)
-  Report {
-    text: parts.join("\n"),
-    is_complete,
+    is_complete: found.locates_all(),
     has_poor_fit: found.quality.is_poor,
-    has_large_misclosure,
+    has_large_misclosure: found.has_large_misclosure(),
   }
 }
 
-// `joining` says, for each of the survey's lines, whether it joins monuments by that method.
-fn refusal_text(survey: Survey, method: Method, refusal: Refusal, joining: [Bool]) -> Text {
+fn refusal_text(survey: Survey, monuments: Monuments, method: Method, refusal: Refusal) -> Text {
   reason = match refusal {
     :too_few_lines => "fewer than two independent lines join recovered monuments"
     :lines_cancel_out => "the lines between recovered monuments contradict each other"
   }
 
+  joining = method.joining(survey, monuments)
   var rows: List<List<Text>> = [record_headings + ["Joins monuments"]]
   for at, line in survey.lines {
     rows.push(record_cells(line) + [if joining[at] { "yes" } else { "no" }])
@@ -163,21 +103,17 @@ fn refusal_text(survey: Survey, method: Method, refusal: Refusal, joining: [Bool
     + titled("Lines left uncorrected", rows, line_alignments)
 }
 
-fn summary(
-  correction: Correction,
-  quality: Quality,
-  has_large_misclosure: Bool,
-) -> List<List<Text>> {
+fn summary(found: Solution) -> List<List<Text>> {
   var facts: List<List<Text>> = [
-    ["Declination", declination_text(correction.declination)],
-    ["Chain length", correction.chain_length.to_fixed(4)],
-    ["RMS residual", measure(quality.rms_residual)],
+    ["Declination", declination_text(found.correction.declination)],
+    ["Chain length", found.correction.chain_length.to_fixed(4)],
+    ["RMS residual", measure(found.quality.rms_residual)],
   ]
-  if quality.is_poor {
+  if found.quality.is_poor {
     facts.push(["Warning", "poor fit, so check the lines and monuments"])
   }
 
-  if has_large_misclosure {
+  if found.has_large_misclosure() {
     facts.push(["Warning", "large misclosure, so check the lines and monuments"])
   }
 
@@ -190,74 +126,59 @@ fn heading(tag: Tag, method: Method, facts: List<List<Text>>) -> Text {
   unicode.format_table(rows + facts, [])
 }
 
-fn ties_table(ties: [Tie], correction: Correction) -> Text {
+fn ties_table(found: Solution) -> Text {
   var rows: List<List<Text>> = [record_headings + ["Corrected", "Length", "Resid N", "Resid E"]]
-  for tie in ties {
-    rows.push(corrected_cells(tie.line, correction) + vector_cells(correction.residual(tie)))
+  for tie in found.ties {
+    residual = found.correction.residual(tie)
+    rows.push(corrected_cells(tie.line, found.correction) + vector_cells(residual))
   }
 
   titled("Lines in the fit", rows, line_alignments + [:right, :right, :right])
 }
 
-fn other_lines_table(lines: [Line], results: [Text], correction: Correction) -> Text {
+fn other_lines_table(found: Solution, method: Method) -> Text {
   var rows: List<List<Text>> = [record_headings + ["Corrected", "Length", "Result"]]
-  for at, line in lines { rows.push(corrected_cells(line, correction) + [results[at]]) }
+  for at, line in found.other_lines {
+    rows.push(corrected_cells(line, found.correction) + [outcome_text(found.outcomes[at], method)])
+  }
 
   titled("Other lines", rows, line_alignments + [:right])
 }
 
-fn outcome_text(outcome: Outcome) -> Text {
+fn outcome_text(outcome: Outcome, method: Method) -> Text {
   match outcome {
     :locates(corner) => "locates {corner}"
-    :checks(misclosure) => "misclosure {miss_text(misclosure)}"
-    :unconnected => no_route
-  }
-}
-
-fn check_text(check: Check) -> Text {
-  match check {
-    :residual(residual) => "residual {miss_text(residual)}"
     :unchecked => "no check"
-    :unconnected => no_route
+    :checks(miss) => miss_text(miss, method)
+    :unconnected => "no route from a monument"
   }
 }
 
-fn miss_text(miss: Miss) -> Text {
+fn miss_text(miss: Miss, method: Method) -> Text {
+  kind = match method {
+    :direct => "misclosure"
+    :adjusted => "residual"
+  }
+
   mark = if miss.is_too_large { ", too large" } else { "" }
-  "N {measure(miss.offset.x)} E {measure(miss.offset.y)}{mark}"
+  "{kind} N {measure(miss.offset.x)} E {measure(miss.offset.y)}{mark}"
 }
 
-fn corners_table(prediction: Prediction) -> Text {
-  var rows: List<List<Text>> = [["Corner", "Northing", "Easting", "Run from", "Links"]]
-  for name, location in prediction.lost_corners {
-    var row: List<Text> = [name]
-    row += match location {
-      some(found) => vector_cells(found.position) + [found.monument, "{found.links}"]
-      none => ["unknown", "unknown"]
-    }
-
-    rows.push(row)
-  }
+fn corners_table(found: Solution, method: Method) -> Text {
+  var rows: List<List<Text>> = [["Corner", "Northing", "Easting"]]
+  if method is :direct { rows[0] += ["Run from", "Links"] }
+  for name, location in found.lost_corners { rows.push(corner_cells(name, location)) }
 
   titled("Predicted corners", rows, [:left, :right, :right, :left, :right])
 }
 
-fn adjusted_corners_table(lost_corners: Map<Text, Vector?>) -> Text {
-  var rows: List<List<Text>> = [["Corner", "Northing", "Easting"]]
-  for name, position in lost_corners {
-    var row: List<Text> = [name]
-    row += match position {
-      some(found) => vector_cells(found)
-      none => ["unknown", "unknown"]
-    }
-
-    rows.push(row)
-  }
-
-  titled("Predicted corners", rows, [:left, :right, :right])
+fn corner_cells(name: Str, location: Location?) -> List<Text> {
+  located = location else return [name, "unknown", "unknown"]
+  (northing, easting) = (measure(located.position.x), measure(located.position.y))
+  route = located.route else return [name, northing, easting]
+  [name, northing, easting, route.monument, "{route.links}"]
 }
 
-const no_route = "no route from a monument"
 const record_headings: List<Text> = ["Row", "From", "To", "Record", "Links"]
 const line_alignments: List<Align> = [:right, :left, :left, :left, :right, :left]
 

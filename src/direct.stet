@@ -1,22 +1,9 @@
-// Decides which of a survey's lines go into its fit, and whether they're enough for one.
-import ./correction { Correction, Quality, Tie }
+// The direct method. It fits the lines that join two monuments, and runs the others out from there.
+import ./correction { Tie }
 import ./monuments { Monuments }
-import ./survey { Line, Survey, Tag }
-
-// Only this module can make a Fit, so these claims hold of every fit that's reported or used.
-pub type Fit {
-  pub readonly tag: Tag,
-  pub readonly ties: List<Tie>,
-  pub readonly other_lines: List<Line>,
-  pub readonly correction: Correction,
-}
-  claim identical(correction.least_squares(@ties), some(@correction))
-  claim every tie in @ties {
-    tie.line.tag.crew == @tag.crew and tie.line.tag.date == @tag.date
-  }
-  claim every line in @other_lines { line.tag.crew == @tag.crew and line.tag.date == @tag.date }
-
-pub type Refusal = too_few_lines | lines_cancel_out
+import ./predict
+import ./solution { Refusal, Solution }
+import ./survey { Line, Survey }
 
 spec fn joins(line: Line, monuments: Monuments) -> Bool {
   monuments.positions.has(line.from) and monuments.positions.has(line.to)
@@ -35,7 +22,7 @@ spec fn cover_same_ground(a: Line, b: Line, monuments: Monuments) -> Bool {
     or (monuments.is_one_place(a.from, b.to) and monuments.is_one_place(a.to, b.from))
 }
 
-pub fn Fit.of(survey: Survey, monuments: Monuments) -> Fit {
+pub fn solve(survey: Survey, monuments: Monuments) -> Solution {
   spec joining = survey.lines.filter(line => joins(line, monuments))
   claim (fails :too_few_lines) == not any a in joining {
     any b in joining { not cover_same_ground(a, b, monuments) }
@@ -51,6 +38,19 @@ pub fn Fit.of(survey: Survey, monuments: Monuments) -> Fit {
     every tie in result.ties { is_measured(tie, monuments) }
   }
 
+  claim if succeeds {
+    identical(correction.least_squares(result.ties), some(result.correction))
+  }
+
+  claim if succeeds { identical(result.quality, result.correction.quality(result.ties)) }
+  claim if succeeds {
+    every name: Text {
+      result.lost_corners.has(name)
+        == (not monuments.positions.has(name)
+          and any line in result.other_lines { line.from == name or line.to == name })
+    }
+  }
+
   tied = survey.lines.filter(line => is_tied(line, monuments))
   if not has_two_independent(tied, monuments) { fail Refusal.too_few_lines }
 
@@ -61,19 +61,18 @@ pub fn Fit.of(survey: Survey, monuments: Monuments) -> Fit {
 
   best = correction.least_squares(ties) else fail Refusal.lines_cancel_out
   other_lines = survey.lines.filter(line => not is_tied(line, monuments))
-  Fit { tag: survey.tag, ties, other_lines, correction: best }
+  (outcomes, lost_corners) = predict.predict(other_lines, best, monuments)
+  Solution(survey.tag, best, best.quality(ties), ties, other_lines, outcomes, lost_corners)
 }
 
 // Whatever the monuments are called, a fit never rests on just one stretch of ground.
 pub proof fn one_stretch_gives_no_fit(survey: Survey, monuments: Monuments) {
-  claim if Fit.of(survey, monuments) returns found {
+  claim if solve(survey, monuments) returns found {
     any a in found.ties {
       any b in found.ties { not cover_same_ground(a.line, b.line, monuments) }
     }
   }
 }
-
-pub fn Fit.quality(self) -> Quality { @correction.quality(@ties) }
 
 pub fn is_tied(line: Line, monuments: Monuments) -> Bool {
   monuments.has(line.from) and monuments.has(line.to)

@@ -1,6 +1,6 @@
 import ./helpers { record_line, square, tag }
 
-fn fit_only(lines: [Line]) -> Fit { Fit.of(survey.split(lines)[0], square()) }
+fn fit_only(lines: [Line]) -> Solution { solve(survey.split(lines)[0], square()) }
 
 fn west_side() -> Line { record_line("A", "B", "N 5° W", 1000) }
 
@@ -37,7 +37,7 @@ test "a traverse through a lost corner isn't a second line" {
 test "another crew or date can't supply the second line" {
   other = each(tag(crew: "Ward"), tag(date: "1887-06-15"))
   surveys = survey.split([west_side(), record_line("B", "C", "N 85° E", 1000, other)])
-  expect Fit.of(surveys[each(0, 1)], square()) fails :too_few_lines
+  expect solve(surveys[each(0, 1)], square()) fails :too_few_lines
 }
 
 test "lines that point opposite ways are refused" {
