@@ -42,7 +42,10 @@ pub fn solve(survey: Survey, monuments: Monuments) -> Solution {
     identical(correction.least_squares(result.ties), some(result.correction))
   }
 
-  claim if succeeds { identical(result.quality, result.correction.quality(result.ties)) }
+  claim if succeeds {
+    identical(result.quality, result.correction.quality(result.ties))
+  }
+
   claim if succeeds {
     every name: Text {
       result.lost_corners.has(name)

@@ -49,12 +49,7 @@ fn stop(exit_code: u8, message: Str) -> u8 {
 fn main() -> u8 {
   claim if result == 0 {
     cli.report returned 0
-      or any Report.of returned made {
-        made.is_complete
-          and not made.has_poor_fit
-          and not made.has_large_misclosure
-          and io.printed() == made.text
-      }
+      or any Report.of returned made { made.troubles.is_empty() and io.printed() == made.text }
   }
 
   // The report is made from all that was read.
@@ -72,11 +67,6 @@ fn main() -> u8 {
   io.write_stdout(made.text) catch e { return stop(3, "the report is cut short: {e}") }
 
   var exit_code: u8 = 0
-  if made.has_poor_fit { exit_code = stop(1, "a survey has a poor fit") }
-  if made.has_large_misclosure { exit_code = stop(1, "a survey has a large misclosure") }
-  if not made.is_complete {
-    exit_code = stop(1, "a survey has no fit, or a corner has no position")
-  }
-
+  for trouble in made.troubles { exit_code = stop(1, trouble.message) }
   exit_code
 }

@@ -259,9 +259,9 @@ test "a survey's report has the model's figures, however poor the fit" (drawn: L
 
   made = report_of(entries.map(entry => entry.row("Hale,1887-06-14")))
   expect_figures(made.text, entries)
-  expect made.is_complete == is_solved(entries)
-  expect made.has_poor_fit == (has_fit(entries) and is_poor(ties_in(entries)))
-  expect made.has_large_misclosure == made.text.contains("too large")
+  expect made.troubles.has(:unsolved) == not is_solved(entries)
+  expect made.troubles.has(:poor_fit) == (has_fit(entries) and is_poor(ties_in(entries)))
+  expect made.troubles.has(:large_misclosure) == made.text.contains("too large")
 }
 
 // The heading, and then each lost corner's name and position.
@@ -474,7 +474,7 @@ fn expect_adjusted_fit(made: Report, model: Adjusted, fitted: [Listed]) {
     (squares / F64(fitted.size)).sqrt(),
     model.slack(),
   )
-  expect made.has_poor_fit
+  expect made.troubles.has(:poor_fit)
     == (2500.0 * squares > fitted.sum(line => best.run(line.entry).squared()))
 
   rows = table_rows(text, "Lines in the fit")
@@ -504,8 +504,8 @@ fn expect_checks(made: Report, model: Adjusted, others: [Listed]) {
     }
   }
 
-  expect_warnings(text, made.has_poor_fit, is_misclosed)
-  expect made.has_large_misclosure == is_misclosed
+  expect_warnings(text, made.troubles.has(:poor_fit), is_misclosed)
+  expect made.troubles.has(:large_misclosure) == is_misclosed
 }
 
 fn expect_adjusted_corners(made: Report, model: Adjusted, entries: [Entry]) {
@@ -513,7 +513,7 @@ fn expect_adjusted_corners(made: Report, model: Adjusted, entries: [Entry]) {
   lost = ends.filter(end => monument(end) is none)
   rows = table_rows(made.text, "Predicted corners")
   expect made.text.contains("Predicted corners") == not lost.is_empty()
-  expect made.is_complete == lost.all(corner => model.places.has(corner))
+  expect made.troubles.has(:unsolved) == not lost.all(corner => model.places.has(corner))
   expect rows.map(row => corner_named(row[0])) == lost
   for at, corner in lost {
     if model.places.get(corner) is some(position) {
@@ -539,7 +539,7 @@ fn expect_adjusted(entries: [Entry]) {
 
   is_enough = walks.pairs_joined(every_walk, monument_names()) >= 2
   model = (if is_enough { adjusted(entries) } else { none }) else {
-    expect not made.is_complete and not made.has_poor_fit and not made.has_large_misclosure
+    expect made.troubles == [:unsolved]
     expect words_after(made.text, "No fit")[0] == if is_enough { "the" } else { "fewer" }
     rows = table_rows(made.text, "Lines left uncorrected")
     expect_rows(rows, lines)

@@ -10,19 +10,19 @@ import ./method { Method }
 import ./monuments { Monuments }
 import ./solution { Location, Outcome, Refusal, Solution }
 import ./survey { Line, Survey, Tag }
+import ./trouble { Trouble }
 
-// It's complete if every survey has a fit, and every lost corner a position.
-pub data Report { text: Text, is_complete: Bool, has_poor_fit: Bool, has_large_misclosure: Bool }
+// `troubles` has each kind that any survey has, once.
+pub data Report { text: Text, troubles: List<Trouble> }
 
 pub fn Report.of(lines: [Line], monuments: Monuments, method: Method = :direct) -> Report {
   proved require input.has_different_ends(lines, monuments)
   proved require input.has_no_ditto(lines, monuments)
   proved require input.has_one_spelling_each(lines, monuments)
-  claim result.is_complete == every one in survey.split(lines) { is_solved(one, monuments, method) }
-  claim result.has_poor_fit
-    == any one in survey.split(lines) { fits_poorly(one, monuments, method) }
-  claim result.has_large_misclosure
-    == any one in survey.split(lines) { closes_badly(one, monuments, method) }
+  claim every trouble: Trouble {
+    result.troubles.has(trouble)
+      == any one in survey.split(lines) { has_trouble(one, monuments, method, trouble) }
+  }
 
   surveys = survey.split(lines).map(survey => survey_report(survey, monuments, method))
   var sections = surveys.map(one => one.text)
@@ -34,12 +34,8 @@ pub fn Report.of(lines: [Line], monuments: Monuments, method: Method = :direct) 
     sections.push(titled("Monuments that no line names", unused.map(name => [name]), []))
   }
 
-  Report {
-    text: sections.join("\n\n"),
-    is_complete: surveys.all(one => one.is_complete),
-    has_poor_fit: surveys.any(one => one.has_poor_fit),
-    has_large_misclosure: surveys.any(one => one.has_large_misclosure),
-  }
+  troubles = Trouble.all.filter(trouble => surveys.any(one => one.troubles.has(trouble)))
+  Report { text: sections.join("\n\n"), troubles }
 }
 
 // It's none if the method refuses the survey.
@@ -50,40 +46,37 @@ spec fn solution_of(survey: Survey, monuments: Monuments, method: Method) -> Sol
   }
 }
 
-spec fn is_solved(survey: Survey, monuments: Monuments, method: Method) -> Bool {
-  solution_of(survey, monuments, method) is some(found)
-    and every _, location in found.lost_corners { location is not none }
-}
-
-spec fn fits_poorly(survey: Survey, monuments: Monuments, method: Method) -> Bool {
-  solution_of(survey, monuments, method) is some(found) and found.quality.is_poor
-}
-
-spec fn closes_badly(survey: Survey, monuments: Monuments, method: Method) -> Bool {
-  solution_of(survey, monuments, method) is some(found)
-    and any outcome in found.outcomes { outcome is :checks(miss) and miss.is_too_large }
+spec fn has_trouble(
+  survey: Survey,
+  monuments: Monuments,
+  method: Method,
+  trouble: Trouble,
+) -> Bool {
+  found = solution_of(survey, monuments, method) else return trouble is :unsolved
+  match trouble {
+    :poor_fit => found.quality.is_poor
+    :large_misclosure => any outcome in found.outcomes {
+      outcome is :checks(miss) and miss.is_too_large
+    }
+    :unsolved => not every _, location in found.lost_corners { location is not none }
+  }
 }
 
 fn survey_report(survey: Survey, monuments: Monuments, method: Method) -> Report {
-  claim result.is_complete == is_solved(survey, monuments, method)
-  claim result.has_poor_fit == fits_poorly(survey, monuments, method)
-  claim result.has_large_misclosure == closes_badly(survey, monuments, method)
-
-  found = method.solve(survey, monuments) catch refusal {
-    text = refusal_text(survey, monuments, method, refusal)
-    return Report { text, is_complete: false, has_poor_fit: false, has_large_misclosure: false }
+  claim every trouble: Trouble {
+    result.troubles.has(trouble) == has_trouble(survey, monuments, method, trouble)
   }
 
-  var parts: List<Text> = [heading(found.tag, method, summary(found)), ties_table(found)]
+  found = method.solve(survey, monuments) catch refusal {
+    return Report { text: refusal_text(survey, monuments, method, refusal), troubles: [:unsolved] }
+  }
+
+  troubles = Trouble.all.filter(trouble => trouble.is_in(found))
+  var parts: List<Text> = [heading(found.tag, method, summary(found, troubles)), ties_table(found)]
   if not found.other_lines.is_empty() { parts.push(other_lines_table(found, method)) }
   if not found.lost_corners.is_empty() { parts.push(corners_table(found, method)) }
 
-  Report {
-    text: parts.join("\n"),
-    is_complete: found.locates_all(),
-    has_poor_fit: found.quality.is_poor,
-    has_large_misclosure: found.has_large_misclosure(),
-  }
+  Report { text: parts.join("\n"), troubles }
 }
 
 fn refusal_text(survey: Survey, monuments: Monuments, method: Method, refusal: Refusal) -> Text {
@@ -103,18 +96,15 @@ fn refusal_text(survey: Survey, monuments: Monuments, method: Method, refusal: R
     + titled("Lines left uncorrected", rows, line_alignments)
 }
 
-fn summary(found: Solution) -> List<List<Text>> {
+fn summary(found: Solution, troubles: [Trouble]) -> List<List<Text>> {
   var facts: List<List<Text>> = [
     ["Declination", declination_text(found.correction.declination)],
     ["Chain length", found.correction.chain_length.to_fixed(4)],
     ["RMS residual", measure(found.quality.rms_residual)],
   ]
-  if found.quality.is_poor {
-    facts.push(["Warning", "poor fit, so check the lines and monuments"])
-  }
-
-  if found.has_large_misclosure() {
-    facts.push(["Warning", "large misclosure, so check the lines and monuments"])
+  for trouble in troubles {
+    warning = trouble.warning else continue
+    facts.push(["Warning", "{warning}, so check the lines and monuments"])
   }
 
   facts

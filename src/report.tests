@@ -54,7 +54,7 @@ test "a crew's true compass, chain and corners are recovered" (crew: Crew) {
     return
   }
 
-  expect made.is_complete and not made.has_poor_fit and not made.has_large_misclosure
+  expect made.troubles.is_empty()
   expect words_after(made.text, "Declination").join(" ")
     == declination_text((F64(crew.declination) / 600.0).to_radians())
   expect words_after(made.text, "Chain length")[0] == (F64(crew.chain) / 1000.0).to_fixed(4)
@@ -187,7 +187,7 @@ test "a nonsense fit is never a good one, however small the coordinates" {
   for power in -11..=320 {
     // The record says that B is halfway, but it's nine tenths of the way.
     made = report_of(lines, "A,0,0\nB,9e{-power},0\nC,10e{-power},0\n", method)
-    expect made.has_poor_fit or not made.is_complete
+    expect made.troubles.has(:poor_fit) or made.troubles.has(:unsolved)
   }
 }
 
@@ -222,7 +222,7 @@ fn expect_recovered(crew: Crew, network: Network) {
   }
 
   made = report_of(if network.is_run_twice { lines + lines } else { lines }, monuments, :adjusted)
-  expect made.is_complete and not made.has_poor_fit and not made.has_large_misclosure
+  expect made.troubles.is_empty()
   expect words_after(made.text, "Declination").join(" ")
     == declination_text((F64(crew.declination) / 600.0).to_radians())
   expect words_after(made.text, "Chain length")[0] == (F64(crew.chain) / 1000.0).to_fixed(4)

@@ -53,11 +53,3 @@ pub fn Solution.new(
 
   Solution { tag, correction, quality, ties, other_lines, outcomes, lost_corners }
 }
-
-pub fn Solution.has_large_misclosure(self) -> Bool {
-  @outcomes.any(outcome => outcome is :checks(miss) and miss.is_too_large)
-}
-
-pub fn Solution.locates_all(self) -> Bool {
-  @lost_corners.all((_, location) => location is not none)
-}
