@@ -2,8 +2,25 @@ import time
 import ./bearing
 import ./correction { Vector }
 import ./distance { Links }
+import ./input
+import ./method { Method }
 import ./monuments { Monuments }
+import ./report { Report }
 import ./survey { Line, Tag }
+
+pub const line_columns = "crew,date,from,to,bearing,chains,links"
+pub const monument_columns = "name,northing,easting"
+pub const lines_header: Text = "{line_columns}\n"
+pub const monuments_header: Text = "{monument_columns}\n"
+
+// Reads and reports these rows, without going through main. Each ends with its line break.
+pub fn report_of(lines: [Text], monuments: Str, method: Method = :direct) -> Report {
+  Report.of(
+    input.read_lines(lines_header + lines.join("")),
+    input.read_monuments(monuments_header + monuments),
+    method,
+  )
+}
 
 pub fn tag(crew: Str = "Hale", date: Str = "1887-06-14") -> Tag {
   Tag { crew, date: time.Date.read(date) else panic("that's a date") }

@@ -1,7 +1,5 @@
 import vectors { vec2 }
-import ./helpers { tag }
-
-const header = "crew,date,from,to,bearing,chains,links\n"
+import ./helpers { line_columns, lines_header, monument_columns, monuments_header, tag }
 
 test "a record line is read, from columns in any order and among others" {
   text = "\u{feff}Links, Chains,note,Bearing,To,From,Date,Crew\r\n"
@@ -58,21 +56,21 @@ test "a mistake in a record line gives its row and what's wrong" {
     ("Hale,1887-06-14,A,B,N1E,9223372036854775807,0", "the distance has to be"),
     ("Hale,1887-06-14,A,\"B,N1E,1,0", "a quote isn't closed"),
   ] {
-    expect read_lines("{header}\n{row}\n") fails Mistake { row: 3, message }
+    expect read_lines("{lines_header}\n{row}\n") fails Mistake { row: 3, message }
       and message.starts_with(start)
   }
 }
 
 test "a file of lines needs its columns, and at least one line" {
   expect read_lines("") fails Mistake { row: 1, message: "the header has no crew column" }
-  expect read_lines(header) fails Mistake { row: 1, message: "there are no record lines" }
+  expect read_lines(lines_header) fails Mistake { row: 1, message: "there are no record lines" }
 }
 
 test "a missing column is reported at the header's own row" {
   expect read_lines("\n\ncrew,date\n") fails Mistake { row: 3, .. }
 }
 
-fn read_rows(rows: Str) -> Monuments { read_monuments("name,northing,easting\n{rows}") }
+fn read_rows(rows: Str) -> Monuments { read_monuments("{monuments_header}{rows}") }
 
 test "monuments are read by name" {
   expect read_rows("A, 5000.25, -12\n").positions == Map.of_pairs([("A", vec2(5000.25, -12.0))])
@@ -104,22 +102,22 @@ test "blank lines at the top move any mistake down by as many rows" (blanks: u8)
   top = each("\n", "\r\n").repeat(Int(blanks))
   for (text, at) in [
     ("name,northing\n", 1),
-    ("name,northing,easting,name\n", 1),
-    ("name,northing,easting,\"\n", 1),
-    ("name,northing,easting,\"\nA,1,2,\"\n", 1),
-    ("name,northing,easting\nA,1\n", 2),
-    ("name,northing,easting\nA,1,x\n", 2),
-    ("name,northing,easting\nA,1,2\nA,3,4\n", 3),
+    ("{monument_columns},name\n", 1),
+    ("{monument_columns},\"\n", 1),
+    ("{monument_columns},\"\nA,1,2,\"\n", 1),
+    ("{monuments_header}A,1\n", 2),
+    ("{monuments_header}A,1,x\n", 2),
+    ("{monuments_header}A,1,2\nA,3,4\n", 3),
   ] {
     expect read_monuments(top + text) fails Mistake { row, .. } and row == at + Int(blanks)
   }
 
-  expect read_lines(top + header) fails Mistake { row, .. } and row == 1 + Int(blanks)
+  expect read_lines(top + lines_header) fails Mistake { row, .. } and row == 1 + Int(blanks)
 }
 
 test "ditto marks can't hide a line or a monument" {
   expect read_lines("""
-    crew,date,from,to,bearing,chains,links,note
+    {line_columns},note
     Hale,1887-06-14,Stone,Oak,N 42°15' E,20,0,plat 12
     Hale,1887-06-14,Oak,Pipe,S 47°45' E,12,34,"
     Hale,1887-06-14,Pipe,Post,S 42°15' W,20,3,"
@@ -136,13 +134,13 @@ test "ditto marks are refused in any column, however far apart" {
   plain = cells.join(",") + ending
   cells[each(0..8)] = `"`
   dittoed = cells.join(",") + ending
-  text = header.replace("\n", ",note\n") + dittoed + plain.repeat(each(0, 1, 3)) + dittoed
+  text = "{line_columns},note\n" + dittoed + plain.repeat(each(0, 1, 3)) + dittoed
   expect read_lines(text) fails Mistake { row: 2, message } and message == line_break
 }
 
 test "three columns of ditto marks can't hide a line" {
   expect read_lines("""
-    crew,date,from,to,bearing,chains,links,township,range,section
+    {line_columns},township,range,section
     Hale,1887-06-14,Oak,Pipe,S 47°45' E,12,34,4N,2W,12
     Hale,1887-06-14,Pipe,Post,S 42°15' W,20,3,",","
     Hale,1887-06-14,Post,Stone,N 47°45' W,12,34,",","
@@ -152,7 +150,7 @@ test "three columns of ditto marks can't hide a line" {
 
 test "a ditto mark can't hide a monument whose last cell was left off" {
   expect read_monuments("""
-    name,northing,easting,kind,found by
+    {monument_columns},kind,found by
     A,1,2,stone,Lee
     B,3,4,oak,"
     C,5,6,"
@@ -181,7 +179,7 @@ fn among(notes: [Text], at: Int, cells: Str) -> Text {
 test "however notes are typed, every monument is read or the file is refused" {
   at = each(0..=3)
   ending = each("\n", "\r\n")
-  header_row = among(["x", "y", "z"], at, "name,northing,easting")
+  header_row = among(["x", "y", "z"], at, monument_columns)
   choices = typed_notes().filter(notes => notes.size >= at)
   for first in choices {
     for second in choices {
@@ -224,8 +222,8 @@ test "each filled line of text in an accepted file is one line or monument" (dra
 
   // A long file nearly always has a mistake, so this tries each short stretch of it.
   for start in 0..drawn.size {
-    var lines = "crew,date,from,to,bearing,chains,links,note,by"
-    var monuments = "name,northing,easting,note,by"
+    var lines = "{line_columns},note,by"
+    var monuments = "{monument_columns},note,by"
     var filled = List<Int>()
     for at, typed in drawn[start..].first_items(4) {
       row = at + 2
@@ -255,7 +253,7 @@ fn is_line_break(message: Str) -> Bool {
 }
 
 test "a line break in any cell of the lines is refused at its row" {
-  rows = ["crew,date,from,to,bearing,chains,links,note", ",,,,,,,", "H,1887-06-14,A,B,N1E,1,0,oak"]
+  rows = ["{line_columns},note", ",,,,,,,", "H,1887-06-14,A,B,N1E,1,0,oak"]
   at = each(0..3)
   expect read_lines(with_break(rows, at, each(0..8))) fails Mistake { row, message }
     and row == at + 1
@@ -263,7 +261,7 @@ test "a line break in any cell of the lines is refused at its row" {
 }
 
 test "a line break in any cell of the monuments is refused at its row" {
-  rows = ["note,name,northing,easting", ",,,", "oak,Oak,10,20"]
+  rows = ["note,{monument_columns}", ",,,", "oak,Oak,10,20"]
   at = each(0..3)
   expect read_monuments(with_break(rows, at, each(0..4))) fails Mistake { row, message }
     and row == at + 1
@@ -271,7 +269,7 @@ test "a line break in any cell of the monuments is refused at its row" {
 }
 
 test "a row with two line breaks is refused where it starts" {
-  expect read_monuments("name,northing,easting,note,by\nA,1,2,\"a\nb\",c\rd\n") fails Mistake {
+  expect read_monuments("{monument_columns},note,by\nA,1,2,\"a\nb\",c\rd\n") fails Mistake {
     row: 2,
     message,
   } and is_line_break(message)
@@ -298,7 +296,7 @@ test "a ditto is refused in every column that's read, and ignored in others" {
   column = each(0..8)
   for ditto in dittos {
     var cells: List<Text> = ["oak", "Hale", "1887-06-14", "A", "B", "N1E", "1", "0"]
-    above = "note,{header}{cells.join(",")}\n"
+    above = "note,{lines_header}{cells.join(",")}\n"
     cells[column] = ditto
     text = above + cells.join(",")
     if column == 0 {
@@ -360,9 +358,9 @@ const gaps = [
 fn readings(name: Str) -> List<Text> {
   cell = "\"{name.replace("\"", "\"\"")}\""
   [
-    read_lines("{header}{cell},1887-06-14,A,B,N1E,1,0")[0].tag.crew catch e { e.message },
-    read_lines("{header}H,1887-06-14,{cell},B,N1E,1,0")[0].from catch e { e.message },
-    read_lines("{header}H,1887-06-14,A,{cell},N1E,1,0")[0].to catch e { e.message },
+    read_lines("{lines_header}{cell},1887-06-14,A,B,N1E,1,0")[0].tag.crew catch e { e.message },
+    read_lines("{lines_header}H,1887-06-14,{cell},B,N1E,1,0")[0].from catch e { e.message },
+    read_lines("{lines_header}H,1887-06-14,A,{cell},N1E,1,0")[0].to catch e { e.message },
     read_rows("{cell},1,2").positions.keys()[0] catch e { e.message },
   ]
 }
@@ -427,7 +425,7 @@ test "a name may have a quote mark in it, or start like a ditto" {
 }
 
 test "a quote in the header can't hide a monument" {
-  expect read_monuments("name,northing,easting,\"\nA,1,2,\"\nB,3,4,\n") fails Mistake {
+  expect read_monuments("{monument_columns},\"\nA,1,2,\"\nB,3,4,\n") fails Mistake {
     row: 1,
     message,
   } and message == line_break
@@ -436,24 +434,25 @@ test "a quote in the header can't hide a monument" {
 test "a real note is refused too, if it has a line break" {
   note = "\"Stone, 6 by 8, marked X, in a mound,\nunder the fence, 12\"\" deep\""
   for text in [
-    "name,northing,easting,note\nA,1,2,{note}\nB,3,4,\n",
-    "name,northing,easting,note\nA,1,2,\"oak\nB,3,4\"\n",
-    "note,name,northing,easting\n\"oak,A,1\nash\",B,3,4\n",
+    "{monument_columns},note\nA,1,2,{note}\nB,3,4,\n",
+    "{monument_columns},note\nA,1,2,\"oak\nB,3,4\"\n",
+    "note,{monument_columns}\n\"oak,A,1\nash\",B,3,4\n",
   ] {
     expect read_monuments(text) fails Mistake { row: 2, message } and message == line_break
   }
 
-  lines =
-    "note,{header}\"oak, 12 in.\nblazed\",Hale,1887-06-14,A,B,N1E,1,0\n,Hale,1887-06-14,B,C,N1E,1,0"
+  lines = "note,{lines_header}\"oak, 12 in.\nblazed\",Hale,1887-06-14,A,B,N1E,1,0\n"
+    + ",Hale,1887-06-14,B,C,N1E,1,0"
   expect read_lines(lines) fails Mistake { row: 2, message } and message == line_break
 }
 
 test "a file whose rows end in a CR alone is told so" {
-  expect read_monuments("name,northing,easting\rA,1,2\r") fails Mistake { row: 1, message }
+  expect read_monuments("{monument_columns}\rA,1,2\r") fails Mistake { row: 1, message }
     and message == "a CR isn't followed by an LF, so {line_break}"
 }
 
 test "a pasted no-break space doesn't make a different crew or corner" {
-  [line] = read_lines("{header}Hale\u{a0},1887-06-14,\u{a0}A,B,N1E,1,0\n") else panic("one line")
+  [line] =
+    read_lines("{lines_header}Hale\u{a0},1887-06-14,\u{a0}A,B,N1E,1,0\n") else panic("one line")
   expect (line.tag, line.from) == (tag(), "A")
 }

@@ -1,12 +1,12 @@
 // These tests run the real main on a simulated machine.
 import unicode
 import server/scenarios { CommandResult, run_command }
+import ./helpers { line_columns, lines_header, monument_columns, monuments_header }
 
 const example_lines: Str = embed "../example/lines.csv"
 const example_monuments: Str = embed "../example/monuments.csv"
 const example_report: Str = embed "../example/report.txt"
 
-const header = "crew,date,from,to,bearing,chains,links\n"
 const incomplete = "compass: a survey has no fit, or a corner has no position\n"
 
 fn with_files(lines: Str, scene: fn()) { with_both_files(lines, example_monuments, scene) }
@@ -25,7 +25,7 @@ test "the example gives its report" with scenarios {
 }
 
 test "two dates with a line each are both refused, and unused monuments are named" with scenarios {
-  lines = header
+  lines = lines_header
     + "Hale,1887-06-15,Oak,Pipe,S47-45E,12,34\n"
     + "Hale,1887-06-14,Stone,Oak,N42-15E,20,0\n"
     + "Hale,1887-06-14,Oak,Axel,N0W,1,0\n"
@@ -60,7 +60,7 @@ test "two dates with a line each are both refused, and unused monuments are name
 
 // The example's first two lines, with the second given a different course.
 fn with_second_course(course: Str) -> Text {
-  "{header}Hale,1887-06-14,Stone,Oak,N42-15E,20,0\nHale,1887-06-14,Oak,Pipe,{course}\n"
+  "{lines_header}Hale,1887-06-14,Stone,Oak,N42-15E,20,0\nHale,1887-06-14,Oak,Pipe,{course}\n"
 }
 
 test "a poor fit is reported, with exit code 1" with scenarios {
@@ -127,7 +127,7 @@ test "one survey's trouble gives exit code 1, wherever it comes in the report" w
 test "two crews' dittoed lines aren't fitted together" with scenarios {
   // This is how a spreadsheet saves a cell that holds a ditto mark.
   ditto = `""""`
-  lines = header
+  lines = lines_header
     + "Hale,1887-06-14,Stone,Oak,N42-15E,20,0\n"
     + "{ditto},1887-06-14,Oak,Pipe,S47-45E,12,34\n"
     + "Ward,1887-06-14,Oak,Axle,N10-30W,15,50\n"
@@ -158,8 +158,7 @@ test "bad input prints no report, and says where it is" with scenarios {
   })
 }
 
-const hale_lines = """
-  crew,date,from,to,bearing,chains,links
+const hale_lines = lines_header + """
   Hale,1887-06-14,Stone,Oak,N 42°15' E,20,0
   Hale,1887-06-14,Oak,Pipe,S 47°45' E,12,34
   Hale,1887-06-14,Pipe,Post,S 42°15' W,20,3
@@ -167,8 +166,7 @@ const hale_lines = """
 
   """
 
-const hale_monuments = """
-  name,northing,easting
+const hale_monuments = monuments_header + """
   Stone,5000.00,2000.00
   Oak,5854.76,3009.35
   Pipe,5232.08,3536.92
@@ -185,7 +183,7 @@ const line_break = "a cell has a line break in it, which a stray quote or a ditt
 
 test "an unclosed quote and a later inch mark can't hide a monument" with scenarios {
   monuments = """
-    name,northing,easting,note,by
+    {monument_columns},note,by
     Stone,5000.00,2000.00,,
     Oak,5854.76,3009.35,,
     Pipe,5232.08,3536.92,"Big oak
@@ -197,7 +195,7 @@ test "an unclosed quote and a later inch mark can't hide a monument" with scenar
 
 test "a note of two lines is refused, at the row where it starts" with scenarios {
   lines = """
-    crew,date,from,to,bearing,chains,links,note
+    {line_columns},note
     Hale,1887-06-14,Stone,Oak,N 42°15' E,20,0,
     Hale,1887-06-14,Oak,Pipe,S 47°45' E,12,34,"crosses creek
     then rises"
@@ -209,7 +207,7 @@ test "a note of two lines is refused, at the row where it starts" with scenarios
 }
 
 test "quoted notes on one line, in a CRLF file, change nothing" with scenarios {
-  monuments = "name,northing,easting,note\r\n"
+  monuments = "{monument_columns},note\r\n"
     + "Stone,5000.00,2000.00,\"sandstone, 12 in, marked X, firm\"\r\n"
     + "Oak,5854.76,3009.35,\"24\"\" oak\"\r\n"
     + "Pipe,5232.08,3536.92,\r\n"
@@ -256,8 +254,7 @@ test "swapped northings and eastings are reported in full, as a poor fit" with s
   )
 }
 
-const due_north = """
-  crew,date,from,to,bearing,chains,links
+const due_north = lines_header + """
   Hale,1887-06-14,Stone,Oak,N 0°00' E,10,0
   Hale,1887-06-14,Oak,Pipe,N 0°00' E,10,0
 
@@ -277,7 +274,7 @@ test "a fit just inside the limit has no warning" with scenarios {
       3  Oak    Pipe  N 0°00' E   1000  N 0°00' E  660.000  -13.100    0.000
 
     """
-  with_both_files(due_north, "name,northing,easting\nStone,0,0\nOak,673.1,0\nPipe,1320,0\n", () => {
+  with_both_files(due_north, "{monuments_header}Stone,0,0\nOak,673.1,0\nPipe,1320,0\n", () => {
     expect run_compass() == CommandResult { stdout }
   })
 }
@@ -286,7 +283,7 @@ test "only the survey that's just outside the limit has a warning" with scenario
   lines = due_north
     + "Ward,1887-06-14,Axle,Cairn,N 0°00' E,10,0\n"
     + "Ward,1887-06-14,Cairn,Elm,N 0°00' E,10,0\n"
-  monuments = "name,northing,easting\n"
+  monuments = monuments_header
     + "Stone,0,0\nOak,673.3,0\nPipe,1320,0\n"
     + "Axle,0,500\nCairn,673.1,500\nElm,1320,500\n"
   stdout = """
@@ -324,7 +321,7 @@ test "the limit holds in any unit, is before rounding, and can be met exactly" w
   // Each corrected line is 500 units long, so the limit is 10.
   unit = each(1.0, 1.0 / 65_536.0, 65_536.0)
   (oak, is_poor) = each((509.9999, false), (510.0, false), (510.0001, true), (489.9999, true))
-  monuments = "name,northing,easting\nStone,0,0\nOak,{oak * unit},0\nPipe,{1000.0 * unit},0\n"
+  monuments = "{monuments_header}Stone,0,0\nOak,{oak * unit},0\nPipe,{1000.0 * unit},0\n"
   with_both_files(due_north, monuments, () => {
     ran = run_compass()
     expect ran.stdout.contains(warning) == is_poor
@@ -391,7 +388,7 @@ type Place = monument | start | end
 
 test "names are refused just when two differ only in case" (drawn: List<(Name, Place, Crew)>)
     with scenarios {
-  var lines = "{header}Hale,1887-06-14,A,B,N1E,1,0\n", monuments = "name,northing,easting\n"
+  var lines = "{lines_header}Hale,1887-06-14,A,B,N1E,1,0\n", monuments = monuments_header
   var uses = List<(Name, Text)>()
   for at, (name, place, crew) in drawn.first_items(5) {
     if place is :monument {
@@ -429,15 +426,14 @@ test "names are refused just when two differ only in case" (drawn: List<(Name, P
 fn run_adjusted() -> CommandResult { run_command("--adjust lines.csv monuments.csv") }
 
 test "traverses through lost corners give a fit, but only with --adjust" with scenarios {
-  lines = """
-    crew,date,from,to,bearing,chains,links
+  lines = lines_header + """
     Hale,1887-06-14,Stone,Post,N 0°00' E,10,0
     Hale,1887-06-14,Post,Oak,N 0°00' E,30,0
     Hale,1887-06-14,Oak,Stake,N 90°00' E,20,0
     Hale,1887-06-14,Stake,Pipe,N 90°00' E,20,0
 
     """
-  monuments = "name,northing,easting\nStone,0,0\nOak,2648,0\nPipe,2648,2632\n"
+  monuments = "{monuments_header}Stone,0,0\nOak,2648,0\nPipe,2648,2632\n"
   stdout = """
     Crew          Hale
     Survey date   1887-06-14
@@ -479,15 +475,14 @@ test "traverses through lost corners give a fit, but only with --adjust" with sc
 }
 
 test "two routes between one pair of monuments give no adjusted fit" with scenarios {
-  lines = """
-    crew,date,from,to,bearing,chains,links
+  lines = lines_header + """
     Hale,1887-06-14,Stone,Post,N 0°00' E,4,0
     Hale,1887-06-14,Post,Oak,N 0°00' E,6,0
     Hale,1887-06-14,Stone,Oak,N 0°00' E,10,0
     Hale,1887-06-14,Post,Stake,N 90°00' E,3,0
 
     """
-  monuments = "name,northing,easting\nStone,0,0\nOak,660,0\n"
+  monuments = "{monuments_header}Stone,0,0\nOak,660,0\n"
   stdout = """
     Crew         Hale
     Survey date  1887-06-14
@@ -508,8 +503,7 @@ test "two routes between one pair of monuments give no adjusted fit" with scenar
 }
 
 test "--adjust closes a loop, and says which lines have no check or no route" with scenarios {
-  lines = """
-    crew,date,from,to,bearing,chains,links
+  lines = lines_header + """
     Hale,1887-06-14,Stone,Oak,N 0°00' E,10,0
     Hale,1887-06-14,Oak,Pipe,N 90°00' E,10,0
     Hale,1887-06-14,Pipe,Post,N 0°00' E,5,0
@@ -520,7 +514,7 @@ test "--adjust closes a loop, and says which lines have no check or no route" wi
     Hale,1887-06-14,Gum,Ash,N 10°00' E,2,0
 
     """
-  monuments = "name,northing,easting\nStone,0,0\nOak,660,0\nPipe,660,660\n"
+  monuments = "{monuments_header}Stone,0,0\nOak,660,0\nPipe,660,660\n"
   stdout = """
     Crew          Hale
     Survey date   1887-06-14
@@ -566,15 +560,14 @@ test "the help explains --adjust, and warns that it spreads a blunder" with scen
 }
 
 test "traverses may share lines" with scenarios {
-  lines = """
-    crew,date,from,to,bearing,chains,links
+  lines = lines_header + """
     Hale,1887-06-14,Stone,Post,N 63°45' E,14,8
     Hale,1887-06-14,Oak,Post,S 5°30' W,8,60
     Hale,1887-06-14,Stake,Post,N 73°45' W,4,15
     Hale,1887-06-14,Stake,Pipe,N 76°30' E,6,17
 
     """
-  monuments = "name,northing,easting\nStone,5000.00,2000.00\nOak,5854.76,3009.35\nPipe,5232.08,3536.92\nCairn,7000,1000\n"
+  monuments = "{monuments_header}Stone,5000.00,2000.00\nOak,5854.76,3009.35\nPipe,5232.08,3536.92\nCairn,7000,1000\n"
   stdout = """
     Crew          Hale
     Survey date   1887-06-14
@@ -604,8 +597,7 @@ test "traverses may share lines" with scenarios {
 }
 
 test "a long dead end doesn't hide a poor adjusted fit" with scenarios {
-  lines = """
-    crew,date,from,to,bearing,chains,links
+  lines = lines_header + """
     Hale,1887-06-14,Stone,Post,N 0°00' E,5,0
     Hale,1887-06-14,Post,Oak,N 0°00' E,5,0
     Hale,1887-06-14,Oak,Stake,N 0°00' E,5,0
@@ -613,7 +605,7 @@ test "a long dead end doesn't hide a poor adjusted fit" with scenarios {
     Hale,1887-06-14,Pipe,Elm,N 90°00' E,80,0
 
     """
-  monuments = "name,northing,easting\nStone,0,0\nOak,680,0\nPipe,1320,0\n"
+  monuments = "{monuments_header}Stone,0,0\nOak,680,0\nPipe,1320,0\n"
   stdout = """
     Crew          Hale
     Survey date   1887-06-14
@@ -647,8 +639,7 @@ test "a long dead end doesn't hide a poor adjusted fit" with scenarios {
 }
 
 test "a traverse can't borrow another survey's line" with scenarios {
-  lines = """
-    crew,date,from,to,bearing,chains,links
+  lines = lines_header + """
     Hale,1887-06-14,Stone,Oak,N 0°00' E,10,0
     Hale,1887-06-14,Oak,Post,N 90°00' E,4,0
     Hale,1887-06-14,Post,Pipe,N 90°00' E,6,0
@@ -656,7 +647,7 @@ test "a traverse can't borrow another survey's line" with scenarios {
     Ward,1902-09-03,Oak,Pipe,N 88°00' E,10,5
 
     """
-  monuments = "name,northing,easting\nStone,0,0\nOak,660,0\nPipe,660,660\n"
+  monuments = "{monuments_header}Stone,0,0\nOak,660,0\nPipe,660,660\n"
   stdout = """
     Crew          Hale
     Survey date   1887-06-14
@@ -723,8 +714,7 @@ const renamed_monuments =
   hale_monuments + "Cor 1,5000.00,2000.00\nCor 2,5854.76,3009.35\nCor 3,5232.08,3536.92\n"
 
 test "each survey is reported under its own names for the monuments" with scenarios {
-  lines = """
-    crew,date,from,to,bearing,chains,links
+  lines = lines_header + """
     Hale,1887-06-14,Stone,Oak,N 42°15' E,20,0
     Hale,1887-06-14,Oak,Pipe,S 47°45' E,12,34
     Ward,1902-09-03,Cor 1,Cor 2,N 43°32' E,20,7
@@ -771,8 +761,7 @@ test "each survey is reported under its own names for the monuments" with scenar
 }
 
 test "each survey is adjusted under its own names for the monuments" with scenarios {
-  lines = """
-    crew,date,from,to,bearing,chains,links
+  lines = lines_header + """
     Hale,1887-06-14,Stone,Oak,N 42°15' E,20,0
     Hale,1887-06-14,Oak,Pipe,S 47°45' E,12,34
     Ward,1902-09-03,Cor 1,Stake,N 43°32' E,10,0
@@ -896,7 +885,7 @@ test "a line between two of a monument's names is bad input" with scenarios {
 }
 
 test "one line under two plats' names gives no fit" with scenarios {
-  lines = header
+  lines = lines_header
     + "Hale,1887-06-14,Stone,Oak,N42-15E,20,0\n"
     + "Hale,1887-06-14,Cor 2,Cor 1,S42-15W,20,0\n"
   with_both_files(lines, renamed_monuments, () => {
@@ -912,7 +901,7 @@ const ditto_mark = "is a ditto mark, but has to be written out"
 test "dittos for two corners don't make them one" with scenarios {
   // The first is how a spreadsheet saves a ditto for two words.
   ditto = each(`""" """`, "»", "do")
-  lines = header
+  lines = lines_header
     + "Hale,1887-06-14,Stone,Oak,N42-15E,20,0\n"
     + "Hale,1887-06-14,{ditto},Pipe,N73-56E,23,50\n"
     + "Hale,1887-06-14,Pipe,Oak,N47-45W,12,34\n"
@@ -921,8 +910,7 @@ test "dittos for two corners don't make them one" with scenarios {
 }
 
 test "dittos for two crews don't put them in one fit" with scenarios {
-  lines = """
-    crew,date,from,to,bearing,chains,links
+  lines = lines_header + """
     J. Hale,1887-06-14,A,B,N7W,40,0
     -Do-,1887-06-14,B,C,N83E,40,0
     T. Ward,1887-06-14,C,D,S6E,40,0
@@ -930,13 +918,12 @@ test "dittos for two crews don't put them in one fit" with scenarios {
     -Do-,1887-06-14,D,Post,N84E,40,0
 
     """
-  monuments = "name,northing,easting\nA,0,0\nB,2640,0\nC,2640,2640\nD,0,2640\n"
+  monuments = "{monuments_header}A,0,0\nB,2640,0\nC,2640,2640\nD,0,2640\n"
   expect_refusal(lines, monuments, "lines.csv:3: crew {ditto_mark}")
 }
 
 test "names that only look like dittos are accepted" with scenarios {
-  lines = """
-    crew,date,from,to,bearing,chains,links
+  lines = lines_header + """
     D. O.,1887-06-14,Stone,Oak,N42-15E,20,0
     D. O.,1887-06-14,Oak,Pipe,S47-45E,12,34
     D. O.,1887-06-14,Pipe,¼,N07-05E,10,0
@@ -1005,8 +992,7 @@ test "E for W in a line outside the fit isn't a good run" with scenarios {
 
 test "a misclosure is too large only if it's over both limits" with scenarios {
   // Ames and Hale miss by 81 and 82 links in about 4,080, and Ward by 9 and 11 in about 110.
-  lines = """
-    crew,date,from,to,bearing,chains,links
+  lines = lines_header + """
     Ames,1887-06-14,A,B,N0E,40,0
     Ames,1887-06-14,B,C,N90E,40,0
     Ames,1887-06-14,A,Post,N90E,10,0
@@ -1025,7 +1011,7 @@ test "a misclosure is too large only if it's over both limits" with scenarios {
     Ward,1887-06-14,Nail,Elm,N90E,0,71
 
     """
-  monuments = "name,northing,easting\nA,0,0\nB,2640,0\nC,2640,2640\nD,0,2640\nElm,0,66\n"
+  monuments = "{monuments_header}A,0,0\nB,2640,0\nC,2640,2640\nD,0,2640\nElm,0,66\n"
   stdout = """
     Crew          Ames
     Survey date   1887-06-14
@@ -1105,8 +1091,7 @@ test "a misclosure is too large only if it's over both limits" with scenarios {
 }
 
 test "with --adjust, a loop's residual is judged against its own line" with scenarios {
-  lines = """
-    crew,date,from,to,bearing,chains,links
+  lines = lines_header + """
     Hale,1887-06-14,A,B,N0E,40,0
     Hale,1887-06-14,B,C,N90E,40,0
     Hale,1887-06-14,C,Post,N0E,5,0
@@ -1146,7 +1131,7 @@ test "with --adjust, a loop's residual is judged against its own line" with scen
     Elm     3678.293  2640.000
 
     """
-  with_both_files(lines, "name,northing,easting\nA,0,0\nB,2640,0\nC,2640,2640\n", () => {
+  with_both_files(lines, "{monuments_header}A,0,0\nB,2640,0\nC,2640,2640\n", () => {
     expect run_adjusted() == CommandResult { exit_code: 1, stdout, stderr: misclosed }
   })
 }
@@ -1206,7 +1191,7 @@ test "degrees and minutes that are run together aren't read as degrees" with sce
 }
 
 test "names that look the same are one corner, or one crew" with scenarios {
-  lines = header
+  lines = lines_header
     + "Hale,1887-06-14,Stone,Peña,N42-15E,20,0\n"
     + "Hale,1887-06-14,Peña,Pipe,S47-45E,12,34\n"
     + "Hale\u{200b},1887-06-14,Pipe,Post,S42-15W,20,3\n"
@@ -1297,13 +1282,13 @@ test "invisible characters in names, and their accents' encoding, change nothing
   in_lines: List<Disguise>,
   in_monuments: List<Disguise>,
 ) with scenarios {
-  lines = header
+  lines = lines_header
     + "|Núñez|,1887-06-14,|Stone|,|Peña|,N42-15E,20,0\n"
     + "|Núñez|,1887-06-14,|Peña|,|돌 2|,S47-45E,12,34\n"
     + "|Núñez|,1887-06-14,|돌 2|,|Việt|,S42-15W,20,3\n"
     + "|Núñez|,1887-06-14,|Việt|,|Stone|,N47-45W,12,34\n"
     + (extra.from_and_to.map(ends => "|Núñez|,1887-06-14,{ends},N1E,1,0\n") else "")
-  monuments = "name,northing,easting\n"
+  monuments = monuments_header
     + "|Stone|,5000.00,2000.00\n|Peña|,5854.76,3009.35\n|돌 2|,5232.08,3536.92\n"
     + (extra.monument else "")
 
@@ -1318,13 +1303,13 @@ test "invisible characters in names, and their accents' encoding, change nothing
 }
 
 test "a survey whose lines cancel out still lists its line to a lost corner" with scenarios {
-  lines = header + """
+  lines = lines_header + """
     Hale,1887-06-14,A,B,N0E,10,0
     Hale,1887-06-14,B,C,N90W,10,0
     Hale,1887-06-14,C,Post,S0E,5,0
 
     """
-  monuments = "name,northing,easting\nA,0,0\nB,660,0\nC,660,660\n"
+  monuments = "{monuments_header}A,0,0\nB,660,0\nC,660,660\n"
   stdout = """
     Crew         Hale
     Survey date  1887-06-14
@@ -1344,7 +1329,7 @@ test "a survey whose lines cancel out still lists its line to a lost corner" wit
 
 test "surveys come by date and then by crew, and a crew's name in another case is another crew"
     with scenarios {
-  lines = header + """
+  lines = lines_header + """
     Ward,1902-09-03,A,B,N4-30E,9,98
     Ward,1902-09-03,B,C,S85-30E,9,99
     Ward,1902-09-03,Post,Elm,N4-30E,3,0
@@ -1356,7 +1341,7 @@ test "surveys come by date and then by crew, and a crew's name in another case i
     Hale,1887-06-14,Post,C,N3-10E,4,101
 
     """
-  monuments = "name,northing,easting\nA,1000,500\nB,1201.17,500\nC,1201.17,701.2\n"
+  monuments = "{monuments_header}A,1000,500\nB,1201.17,500\nC,1201.17,701.2\n"
   stdout = """
     Crew          Hale
     Survey date   1887-06-14
@@ -1425,7 +1410,7 @@ test "surveys come by date and then by crew, and a crew's name in another case i
 }
 
 test "of two equally short routes, the one in the earlier row locates the corner" with scenarios {
-  lines = header + """
+  lines = lines_header + """
     Hale,1887-06-14,A,B,N0E,10,0
     Hale,1887-06-14,B,C,N90E,10,0
     Hale,1887-06-14,C,Post,S0E,10,0
@@ -1436,7 +1421,7 @@ test "of two equally short routes, the one in the earlier row locates the corner
     Ward,1902-09-03,C,Post,S0E,10,0
 
     """
-  monuments = "name,northing,easting\nA,0,0\nB,660,0\nC,660,660\n"
+  monuments = "{monuments_header}A,0,0\nB,660,0\nC,660,660\n"
   stdout = """
     Crew          Hale
     Survey date   1887-06-14
@@ -1485,7 +1470,7 @@ test "of two equally short routes, the one in the earlier row locates the corner
 
 test "with --adjust, a dead end that's run twice has residuals, and traverses may cancel out"
     with scenarios {
-  lines = header + """
+  lines = lines_header + """
     Hale,1887-06-14,A,B,N0E,10,0
     Hale,1887-06-14,B,C,N90E,10,0
     Hale,1887-06-14,C,Post,S0E,5,0
@@ -1495,7 +1480,7 @@ test "with --adjust, a dead end that's run twice has residuals, and traverses ma
     Ward,1902-09-03,B,C,N90W,10,0
 
     """
-  monuments = "name,northing,easting\nA,0,0\nB,660,0\nC,660,660\n"
+  monuments = "{monuments_header}A,0,0\nB,660,0\nC,660,660\n"
   stdout = """
     Crew          Hale
     Survey date   1887-06-14
@@ -1537,13 +1522,13 @@ test "with --adjust, a dead end that's run twice has residuals, and traverses ma
 }
 
 test "only A to Z have a case, so PEÑA and Peña are two corners" with scenarios {
-  lines = header + """
+  lines = lines_header + """
     Hale,1887-06-14,A,Peña,N0E,10,0
     Hale,1887-06-14,Peña,C,N90E,10,0
     Hale,1887-06-14,C,PEÑA,S0E,5,0
 
     """
-  monuments = "name,northing,easting\nA,0,0\nPeña,660,0\nC,660,660\n"
+  monuments = "{monuments_header}A,0,0\nPeña,660,0\nC,660,660\n"
   stdout = """
     Crew          Hale
     Survey date   1887-06-14
@@ -1569,31 +1554,31 @@ test "only A to Z have a case, so PEÑA and Peña are two corners" with scenario
 }
 
 test "a line from a name to itself is refused before the monuments are read" with scenarios {
-  lines = header + """
+  lines = lines_header + """
     Hale,1887-06-14,A,B,N0E,10,0
     Hale,1887-06-14,C,C,N90E,10,0
 
     """
-  monuments = "name,northing,easting\nA,north,0\nB,660,0\nC,660,660\n"
+  monuments = "{monuments_header}A,north,0\nB,660,0\nC,660,660\n"
   expect_refusal(lines, monuments, "lines.csv:3: the line starts and ends at C")
 }
 
 test "a line between two of a monument's names is refused before an earlier name in the wrong case"
     with scenarios {
-  lines = header + """
+  lines = lines_header + """
     Hale,1887-06-14,a,B,N0E,10,0
     Hale,1887-06-14,B,C,N90E,10,0
     Hale,1887-06-14,C,Rock,S0E,5,0
 
     """
-  monuments = "name,northing,easting\nA,0,0\nB,660,0\nC,660,660\nRock,660,660\n"
+  monuments = "{monuments_header}A,0,0\nB,660,0\nC,660,660\nRock,660,660\n"
   message = "lines.csv:4: the line starts and ends at one monument, since C and Rock "
     + "have the same coordinates"
   expect_refusal(lines, monuments, message)
 }
 
 test "--adjust prints the exact answer for monuments that nearly touch" with scenarios {
-  lines = header + """
+  lines = lines_header + """
     Hale,1887-06-14,P0,P1,N0-01E,0,2
     Hale,1887-06-14,P1,P2,N0E,80,0
     Hale,1887-06-14,P2,P3,N0-02E,0,4
@@ -1602,8 +1587,7 @@ test "--adjust prints the exact answer for monuments that nearly touch" with sce
     Hale,1887-06-14,P0,M2,N0-01E,0,2
 
     """
-  monuments = """
-    name,northing,easting
+  monuments = monuments_header + """
     M0,5000.826979999651,-1999.9999759441268
     M1,5000.826979845703,-1999.9994948266967
     M2,5000.826979957665,-1999.9997353854005

@@ -1,7 +1,7 @@
 // A plain model of a survey, written from the spec, against what the report prints. It shares no
 // arithmetic with the program.
 import ./bearing { Azimuth }
-import ./input
+import ./helpers { report_of }
 import ./method { Method }
 import ./printed { declination_minutes, is_printed, number, table_rows, words_after }
 import ./report { Report }
@@ -240,24 +240,25 @@ fn expect_figures(text: Str, entries: [Entry]) {
   }
 }
 
-fn report_of(rows: [Text], method: Method = :direct) -> Report {
-  monuments = Corner.all.filter_map(corner => {
+fn monument_rows() -> Text {
+  rows = Corner.all.filter_map(corner => {
     at = try monument(corner)
     "{corner.name},{at.north},{at.east}\n"
   })
 
-  Report.of(
-    input.read_lines("crew,date,from,to,bearing,chains,links\n{rows.join("")}"),
-    input.read_monuments("name,northing,easting\n{monuments.join("")}"),
-    method,
-  )
+  rows.join("")
+}
+
+// Reports the entries as one survey.
+fn reported(entries: [Entry], method: Method = :direct) -> Report {
+  report_of(entries.map(entry => entry.row("Hale,1887-06-14")), monument_rows(), method)
 }
 
 test "a survey's report has the model's figures, however poor the fit" (drawn: List<Entry>) {
   entries = drawn.filter(entry => entry.is_allowed())
   if entries.is_empty() { return }  // A file with no lines is refused.
 
-  made = report_of(entries.map(entry => entry.row("Hale,1887-06-14")))
+  made = reported(entries)
   expect_figures(made.text, entries)
   expect made.troubles.has(:unsolved) == not is_solved(entries)
   expect made.troubles.has(:poor_fit) == (has_fit(entries) and is_poor(ties_in(entries)))
@@ -266,7 +267,7 @@ test "a survey's report has the model's figures, however poor the fit" (drawn: L
 
 // The heading, and then each lost corner's name and position.
 fn figures(entries: [Entry]) -> (Text, List<Text>) {
-  text = report_of(entries.map(entry => entry.row("Hale,1887-06-14"))).text
+  text = reported(entries).text
   (text.cut_text("\n\n").0, table_rows(text, "Predicted corners").map(row => row[..3].join(" ")))
 }
 
@@ -302,7 +303,7 @@ test "a fit near the limit has a warning just when the model calls it poor" (dra
   entries = drawn.filter(one => one.entry.is_allowed()).map(one => one.recorded())
   if entries.is_empty() { return }  // A file with no lines is refused.
 
-  expect_figures(report_of(entries.map(entry => entry.row("Hale,1887-06-14"))).text, entries)
+  expect_figures(reported(entries).text, entries)
 }
 
 // These are in the report's order.
@@ -345,7 +346,8 @@ test "every line of a mixed file is reported once, under its own crew and date" 
 
   if file.is_empty() { return }  // A file with no lines is refused.
 
-  text = report_of(file.map(one => one.entry.row("{one.by.crew},{one.by.date}"))).text
+  text =
+    report_of(file.map(one => one.entry.row("{one.by.crew},{one.by.date}")), monument_rows()).text
   sections = text.split_text("\n\n\n").filter(section => section.starts_with("Crew"))
   parties = Party.all.filter(party => file.any(one => one.by == party))
   expect sections.size == parties.size
@@ -527,7 +529,7 @@ fn expect_adjusted_corners(made: Report, model: Adjusted, entries: [Entry]) {
 fn expect_adjusted(entries: [Entry]) {
   if entries.is_empty() { return }  // A file with no lines is refused.
 
-  made = report_of(entries.map(entry => entry.row("Hale,1887-06-14")), :adjusted)
+  made = reported(entries, :adjusted)
   expect made.text.lines()[2].words().list() == ["Method", "adjusted"]
 
   every_walk = walks_in(entries)
@@ -614,6 +616,6 @@ test "a line near the limits is marked just when the model calls it too large" (
     Entry { from: :a, to: :b, azimuth: 301, links: 1006 },
     Entry { from: :b, to: :c, azimuth: 5705, links: 1206 },
   ]
-  expect_figures(report_of(entries.map(entry => entry.row("Hale,1887-06-14"))).text, entries)
+  expect_figures(reported(entries).text, entries)
   expect_adjusted(entries)
 }

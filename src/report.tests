@@ -1,5 +1,6 @@
 // These tests make up crews with known errors, and check what the report says about them.
 import ./bearing { Azimuth }
+import ./helpers { lines_header, monument_columns, report_of }
 import ./printed { is_printed, table_rows, words_after }
 
 type Tenths = Int where -107_999 <= it <= 107_999    // of a minute of arc
@@ -25,14 +26,6 @@ fn Leg.row(self, who: Str, from: Str, to: Str) -> Text {
   }
 
   "{who},{course},{@links / 100},{@links % 100}\n"
-}
-
-fn report_of(lines: [Text], monuments: Str, method: Method = :direct) -> Report {
-  Report.of(
-    input.read_lines("crew,date,from,to,bearing,chains,links\n{lines.join("")}"),
-    input.read_monuments("name,northing,easting\n{monuments}"),
-    method,
-  )
 }
 
 test "a crew's true compass, chain and corners are recovered" (crew: Crew) {
@@ -142,14 +135,14 @@ test "no name or note makes a line or a monument vanish" {
   for odd in odd_cells() {
     cell = quoted(odd)
     lines = input.read_lines(
-      "note,crew,date,from,to,bearing,chains,links\n"
+      "note,{lines_header}"
         + "{cell},{cell},1887-06-14,A,B,N0E,1,0\n"
         + ",{cell},1887-06-14,{cell},B,N90W,1,0\n"
         + ",,,,,,,\n\n"
         + ",{cell},1887-06-14,A,{cell},N45E,1,41"
     )
     monuments =
-      input.read_monuments("name,northing,easting,note\nA,0,0,{cell}\n{cell},66,66,\nB,66,0,")
+      input.read_monuments("{monument_columns},note\nA,0,0,{cell}\n{cell},66,66,\nB,66,0,")
     text = Report.of(lines, monuments).text
     expect words_after(text, "Crew") == [odd]
     expect table_rows(text, "Lines in the fit").map(row => row[..3].join(" ")).join(" ")
