@@ -2,4 +2,3 @@ name,northing,easting
 Stone,5000.00,2000.00
 Oak,5854.76,3009.35
 Pipe,5232.08,3536.92
-Axle,6873.34,2932.76

@@ -17,23 +17,3 @@ Row  From  To     Record      Links  Corrected     Length  Result
 Predicted corners
 Corner  Northing   Easting  Run from  Links
 Post    4377.256  2527.437  Stone      1234
-
-
-Crew          Ward
-Survey date   1902-09-03
-Declination   6°12.3' E
-Chain length  65.8984
-RMS residual  0.088
-
-Lines in the fit
-Row  From  To    Record      Links  Corrected     Length  Resid N  Resid E
-  6  Oak   Axle  N 10°30' W   1550  N 4°18' W   1021.425    0.022   -0.105
-  7  Axle  Pipe  S 26°25' E   2654  S 20°13' E  1748.944   -0.004   -0.063
-
-Other lines
-Row  From  To     Record      Links  Corrected    Length  Result
-  8  Axle  Cairn  N 79°30' E    825  N 85°42' E  543.662  locates Cairn
-
-Predicted corners
-Corner  Northing   Easting  Run from  Links
-Cairn   6914.050  3474.896  Axle        825

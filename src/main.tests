@@ -2,25 +2,41 @@
 import unicode
 import server/scenarios { CommandResult, run_command }
 import ./helpers { line_columns, lines_header, monument_columns, monuments_header }
+import ./samples {
+  four_monuments, hale_adjusted_heading, hale_fit, hale_heading, hale_lines, hale_monuments,
+  hale_report, two_reports, two_surveys, with_second_course,
+}
 
-const example_lines: Str = embed "../example/lines.csv"
-const example_monuments: Str = embed "../example/monuments.csv"
-const example_report: Str = embed "../example/report.txt"
+// What standard error says of each kind of trouble, and the report of a poor fit.
+pub const poor = "compass: a survey has a poor fit\n"
+pub const misclosed = "compass: a survey has a large misclosure\n"
+pub const incomplete = "compass: a survey has no fit, or a corner has no position\n"
+pub const poor_warning = "Warning       poor fit, so check the lines and monuments"
 
-const incomplete = "compass: a survey has no fit, or a corner has no position\n"
-
-fn with_files(lines: Str, scene: fn()) { with_both_files(lines, example_monuments, scene) }
-
-fn with_both_files(lines: Str, monuments: Str, scene: fn()) {
+pub fn with_files(lines: Str, monuments: Str, scene: fn()) {
   files = [("lines.csv", lines), ("monuments.csv", monuments)]
   scenarios.run(main, autostart: false, files: files.map(x => (x.0, x.1.bytes)), scene)
 }
 
-fn run_compass() -> CommandResult { run_command("lines.csv monuments.csv") }
+pub fn run_compass() -> CommandResult { run_command("lines.csv monuments.csv") }
+
+pub fn run_adjusted() -> CommandResult { run_command("--adjust lines.csv monuments.csv") }
+
+pub fn expect_refusal(lines: Str, monuments: Str, message: Str) {
+  with_files(lines, monuments, () => {
+    expect run_compass() == CommandResult { exit_code: 2, stderr: "compass: {message}\n" }
+  })
+}
 
 test "the example gives its report" with scenarios {
-  with_files(example_lines, () => {
-    expect run_compass() == CommandResult { stdout: example_report }
+  with_files(hale_lines, hale_monuments, () => {
+    expect run_compass() == CommandResult { stdout: hale_report }
+  })
+}
+
+test "two surveys each give their own report" with scenarios {
+  with_files(two_surveys, four_monuments, () => {
+    expect run_compass() == CommandResult { stdout: two_reports }
   })
 }
 
@@ -53,22 +69,17 @@ test "two dates with a line each are both refused, and unused monuments are name
     Axle
 
     """
-  with_files(lines, () => {
+  with_files(lines, four_monuments, () => {
     expect run_compass() == CommandResult { exit_code: 1, stdout, stderr: incomplete }
   })
 }
 
-// The example's first two lines, with the second given a different course.
-fn with_second_course(course: Str) -> Text {
-  "{lines_header}Hale,1887-06-14,Stone,Oak,N42-15E,20,0\nHale,1887-06-14,Oak,Pipe,{course}\n"
-}
-
 test "a poor fit is reported, with exit code 1" with scenarios {
   // This line is written backward. The figures were worked out separately.
-  with_files(with_second_course("N47-45W,12,34"), () => {
+  with_files(with_second_course("N47-45W,12,34"), four_monuments, () => {
     ran = run_compass()
     expect (ran.exit_code, ran.stderr) == (1, poor)
-    expect ran.stdout.contains("Chain length  29.6627\nRMS residual  982.224\n{warning}\n")
+    expect ran.stdout.contains("Chain length  29.6627\nRMS residual  982.224\n{poor_warning}\n")
   })
 }
 
@@ -94,13 +105,13 @@ test "lines that cancel out are refused for that reason" with scenarios {
     Axle
 
     """
-  with_files(lines, () => {
+  with_files(lines, four_monuments, () => {
     expect run_compass() == CommandResult { exit_code: 1, stdout, stderr: incomplete }
   })
 }
 
 test "a survey doesn't start from a corner that another survey predicted" with scenarios {
-  with_files(example_lines + "Ward,1902-09-03,Post,Elm,N1E,1,0\n", () => {
+  with_files(two_surveys + "Ward,1902-09-03,Post,Elm,N1E,1,0\n", four_monuments, () => {
     ran = run_compass()
     expect (ran.exit_code, ran.stderr) == (1, incomplete)
     expect ran.stdout.contains("no route from a monument\n")
@@ -109,7 +120,7 @@ test "a survey doesn't start from a corner that another survey predicted" with s
 }
 
 test "one survey's trouble gives exit code 1, wherever it comes in the report" with scenarios {
-  // The example's surveys are of 1887 and 1902.
+  // The other surveys are of 1887 and 1902.
   who = "Moss,{each(1850, 1890, 1950)}-01-01"
   one_tie = "{who},Stone,Oak,N42-15E,20,0\n"
   trouble = each(
@@ -117,10 +128,10 @@ test "one survey's trouble gives exit code 1, wherever it comes in the report" w
     "{who},Oak,Stone,N42-15E,20,0\n{who},Oak,Pipe,N1E,1,0\n{who},Pipe,Oak,N1E,1,0\n",
     "{who},Oak,Pipe,S47-45E,12,34\n{who},Elm,Ash,N1E,1,0\n{who},Oak,Fir,N1E,1,0\n",
   )
-  with_files(example_lines + one_tie + trouble, () => {
+  with_files(two_surveys + one_tie + trouble, four_monuments, () => {
     ran = run_compass()
     expect (ran.exit_code, ran.stderr) == (1, incomplete)
-    for section in example_report.split_text("\n\n\n") { expect ran.stdout.contains(section) }
+    for section in two_reports.split_text("\n\n\n") { expect ran.stdout.contains(section) }
   })
 }
 
@@ -132,7 +143,7 @@ test "two crews' dittoed lines aren't fitted together" with scenarios {
     + "{ditto},1887-06-14,Oak,Pipe,S47-45E,12,34\n"
     + "Ward,1887-06-14,Oak,Axle,N10-30W,15,50\n"
     + "{ditto},1887-06-14,Axle,Pipe,S26-25E,26,54\n"
-  with_files(lines, () => {
+  with_files(lines, four_monuments, () => {
     expect run_compass() == CommandResult {
       exit_code: 2,
       stderr: "compass: lines.csv:3: crew is a ditto mark, but has to be written out\n",
@@ -141,7 +152,7 @@ test "two crews' dittoed lines aren't fitted together" with scenarios {
 }
 
 test "bad input prints no report, and says where it is" with scenarios {
-  with_files(example_lines + "Ward,1902-09-03,Oak,Oak,N1E,1,0\n", () => {
+  with_files(two_surveys + "Ward,1902-09-03,Oak,Oak,N1E,1,0\n", four_monuments, () => {
     expect run_compass() == CommandResult {
       exit_code: 2,
       stderr: "compass: lines.csv:9: the line starts and ends at Oak\n",
@@ -155,27 +166,6 @@ test "bad input prints no report, and says where it is" with scenarios {
     expect run_command("x monuments.csv")
       == CommandResult { exit_code: 2, stderr: "compass: x: no such file or folder\n" }
     expect run_command("lines.csv").exit_code == 2
-  })
-}
-
-const hale_lines = lines_header + """
-  Hale,1887-06-14,Stone,Oak,N 42°15' E,20,0
-  Hale,1887-06-14,Oak,Pipe,S 47°45' E,12,34
-  Hale,1887-06-14,Pipe,Post,S 42°15' W,20,3
-  Hale,1887-06-14,Post,Stone,N 47°45' W,12,34
-
-  """
-
-const hale_monuments = monuments_header + """
-  Stone,5000.00,2000.00
-  Oak,5854.76,3009.35
-  Pipe,5232.08,3536.92
-
-  """
-
-fn expect_refusal(lines: Str, monuments: Str, message: Str) {
-  with_both_files(lines, monuments, () => {
-    expect run_compass() == CommandResult { exit_code: 2, stderr: "compass: {message}\n" }
   })
 }
 
@@ -211,14 +201,10 @@ test "quoted notes on one line, in a CRLF file, change nothing" with scenarios {
     + "Stone,5000.00,2000.00,\"sandstone, 12 in, marked X, firm\"\r\n"
     + "Oak,5854.76,3009.35,\"24\"\" oak\"\r\n"
     + "Pipe,5232.08,3536.92,\r\n"
-  hale_report = example_report.split_text("\n\n\n")[0]
-  with_both_files(hale_lines, monuments, () => {
-    expect run_compass() == CommandResult { stdout: "{hale_report}\n" }
+  with_files(hale_lines, monuments, () => {
+    expect run_compass() == CommandResult { stdout: hale_report }
   })
 }
-
-const warning = "Warning       poor fit, so check the lines and monuments"
-const poor = "compass: a survey has a poor fit\n"
 
 test "swapped northings and eastings are reported in full, as a poor fit" with scenarios {
   stdout = """
@@ -245,13 +231,9 @@ test "swapped northings and eastings are reported in full, as a poor fit" with s
     Post    1763.490  5279.369  Stone      1234
 
     """
-  with_both_files(
-    hale_lines,
-    hale_monuments.replace("northing,easting", "easting,northing"),
-    () => {
-      expect run_compass() == CommandResult { exit_code: 1, stdout, stderr: poor + misclosed }
-    },
-  )
+  with_files(hale_lines, hale_monuments.replace("northing,easting", "easting,northing"), () => {
+    expect run_compass() == CommandResult { exit_code: 1, stdout, stderr: poor + misclosed }
+  })
 }
 
 const due_north = lines_header + """
@@ -274,7 +256,7 @@ test "a fit just inside the limit has no warning" with scenarios {
       3  Oak    Pipe  N 0°00' E   1000  N 0°00' E  660.000  -13.100    0.000
 
     """
-  with_both_files(due_north, "{monuments_header}Stone,0,0\nOak,673.1,0\nPipe,1320,0\n", () => {
+  with_files(due_north, "{monuments_header}Stone,0,0\nOak,673.1,0\nPipe,1320,0\n", () => {
     expect run_compass() == CommandResult { stdout }
   })
 }
@@ -312,7 +294,7 @@ test "only the survey that's just outside the limit has a warning" with scenario
       5  Cairn  Elm    N 0°00' E   1000  N 0°00' E  660.000  -13.100    0.000
 
     """
-  with_both_files(lines, monuments, () => {
+  with_files(lines, monuments, () => {
     expect run_compass() == CommandResult { exit_code: 1, stdout, stderr: poor }
   })
 }
@@ -322,15 +304,15 @@ test "the limit holds in any unit, is before rounding, and can be met exactly" w
   unit = each(1.0, 1.0 / 65_536.0, 65_536.0)
   (oak, is_poor) = each((509.9999, false), (510.0, false), (510.0001, true), (489.9999, true))
   monuments = "{monuments_header}Stone,0,0\nOak,{oak * unit},0\nPipe,{1000.0 * unit},0\n"
-  with_both_files(due_north, monuments, () => {
+  with_files(due_north, monuments, () => {
     ran = run_compass()
-    expect ran.stdout.contains(warning) == is_poor
+    expect ran.stdout.contains(poor_warning) == is_poor
     expect (ran.exit_code, ran.stderr) == if is_poor { (1, poor) } else { (0, "") }
   })
 }
 
 test "a poor fit anywhere gives exit code 1, and hides no other trouble" with scenarios {
-  // The example's surveys are of 1887 and 1902.
+  // The other surveys are of 1887 and 1902.
   who = "Moss,{each(1850, 1890, 1950)}-01-01"
   both = poor + incomplete
   (trouble, stderr) = each(
@@ -338,12 +320,12 @@ test "a poor fit anywhere gives exit code 1, and hides no other trouble" with sc
     ("{who},Elm,Ash,N1E,1,0\n", both),
     ("Lee,1895-01-01,Stone,Oak,N42-15E,20,0\n", both),
   )
-  lines = example_lines + "{who},Stone,Oak,N42-15E,20,0\n{who},Oak,Pipe,N47-45W,12,34\n" + trouble
-  with_files(lines, () => {
+  lines = two_surveys + "{who},Stone,Oak,N42-15E,20,0\n{who},Oak,Pipe,N47-45W,12,34\n" + trouble
+  with_files(lines, four_monuments, () => {
     ran = run_compass()
     expect (ran.exit_code, ran.stderr) == (1, stderr)
-    expect ran.stdout.count(warning) == 1
-    for section in example_report.split_text("\n\n\n") { expect ran.stdout.contains(section) }
+    expect ran.stdout.count(poor_warning) == 1
+    for section in two_reports.split_text("\n\n\n") { expect ran.stdout.contains(section) }
   })
 }
 
@@ -412,7 +394,7 @@ test "names are refused just when two differ only in case" (drawn: List<(Name, P
     }
   }
 
-  with_both_files(lines, monuments, () => {
+  with_files(lines, monuments, () => {
     ran = run_compass()
     if messages.is_empty() {
       expect (ran.exit_code, ran.stderr) == (1, incomplete)
@@ -422,8 +404,6 @@ test "names are refused just when two differ only in case" (drawn: List<(Name, P
     }
   })
 }
-
-fn run_adjusted() -> CommandResult { run_command("--adjust lines.csv monuments.csv") }
 
 test "traverses through lost corners give a fit, but only with --adjust" with scenarios {
   lines = lines_header + """
@@ -468,7 +448,7 @@ test "traverses through lost corners give a fit, but only with --adjust" with sc
       5  Stake  Pipe   N 90°00' E   2000  no
 
     """
-  with_both_files(lines, monuments, () => {
+  with_files(lines, monuments, () => {
     expect run_adjusted() == CommandResult { stdout }
     expect run_compass() == CommandResult { exit_code: 1, stdout: unadjusted, stderr: incomplete }
   })
@@ -497,7 +477,7 @@ test "two routes between one pair of monuments give no adjusted fit" with scenar
       5  Post   Stake  N 90°00' E    300  no
 
     """
-  with_both_files(lines, monuments, () => {
+  with_files(lines, monuments, () => {
     expect run_adjusted() == CommandResult { exit_code: 1, stdout, stderr: incomplete }
   })
 }
@@ -547,13 +527,13 @@ test "--adjust closes a loop, and says which lines have no check or no route" wi
     Ash      unknown   unknown
 
     """
-  with_both_files(lines, monuments, () => {
+  with_files(lines, monuments, () => {
     expect run_adjusted() == CommandResult { exit_code: 1, stdout, stderr: incomplete }
   })
 }
 
 test "the help explains --adjust, and warns that it spreads a blunder" with scenarios {
-  with_files(example_lines, () => {
+  with_files(two_surveys, four_monuments, () => {
     help = run_command("--help").stdout.words().list().join(" ")
     expect help.contains("--adjust") and help.contains("spreads a blunder over the lines near it")
   })
@@ -593,7 +573,7 @@ test "traverses may share lines" with scenarios {
     Cairn
 
     """
-  with_both_files(lines, monuments, () => { expect run_adjusted() == CommandResult { stdout } })
+  with_files(lines, monuments, () => { expect run_adjusted() == CommandResult { stdout } })
 }
 
 test "a long dead end doesn't hide a poor adjusted fit" with scenarios {
@@ -633,7 +613,7 @@ test "a long dead end doesn't hide a poor adjusted fit" with scenarios {
     Elm     1320.000  5284.848
 
     """
-  with_both_files(lines, monuments, () => {
+  with_files(lines, monuments, () => {
     expect run_adjusted() == CommandResult { exit_code: 1, stdout, stderr: poor }
   })
 }
@@ -678,20 +658,14 @@ test "a traverse can't borrow another survey's line" with scenarios {
       6  Oak    Pipe  N 88°00' E   1005  yes
 
     """
-  with_both_files(lines, monuments, () => {
+  with_files(lines, monuments, () => {
     expect run_adjusted() == CommandResult { exit_code: 1, stdout, stderr: incomplete }
   })
 }
 
 test "--adjust takes a closing traverse into the fit" with scenarios {
   stdout = """
-    Crew          Hale
-    Survey date   1887-06-14
-    Method        adjusted
-    Declination   7°30.0' E
-    Chain length  66.1116
-    RMS residual  0.556
-
+    {hale_adjusted_heading}
     Lines in the fit
     Row  From   To     Record      Links  Corrected     Length  Resid N  Resid E
       2  Stone  Oak    N 42°15' E   2000  N 49°45' E  1322.231    0.430    0.185
@@ -704,7 +678,7 @@ test "--adjust takes a closing traverse into the fit" with scenarios {
     Post    4377.011  2526.786
 
     """
-  with_both_files(hale_lines, hale_monuments, () => {
+  with_files(hale_lines, hale_monuments, () => {
     expect run_adjusted() == CommandResult { stdout }
   })
 }
@@ -723,17 +697,8 @@ test "each survey is reported under its own names for the monuments" with scenar
 
     """
   stdout = """
-    Crew          Hale
-    Survey date   1887-06-14
-    Declination   7°29.2' E
-    Chain length  66.1336
-    RMS residual  0.122
-
-    Lines in the fit
-    Row  From   To    Record      Links  Corrected     Length  Resid N  Resid E
-      2  Stone  Oak   N 42°15' E   2000  N 49°44' E  1322.672   -0.082    0.040
-      3  Oak    Pipe  S 47°45' E   1234  S 40°16' E   816.089    0.064    0.133
-
+    {hale_heading}
+    {hale_fit}
 
     Crew          Ward
     Survey date   1902-09-03
@@ -755,9 +720,7 @@ test "each survey is reported under its own names for the monuments" with scenar
     Cor 4   4375.981  2525.961  Cor 3      2010
 
     """
-  with_both_files(lines, renamed_monuments, () => {
-    expect run_compass() == CommandResult { stdout }
-  })
+  with_files(lines, renamed_monuments, () => { expect run_compass() == CommandResult { stdout } })
 }
 
 test "each survey is adjusted under its own names for the monuments" with scenarios {
@@ -801,24 +764,13 @@ test "each survey is adjusted under its own names for the monuments" with scenar
     Stake   5425.530  2502.789
 
     """
-  with_both_files(lines, renamed_monuments, () => {
-    expect run_adjusted() == CommandResult { stdout }
-  })
+  with_files(lines, renamed_monuments, () => { expect run_adjusted() == CommandResult { stdout } })
 }
 
 test "one survey may use two of a monument's names, and its unused name is listed" with scenarios {
   direct = """
-    Crew          Hale
-    Survey date   1887-06-14
-    Declination   7°29.2' E
-    Chain length  66.1336
-    RMS residual  0.122
-
-    Lines in the fit
-    Row  From   To    Record      Links  Corrected     Length  Resid N  Resid E
-      2  Stone  Oak   N 42°15' E   2000  N 49°44' E  1322.672   -0.082    0.040
-      3  Oak    Pipe  S 47°45' E   1234  S 40°16' E   816.089    0.064    0.133
-
+    {hale_heading}
+    {hale_fit}
     Other lines
     Row  From  To    Record      Links  Corrected     Length  Result
       4  Pipe  Post  S 42°15' W   2003  S 49°44' W  1324.656  misclosure N 1.300 E 1.342
@@ -834,13 +786,7 @@ test "one survey may use two of a monument's names, and its unused name is liste
 
     """
   adjusted = """
-    Crew          Hale
-    Survey date   1887-06-14
-    Method        adjusted
-    Declination   7°30.0' E
-    Chain length  66.1116
-    RMS residual  0.556
-
+    {hale_adjusted_heading}
     Lines in the fit
     Row  From   To    Record      Links  Corrected     Length  Resid N  Resid E
       2  Stone  Oak   N 42°15' E   2000  N 49°45' E  1322.231    0.430    0.185
@@ -858,7 +804,7 @@ test "one survey may use two of a monument's names, and its unused name is liste
 
     """
   monuments = hale_monuments + "Rock,5000,2000.0\nBoulder,5000.000,2000\n"
-  with_both_files(hale_lines.replace("Post,Stone", "Post,Rock"), monuments, () => {
+  with_files(hale_lines.replace("Post,Stone", "Post,Rock"), monuments, () => {
     expect run_compass() == CommandResult { stdout: direct }
     expect run_adjusted() == CommandResult { stdout: adjusted }
   })
@@ -878,7 +824,7 @@ test "a line between two of a monument's names is bad input" with scenarios {
   lines = with_second_course("S47-45E,12,34") + "Hale,1887-06-14,{from},{to},N 10°00' E,1,50\n"
   stderr = "compass: lines.csv:4: the line starts and ends at one monument, since {from} and {to} "
     + "have the same coordinates\n"
-  with_both_files(lines, hale_monuments + "Rock,5000.00,2000.00\nBoulder,5e3,2e3\n", () => {
+  with_files(lines, hale_monuments + "Rock,5000.00,2000.00\nBoulder,5e3,2e3\n", () => {
     expect run_compass() == CommandResult { exit_code: 2, stderr }
     expect run_adjusted() == CommandResult { exit_code: 2, stderr }
   })
@@ -888,7 +834,7 @@ test "one line under two plats' names gives no fit" with scenarios {
   lines = lines_header
     + "Hale,1887-06-14,Stone,Oak,N42-15E,20,0\n"
     + "Hale,1887-06-14,Cor 2,Cor 1,S42-15W,20,0\n"
-  with_both_files(lines, renamed_monuments, () => {
+  with_files(lines, renamed_monuments, () => {
     for ran in [run_compass(), run_adjusted()] {
       expect (ran.exit_code, ran.stderr) == (1, incomplete)
       expect ran.stdout.contains("No fit       fewer than two independent lines")
@@ -932,17 +878,8 @@ test "names that only look like dittos are accepted" with scenarios {
 
     """
   stdout = """
-    Crew          D. O.
-    Survey date   1887-06-14
-    Declination   7°29.2' E
-    Chain length  66.1336
-    RMS residual  0.122
-
-    Lines in the fit
-    Row  From   To    Record      Links  Corrected     Length  Resid N  Resid E
-      2  Stone  Oak   N 42°15' E   2000  N 49°44' E  1322.672   -0.082    0.040
-      3  Oak    Pipe  S 47°45' E   1234  S 40°16' E   816.089    0.064    0.133
-
+    {hale_heading.replace("Hale", "D. O.")}
+    {hale_fit}
     Other lines
     Row  From      To        Record     Links  Corrected    Length  Result
       4  Pipe      ¼         N 7°05' E   1000  N 14°34' E  661.336  locates ¼
@@ -956,25 +893,14 @@ test "names that only look like dittos are accepted" with scenarios {
     Dover     6397.736  3745.424  Pipe       1800
 
     """
-  with_both_files(lines, hale_monuments, () => { expect run_compass() == CommandResult { stdout } })
+  with_files(lines, hale_monuments, () => { expect run_compass() == CommandResult { stdout } })
 }
 
-const misclosed = "compass: a survey has a large misclosure\n"
-
 test "E for W in a line outside the fit isn't a good run" with scenarios {
-  stdout = """
-    Crew          Hale
-    Survey date   1887-06-14
-    Declination   7°29.2' E
-    Chain length  66.1336
-    RMS residual  0.122
+  stdout = hale_heading + """
     Warning       large misclosure, so check the lines and monuments
 
-    Lines in the fit
-    Row  From   To    Record      Links  Corrected     Length  Resid N  Resid E
-      2  Stone  Oak   N 42°15' E   2000  N 49°44' E  1322.672   -0.082    0.040
-      3  Oak    Pipe  S 47°45' E   1234  S 40°16' E   816.089    0.064    0.133
-
+    {hale_fit}
     Other lines
     Row  From  To     Record      Links  Corrected     Length  Result
       4  Pipe  Post   S 42°15' W   2003  S 49°44' W  1324.656  misclosure N 158.722 E -1196.526, too large
@@ -985,7 +911,7 @@ test "E for W in a line outside the fit isn't a good run" with scenarios {
     Post    4534.678  1329.570  Stone      1234
 
     """
-  with_both_files(hale_lines.replace("N 47°45' W", "N 47°45' E"), hale_monuments, () => {
+  with_files(hale_lines.replace("N 47°45' W", "N 47°45' E"), hale_monuments, () => {
     expect run_compass() == CommandResult { exit_code: 1, stdout, stderr: misclosed }
   })
 }
@@ -1085,7 +1011,7 @@ test "a misclosure is too large only if it's over both limits" with scenarios {
     Nail       0.000   26.400  A            40
 
     """
-  with_both_files(lines, monuments, () => {
+  with_files(lines, monuments, () => {
     expect run_compass() == CommandResult { exit_code: 1, stdout, stderr: misclosed }
   })
 }
@@ -1131,7 +1057,7 @@ test "with --adjust, a loop's residual is judged against its own line" with scen
     Elm     3678.293  2640.000
 
     """
-  with_both_files(lines, "{monuments_header}A,0,0\nB,2640,0\nC,2640,2640\n", () => {
+  with_files(lines, "{monuments_header}A,0,0\nB,2640,0\nC,2640,2640\n", () => {
     expect run_adjusted() == CommandResult { exit_code: 1, stdout, stderr: misclosed }
   })
 }
@@ -1149,7 +1075,7 @@ test "a miss that's exactly on a limit isn't too large, whichever way it points"
     }
   }
 
-  with_both_files(lines, hale_monuments, () => {
+  with_files(lines, hale_monuments, () => {
     ran = run_command("{option}lines.csv monuments.csv")
     expect (ran.exit_code, ran.stderr) == if is_over { (1, misclosed) } else { (0, "") }
     expect if is_over {
@@ -1165,14 +1091,14 @@ test "a large misclosure hides no other trouble" with scenarios {
     + "Moss,1850-01-01,Stone,Oak,N42-15E,20,0\n"
     + "Moss,1850-01-01,Oak,Pipe,N47-45W,12,34\n"
     + "Lee,1895-01-01,Stone,Oak,N42-15E,20,0\n"
-  with_both_files(lines, hale_monuments, () => {
+  with_files(lines, hale_monuments, () => {
     ran = run_compass()
     expect (ran.exit_code, ran.stderr) == (1, poor + misclosed + incomplete)
   })
 }
 
 test "the help says when a misclosure gives exit code 1" with scenarios {
-  with_files(example_lines, () => {
+  with_files(two_surveys, four_monuments, () => {
     help = run_command("--help").stdout.words().list().join(" ")
     expect help.contains(
       "Exits with 1 if a survey has a poor fit, no fit or a misclosure that's too"
@@ -1196,36 +1122,15 @@ test "names that look the same are one corner, or one crew" with scenarios {
     + "Hale,1887-06-14,Peña,Pipe,S47-45E,12,34\n"
     + "Hale\u{200b},1887-06-14,Pipe,Post,S42-15W,20,3\n"
     + "Hale,1887-06-14,Post,Stone\u{200e},N47-45W,12,34\n"
-  stdout = """
-    Crew          Hale
-    Survey date   1887-06-14
-    Declination   7°29.2' E
-    Chain length  66.1336
-    RMS residual  0.122
-
-    Lines in the fit
-    Row  From   To    Record      Links  Corrected     Length  Resid N  Resid E
-      2  Stone  Peña  N 42°15' E   2000  N 49°44' E  1322.672   -0.082    0.040
-      3  Peña   Pipe  S 47°45' E   1234  S 40°16' E   816.089    0.064    0.133
-
-    Other lines
-    Row  From  To     Record      Links  Corrected     Length  Result
-      4  Pipe  Post   S 42°15' W   2003  S 49°44' W  1324.656  misclosure N 1.300 E 1.342
-      5  Post  Stone  N 47°45' W   1234  N 40°16' W   816.089  locates Post
-
-    Predicted corners
-    Corner  Northing   Easting  Run from  Links
-    Post    4377.256  2527.437  Stone      1234
-
-    """
-  with_both_files(lines, hale_monuments.replace("Oak", "Pen\u{303}a"), () => {
+  stdout = hale_report.replace("Oak ", "Peña")
+  with_files(lines, hale_monuments.replace("Oak", "Pen\u{303}a"), () => {
     expect run_compass() == CommandResult { stdout }
   })
 }
 
 test "an accent still makes a different name" with scenarios {
   monuments = hale_monuments.replace("Stone", each("Peña", "Pen\u{303}a"))
-  with_both_files(hale_lines.replace("Stone", "Pena"), monuments, () => {
+  with_files(hale_lines.replace("Stone", "Pena"), monuments, () => {
     expect run_compass().stdout.ends_with("Monuments that no line names\nPeña\n")
   })
 }
@@ -1292,7 +1197,7 @@ test "invisible characters in names, and their accents' encoding, change nothing
     + "|Stone|,5000.00,2000.00\n|Peña|,5854.76,3009.35\n|돌 2|,5232.08,3536.92\n"
     + (extra.monument else "")
 
-  with_both_files(disguised(lines, []), disguised(monuments, []), () => {
+  with_files(disguised(lines, []), disguised(monuments, []), () => {
     plain = [run_compass(), run_adjusted()]
     expect plain.all(ran => ran.exit_code == extra.exit_code)
 
@@ -1322,7 +1227,7 @@ test "a survey whose lines cancel out still lists its line to a lost corner" wit
       4  C     Post  S 0°00' E     500  no
 
     """
-  with_both_files(lines, monuments, () => {
+  with_files(lines, monuments, () => {
     expect run_compass() == CommandResult { exit_code: 1, stdout, stderr: incomplete }
   })
 }
@@ -1404,7 +1309,7 @@ test "surveys come by date and then by crew, and a crew's name in another case i
     Elm      unknown  unknown
 
     """
-  with_both_files(lines, monuments, () => {
+  with_files(lines, monuments, () => {
     expect run_compass() == CommandResult { exit_code: 1, stdout, stderr: incomplete }
   })
 }
@@ -1465,7 +1370,7 @@ test "of two equally short routes, the one in the earlier row locates the corner
     Post       5.760  659.975  A          1000
 
     """
-  with_both_files(lines, monuments, () => { expect run_compass() == CommandResult { stdout } })
+  with_files(lines, monuments, () => { expect run_compass() == CommandResult { stdout } })
 }
 
 test "with --adjust, a dead end that's run twice has residuals, and traverses may cancel out"
@@ -1516,7 +1421,7 @@ test "with --adjust, a dead end that's run twice has residuals, and traverses ma
       8  B     C    N 90°00' W   1000  yes
 
     """
-  with_both_files(lines, monuments, () => {
+  with_files(lines, monuments, () => {
     expect run_adjusted() == CommandResult { exit_code: 1, stdout, stderr: incomplete }
   })
 }
@@ -1550,7 +1455,7 @@ test "only A to Z have a case, so PEÑA and Peña are two corners" with scenario
     PEÑA     330.000  660.000  C           500
 
     """
-  with_both_files(lines, monuments, () => { expect run_compass() == CommandResult { stdout } })
+  with_files(lines, monuments, () => { expect run_compass() == CommandResult { stdout } })
 }
 
 test "a line from a name to itself is refused before the monuments are read" with scenarios {
@@ -1621,5 +1526,5 @@ test "--adjust prints the exact answer for monuments that nearly touch" with sce
     P3      8310.401  -1999.902
 
     """
-  with_both_files(lines, monuments, () => { expect run_adjusted() == CommandResult { stdout } })
+  with_files(lines, monuments, () => { expect run_adjusted() == CommandResult { stdout } })
 }
