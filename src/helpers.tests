@@ -22,6 +22,8 @@ pub fn report_of(lines: [Text], monuments: Str, method: Method = :direct) -> Rep
   )
 }
 
+pub fn read_rows(rows: Str) -> Monuments { input.read_monuments(monuments_header + rows) }
+
 pub fn tag(crew: Str = "Hale", date: Str = "1887-06-14") -> Tag {
   Tag { crew, date: time.Date.read(date) else panic("that's a date") }
 }

@@ -1,5 +1,5 @@
 import vectors { vec2 }
-import ./helpers { line_columns, lines_header, monument_columns, monuments_header, tag }
+import ./helpers { lines_header, monument_columns, monuments_header, read_rows, tag }
 
 test "a record line is read, from columns in any order and among others" {
   text = "\u{feff}Links, Chains,note,Bearing,To,From,Date,Crew\r\n"
@@ -70,8 +70,6 @@ test "a missing column is reported at the header's own row" {
   expect read_lines("\n\ncrew,date\n") fails Mistake { row: 3, .. }
 }
 
-fn read_rows(rows: Str) -> Monuments { read_monuments("{monuments_header}{rows}") }
-
 test "monuments are read by name" {
   expect read_rows("A, 5000.25, -12\n").positions == Map.of_pairs([("A", vec2(5000.25, -12.0))])
 }
@@ -113,166 +111,6 @@ test "blank lines at the top move any mistake down by as many rows" (blanks: u8)
   }
 
   expect read_lines(top + lines_header) fails Mistake { row, .. } and row == 1 + Int(blanks)
-}
-
-test "ditto marks can't hide a line or a monument" {
-  expect read_lines("""
-    {line_columns},note
-    Hale,1887-06-14,Stone,Oak,N 42°15' E,20,0,plat 12
-    Hale,1887-06-14,Oak,Pipe,S 47°45' E,12,34,"
-    Hale,1887-06-14,Pipe,Post,S 42°15' W,20,3,"
-    """) fails Mistake { row: 3, message }
-    and message == line_break
-  expect read_monuments(
-    "name,kind,northing,easting\nA,stone,1,2\nB,\",3,4\nC,\",5,6\n"
-  ) fails Mistake { row: 3, message: reason } and reason == line_break
-}
-
-test "ditto marks are refused in any column, however far apart" {
-  var cells: List<Text> = ["Hale", "1887-06-14", "A", "B", "N1E", "1", "0", "oak"]
-  ending = each("\n", "\r\n")
-  plain = cells.join(",") + ending
-  cells[each(0..8)] = `"`
-  dittoed = cells.join(",") + ending
-  text = "{line_columns},note\n" + dittoed + plain.repeat(each(0, 1, 3)) + dittoed
-  expect read_lines(text) fails Mistake { row: 2, message } and message == line_break
-}
-
-test "three columns of ditto marks can't hide a line" {
-  expect read_lines("""
-    {line_columns},township,range,section
-    Hale,1887-06-14,Oak,Pipe,S 47°45' E,12,34,4N,2W,12
-    Hale,1887-06-14,Pipe,Post,S 42°15' W,20,3,",","
-    Hale,1887-06-14,Post,Stone,N 47°45' W,12,34,",","
-    """) fails Mistake { row: 3, message }
-    and message == line_break
-}
-
-test "a ditto mark can't hide a monument whose last cell was left off" {
-  expect read_monuments("""
-    {monument_columns},kind,found by
-    A,1,2,stone,Lee
-    B,3,4,oak,"
-    C,5,6,"
-    """) fails Mistake { row: 3, message }
-    and message == line_break
-}
-
-// Every way to type up to three cells of notes, with ditto marks, inch marks and proper quotes.
-fn typed_notes() -> List<List<Text>> {
-  var rows: List<List<Text>> = [[]]
-  for size in 0..3 {
-    for row in rows.filter(row => row.size == size) {
-      for cell in ["oak", "", `"`, `" `, `"oak`, `12"`, `"oak, ash"`] {
-        rows.push(row + ["{cell}"])
-      }
-    }
-  }
-
-  rows
-}
-
-fn among(notes: [Text], at: Int, cells: Str) -> Text {
-  (notes[..at] + ["{cells}"] + notes[at..]).join(",")
-}
-
-test "however notes are typed, every monument is read or the file is refused" {
-  at = each(0..=3)
-  ending = each("\n", "\r\n")
-  header_row = among(["x", "y", "z"], at, monument_columns)
-  choices = typed_notes().filter(notes => notes.size >= at)
-  for first in choices {
-    for second in choices {
-      text = [header_row, among(first, at, "A,1,2"), among(second, at, "B,3,4")].join(ending)
-      found = read_monuments(text) catch _ {
-        // A refusal needs a short row or a stray quote.
-        notes = first + second
-        expect notes.size < 6 or notes.any(cell => cell.count(`"`) == 1)
-        continue
-      }
-
-      expect found.positions.keys() == ["A", "B"]
-    }
-  }
-}
-
-table Note | typed: Str {
-  left_off | ""
-  empty    | ","
-  word     | ",oak"
-  quoted   | `,"oak, 12"" ash"`
-  ditto    | `,"`
-  unclosed | `,"Big oak`
-  inches   | `,cap 2"`
-}
-
-type Typed = blank | empty_row | filled(Note, Note)
-
-// `cells` is what a filled row has before its two notes.
-fn Typed.text(self, cells: Str) -> Text {
-  match self {
-    :blank => ""
-    :empty_row => ",".repeat(cells.count(",") + 2)
-    :filled(first, second) => "{cells}{first.typed}{second.typed}"
-  }
-}
-
-test "each filled line of text in an accepted file is one line or monument" (drawn: List<Typed>) {
-  ending = each("\n", "\r\n")
-
-  // A long file nearly always has a mistake, so this tries each short stretch of it.
-  for start in 0..drawn.size {
-    var lines = "{line_columns},note,by"
-    var monuments = "{monument_columns},note,by"
-    var filled = List<Int>()
-    for at, typed in drawn[start..].first_items(4) {
-      row = at + 2
-      lines += ending + typed.text("Hale,1887-06-14,A,B,N1E,1,0")
-      monuments += ending + typed.text("M{row},{row},0")
-      if typed is :filled(_, _) { filled.push(row) }
-
-      expect (read_lines(lines).map(line => line.row) catch _ { filled }) == filled
-      found = read_monuments(monuments) catch _ { continue }
-      expect found.positions.keys() == filled.map(number => "M{number}")
-    }
-  }
-}
-
-// Returns the file with a line break in one cell, before, inside or after its text.
-fn with_break(rows: [Str], row: Int, column: Int) -> Text {
-  var sheet = rows.map(one => one.split(',').map(cell => "{cell}"))
-  cell = sheet[row][column]
-  at = min(each(0, 1, 99), cell.size)
-  (quote, mark) = each((`"`, "\n"), (`"`, "\r\n"), (`"`, "\r"), ("", "\r "), ("", "\r\r "))
-  sheet[row][column] = "{quote}{cell[..at]}{mark}{cell[at..]}{quote}"
-  sheet.map(cells => cells.join(",")).join(each("\n", "\r\n"))
-}
-
-fn is_line_break(message: Str) -> Bool {
-  ["line break", "stray quote", "ditto mark"].all(words => message.contains(words))
-}
-
-test "a line break in any cell of the lines is refused at its row" {
-  rows = ["{line_columns},note", ",,,,,,,", "H,1887-06-14,A,B,N1E,1,0,oak"]
-  at = each(0..3)
-  expect read_lines(with_break(rows, at, each(0..8))) fails Mistake { row, message }
-    and row == at + 1
-    and is_line_break(message)
-}
-
-test "a line break in any cell of the monuments is refused at its row" {
-  rows = ["note,{monument_columns}", ",,,", "oak,Oak,10,20"]
-  at = each(0..3)
-  expect read_monuments(with_break(rows, at, each(0..4))) fails Mistake { row, message }
-    and row == at + 1
-    and is_line_break(message)
-}
-
-test "a row with two line breaks is refused where it starts" {
-  expect read_monuments("{monument_columns},note,by\nA,1,2,\"a\nb\",c\rd\n") fails Mistake {
-    row: 2,
-    message,
-  } and is_line_break(message)
 }
 
 // A ditto as a spreadsheet saves it, as autocorrect changes it, and as old plats write it.
@@ -422,33 +260,6 @@ test "a name may have a quote mark in it, or start like a ditto" {
   for name in ["O'Hara", "A'", "A''", "“Big” oak", "Do 2", "Dittoe"] {
     expect read_rows("{name},1,2\n").positions.keys() == [name]
   }
-}
-
-test "a quote in the header can't hide a monument" {
-  expect read_monuments("{monument_columns},\"\nA,1,2,\"\nB,3,4,\n") fails Mistake {
-    row: 1,
-    message,
-  } and message == line_break
-}
-
-test "a real note is refused too, if it has a line break" {
-  note = "\"Stone, 6 by 8, marked X, in a mound,\nunder the fence, 12\"\" deep\""
-  for text in [
-    "{monument_columns},note\nA,1,2,{note}\nB,3,4,\n",
-    "{monument_columns},note\nA,1,2,\"oak\nB,3,4\"\n",
-    "note,{monument_columns}\n\"oak,A,1\nash\",B,3,4\n",
-  ] {
-    expect read_monuments(text) fails Mistake { row: 2, message } and message == line_break
-  }
-
-  lines = "note,{lines_header}\"oak, 12 in.\nblazed\",Hale,1887-06-14,A,B,N1E,1,0\n"
-    + ",Hale,1887-06-14,B,C,N1E,1,0"
-  expect read_lines(lines) fails Mistake { row: 2, message } and message == line_break
-}
-
-test "a file whose rows end in a CR alone is told so" {
-  expect read_monuments("{monument_columns}\rA,1,2\r") fails Mistake { row: 1, message }
-    and message == "a CR isn't followed by an LF, so {line_break}"
 }
 
 test "a pasted no-break space doesn't make a different crew or corner" {

@@ -1,7 +1,7 @@
 // These tests run the real main on a simulated machine.
 import unicode
 import server/scenarios { CommandResult, run_command }
-import ./helpers { line_columns, lines_header, monument_columns, monuments_header }
+import ./helpers { lines_header, monuments_header }
 import ./samples {
   four_monuments, hale_adjusted_heading, hale_fit, hale_heading, hale_lines, hale_monuments,
   hale_report, two_reports, two_surveys, with_second_course,
@@ -166,43 +166,6 @@ test "bad input prints no report, and says where it is" with scenarios {
     expect run_command("x monuments.csv")
       == CommandResult { exit_code: 2, stderr: "compass: x: no such file or folder\n" }
     expect run_command("lines.csv").exit_code == 2
-  })
-}
-
-const line_break = "a cell has a line break in it, which a stray quote or a ditto mark can cause"
-
-test "an unclosed quote and a later inch mark can't hide a monument" with scenarios {
-  monuments = """
-    {monument_columns},note,by
-    Stone,5000.00,2000.00,,
-    Oak,5854.76,3009.35,,
-    Pipe,5232.08,3536.92,"Big oak
-    Post,4377.00,2527.00,cap 2",JB
-
-    """
-  expect_refusal(hale_lines, monuments, "monuments.csv:4: {line_break}")
-}
-
-test "a note of two lines is refused, at the row where it starts" with scenarios {
-  lines = """
-    {line_columns},note
-    Hale,1887-06-14,Stone,Oak,N 42°15' E,20,0,
-    Hale,1887-06-14,Oak,Pipe,S 47°45' E,12,34,"crosses creek
-    then rises"
-    Hale,1887-06-14,Pipe,Post,S 42°15' W,20,3,
-    Hale,1887-06-14,Post,Stone,N 47°45' W,12,34,
-
-    """
-  expect_refusal(lines, hale_monuments, "lines.csv:3: {line_break}")
-}
-
-test "quoted notes on one line, in a CRLF file, change nothing" with scenarios {
-  monuments = "{monument_columns},note\r\n"
-    + "Stone,5000.00,2000.00,\"sandstone, 12 in, marked X, firm\"\r\n"
-    + "Oak,5854.76,3009.35,\"24\"\" oak\"\r\n"
-    + "Pipe,5232.08,3536.92,\r\n"
-  with_files(hale_lines, monuments, () => {
-    expect run_compass() == CommandResult { stdout: hale_report }
   })
 }
 

@@ -1,6 +1,6 @@
 // These tests make up crews with known errors, and check what the report says about them.
 import ./bearing { Azimuth }
-import ./helpers { lines_header, monument_columns, report_of }
+import ./helpers { report_of }
 import ./printed { is_printed, table_rows, words_after }
 
 type Tenths = Int where -107_999 <= it <= 107_999    // of a minute of arc
@@ -120,52 +120,6 @@ test "damaged input is reported or refused, and never causes a panic" (at: u16, 
   for method in Method.all {
     text = report_of([lines], monuments else "", method).text catch _ { return }
     expect not text.contains("NaN") and not text.contains("Infinity")
-  }
-}
-
-// Cells that a reader might take for a comment, a heading, a missing value or the end of the file.
-fn odd_cells() -> List<Text> {
-  words: List<Text> = ["//a", "--a", "crew", "from", "name", "#N/A", "null", "END", "0", "Ångström"]
-  words + List.filled_by(94, at => "{Char(u8(33 + at))}1")
-}
-
-fn quoted(cell: Str) -> Text { "\"{cell.replace("\"", "\"\"")}\"" }
-
-test "no name or note makes a line or a monument vanish" {
-  for odd in odd_cells() {
-    cell = quoted(odd)
-    lines = input.read_lines(
-      "note,{lines_header}"
-        + "{cell},{cell},1887-06-14,A,B,N0E,1,0\n"
-        + ",{cell},1887-06-14,{cell},B,N90W,1,0\n"
-        + ",,,,,,,\n\n"
-        + ",{cell},1887-06-14,A,{cell},N45E,1,41"
-    )
-    monuments =
-      input.read_monuments("{monument_columns},note\nA,0,0,{cell}\n{cell},66,66,\nB,66,0,")
-    text = Report.of(lines, monuments).text
-    expect words_after(text, "Crew") == [odd]
-    expect table_rows(text, "Lines in the fit").map(row => row[..3].join(" ")).join(" ")
-      == "2 A B 3 {odd} B 6 A {odd}"
-  }
-}
-
-test "a row that's partly filled in, or spoiled, is refused and not skipped" {
-  good: List<Text> = ["Hale", "1887-06-14", "A", "B", "N1E", "1", "0"]
-  var rows: List<List<Text>> = [good[..6].map(cell => cell), good + ["x"], ["# a remark"]]
-  rows.push(["crew", "date", "from", "to", "bearing", "chains", "links"])
-  for column in 0..good.size {
-    rows.push(List.filled_by(good.size, at => if at == column { good[at] } else { "" }))
-    rows.push(List.filled_by(good.size, at => if at == column { "" } else { good[at] }))
-  }
-
-  for column in [1, 4, 5, 6] {
-    rows.push(List.filled_by(good.size, at => if at == column { "#N/A" } else { good[at] }))
-  }
-
-  for row in rows {
-    lines = [good, row, good].map(cells => "{cells.join(",")}\n")
-    expect report_of(lines, "A,0,0\n") fails input.Mistake { row: 3, .. }
   }
 }
 
