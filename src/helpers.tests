@@ -24,6 +24,25 @@ pub fn report_of(lines: [Text], monuments: Str, method: Method = :direct) -> Rep
 
 pub fn read_rows(rows: Str) -> Monuments { input.read_monuments(monuments_header + rows) }
 
+// Returns how the name is read as a crew, at each end of a line and as a monument, or else why not.
+pub fn readings(name: Str) -> List<Text> {
+  cell = "\"{name.replace("\"", "\"\"")}\""
+  [
+    input.read_lines("{lines_header}{cell},1887-06-14,A,B,N1E,1,0")[0].tag.crew catch e {
+      e.message
+    },
+    input.read_lines("{lines_header}H,1887-06-14,{cell},B,N1E,1,0")[0].from catch e { e.message },
+    input.read_lines("{lines_header}H,1887-06-14,A,{cell},N1E,1,0")[0].to catch e { e.message },
+    read_rows("{cell},1,2").positions.keys()[0] catch e { e.message },
+  ]
+}
+
+pub fn ditto_refusals() -> List<Text> {
+  ["crew", "from", "to", "name"].map(
+    column => "{column} is a ditto mark, but has to be written out"
+  )
+}
+
 pub fn tag(crew: Str = "Hale", date: Str = "1887-06-14") -> Tag {
   Tag { crew, date: time.Date.read(date) else panic("that's a date") }
 }

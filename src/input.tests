@@ -112,158 +112,3 @@ test "blank lines at the top move any mistake down by as many rows" (blanks: u8)
 
   expect read_lines(top + lines_header) fails Mistake { row, .. } and row == 1 + Int(blanks)
 }
-
-// A ditto as a spreadsheet saves it, as autocorrect changes it, and as old plats write it.
-const dittos: List<Text> = [
-  `""""`,
-  `" "" "`,
-  "''",
-  "“",
-  "”",
-  "„",
-  "‘’",
-  "\u{2033}",
-  "\u{3003}",
-  "ditto",
-  "Ditto",
-  "do.",
-  "Do.",
-]
-
-test "a ditto is refused in every column that's read, and ignored in others" {
-  column = each(0..8)
-  for ditto in dittos {
-    var cells: List<Text> = ["oak", "Hale", "1887-06-14", "A", "B", "N1E", "1", "0"]
-    above = "note,{lines_header}{cells.join(",")}\n"
-    cells[column] = ditto
-    text = above + cells.join(",")
-    if column == 0 {
-      expect read_lines(text).size == 2
-    } else {
-      expect read_lines(text) fails Mistake { row: 3, .. }
-    }
-  }
-}
-
-test "a ditto isn't a monument's name or coordinate" {
-  for ditto in dittos {
-    for row in ["{ditto},3,4", "B,{ditto},4", "B,3,{ditto}"] {
-      expect read_rows("A,1,2\n{row}\n") fails Mistake { row: 3, .. }
-    }
-  }
-}
-
-table Word | typed: Str | is_ditto: Bool {
-  short    | "do"       | true
-  capital  | "Do"       | true
-  long     | "DITTO"    | true
-  same     | "sAmE"     | true
-  oak      | "Oak"      | false
-  initial  | "D"        | false
-  longer   | "Dover"    | false
-  ending   | "ado"      | false
-  doubled  | "dodo"     | false
-  numbered | "do2"      | false
-  accented | "dó"       | false
-  latin    | "id"       | false
-  digit    | "7"        | false
-  quarter  | "¼"        | false
-  roman    | "Ⅳ"        | false
-  arabic   | "٣"        | false
-  han      | "石"       | false
-}
-
-// Each has no letter or number, so it parts two words.
-const gaps = [
-  " ",
-  ".",
-  "-",
-  "_",
-  `"`,
-  `" "`,
-  "' '",
-  "»",
-  "«",
-  "\u{201f}",
-  "\u{ff02}",
-  "\u{3003}",
-  "↑",
-  "\u{a0}",
-  "°",
-]
-
-// Returns how the name is read as a crew, at each end of a line and as a monument, or else why not.
-fn readings(name: Str) -> List<Text> {
-  cell = "\"{name.replace("\"", "\"\"")}\""
-  [
-    read_lines("{lines_header}{cell},1887-06-14,A,B,N1E,1,0")[0].tag.crew catch e { e.message },
-    read_lines("{lines_header}H,1887-06-14,{cell},B,N1E,1,0")[0].from catch e { e.message },
-    read_lines("{lines_header}H,1887-06-14,A,{cell},N1E,1,0")[0].to catch e { e.message },
-    read_rows("{cell},1,2").positions.keys()[0] catch e { e.message },
-  ]
-}
-
-fn ditto_refusals() -> List<Text> {
-  ["crew", "from", "to", "name"].map(
-    column => "{column} is a ditto mark, but has to be written out"
-  )
-}
-
-test "a name is refused just when it has no word but a ditto's" (drawn: List<(Word?, u8)>) {
-  // A long name nearly always has a real word, so this tries each short stretch of one.
-  for start in 0..drawn.size {
-    var name = "", is_ditto = true
-    for (word, gap) in drawn[start..].first_items(3) {
-      if word is some(one) {
-        name += one.typed
-        is_ditto = is_ditto and one.is_ditto
-      }
-
-      for typed in [name, name + gaps[Int(gap) % gaps.size]] {
-        trimmed = unicode.trim(typed)
-        if trimmed.is_empty() { continue }  // A blank cell has its own message.
-        expect readings(typed)
-          == if is_ditto { ditto_refusals() } else { List.filled(4, "{trimmed}") }
-      }
-
-      name += gaps[Int(gap) % gaps.size]
-    }
-  }
-}
-
-test "no punctuation or symbol is a name, in any script" {
-  for code in 0..0x2_0000 {
-    mark = Char.of(u32(code)) else continue
-    if unicode.is_punctuation_or_symbol(mark) { expect readings("{mark}") == ditto_refusals() }
-  }
-}
-
-test "every invisible character is left out of a name, and isn't a name by itself" {
-  for code in 0..0x11_0000 {
-    hidden = Char.of(u32(code)) else continue
-    if not unicode.is_default_ignorable(hidden) { continue }
-    expect readings("{hidden} Pen{hidden}\u{303}a {hidden}") == List.filled(4, "Peña")
-    expect readings("{hidden}") == ditto_refusals()
-  }
-}
-
-test "names are the same if they're canonically equivalent, and not if they're only alike" {
-  expect readings(each("Vie\u{323}\u{302}t", "Vie\u{302}\u{323}t", "Vi\u{ea}\u{323}t"))
-    == readings("Vi\u{1ec7}t")
-  expect readings("\u{212b}s") == readings("\u{c5}s")
-  for name in ["¼", "1\u{2044}4", "\u{fb01}r", "Cor\u{a0}1", "Cor  1", "\u{ff21}"] {
-    expect readings(name) == List.filled(4, "{name}")
-  }
-}
-
-test "a name may have a quote mark in it, or start like a ditto" {
-  for name in ["O'Hara", "A'", "A''", "“Big” oak", "Do 2", "Dittoe"] {
-    expect read_rows("{name},1,2\n").positions.keys() == [name]
-  }
-}
-
-test "a pasted no-break space doesn't make a different crew or corner" {
-  [line] =
-    read_lines("{lines_header}Hale\u{a0},1887-06-14,\u{a0}A,B,N1E,1,0\n") else panic("one line")
-  expect (line.tag, line.from) == (tag(), "A")
-}

@@ -1,5 +1,4 @@
 // These tests run the real main on a simulated machine.
-import unicode
 import server/scenarios { CommandResult, run_command }
 import ./helpers { lines_header, monuments_header }
 import ./samples {
@@ -132,22 +131,6 @@ test "one survey's trouble gives exit code 1, wherever it comes in the report" w
     ran = run_compass()
     expect (ran.exit_code, ran.stderr) == (1, incomplete)
     for section in two_reports.split_text("\n\n\n") { expect ran.stdout.contains(section) }
-  })
-}
-
-test "two crews' dittoed lines aren't fitted together" with scenarios {
-  // This is how a spreadsheet saves a cell that holds a ditto mark.
-  ditto = `""""`
-  lines = lines_header
-    + "Hale,1887-06-14,Stone,Oak,N42-15E,20,0\n"
-    + "{ditto},1887-06-14,Oak,Pipe,S47-45E,12,34\n"
-    + "Ward,1887-06-14,Oak,Axle,N10-30W,15,50\n"
-    + "{ditto},1887-06-14,Axle,Pipe,S26-25E,26,54\n"
-  with_files(lines, four_monuments, () => {
-    expect run_compass() == CommandResult {
-      exit_code: 2,
-      stderr: "compass: lines.csv:3: crew is a ditto mark, but has to be written out\n",
-    }
   })
 }
 
@@ -289,82 +272,6 @@ test "a poor fit anywhere gives exit code 1, and hides no other trouble" with sc
     expect (ran.exit_code, ran.stderr) == (1, stderr)
     expect ran.stdout.count(poor_warning) == 1
     for section in two_reports.split_text("\n\n\n") { expect ran.stdout.contains(section) }
-  })
-}
-
-test "a monument in the wrong case isn't taken for a lost corner" with scenarios {
-  expect_refusal(
-    hale_lines.replace("Post,Stone", "Post,stone"),
-    hale_monuments,
-    "lines.csv:5: corners Stone and stone differ only in case",
-  )
-}
-
-test "two surveys can't spell a lost corner in different cases" with scenarios {
-  expect_refusal(
-    hale_lines + "Ward,1902-09-03,Oak,POST,S 12°00' W,23,50\n",
-    hale_monuments,
-    "lines.csv:6: corners Post and POST differ only in case",
-  )
-}
-
-// Two names are one corner's if they have the same number. Only A to Z have a case here.
-table Name | typed: Str | corner: Int {
-  oak      | "Oak"      | 1
-  small    | "oak"      | 1
-  capitals | "OAK"      | 1
-  longer   | "Oaks"     | 2
-  zig      | "Zig-a"    | 3
-  zag      | "zig-A"    | 3
-  elan     | "Élan"     | 4
-  shouted  | "ÉLAN"     | 4
-  accented | "élan"     | 5
-  bracket  | "[1]"      | 6
-  brace    | "\{1}"     | 7
-}
-
-// Crews' names are matched exactly, so these are two crews, and neither is a corner.
-table Crew | typed: Str {
-  first    | "Oak"
-  second   | "oak"
-}
-
-type Place = monument | start | end
-
-test "names are refused just when two differ only in case" (drawn: List<(Name, Place, Crew)>)
-    with scenarios {
-  var lines = "{lines_header}Hale,1887-06-14,A,B,N1E,1,0\n", monuments = monuments_header
-  var uses = List<(Name, Text)>()
-  for at, (name, place, crew) in drawn.first_items(5) {
-    if place is :monument {
-      if monuments.contains("\n{name.typed},") { continue }  // That's refused as listed twice.
-      monuments += "{name.typed},{at},0\n"
-      uses.push((name, "monuments.csv:{monuments.count("\n")}"))
-    } else {
-      ends = if place is :start { "{name.typed},B" } else { "A,{name.typed}" }
-      lines += "{crew.typed},1887-06-14,{ends},N1E,1,0\n"
-      uses.push((name, "lines.csv:{lines.count("\n")}"))
-    }
-  }
-
-  // The message may be about any two that clash, at a row that has one of them.
-  var messages = List<Text>()
-  for (name, where_used) in uses {
-    for (other, _) in uses.filter(((one, _)) => one != name and one.corner == name.corner) {
-      messages.push(
-        "compass: {where_used}: corners {other.typed} and {name.typed} differ only in case\n"
-      )
-    }
-  }
-
-  with_files(lines, monuments, () => {
-    ran = run_compass()
-    if messages.is_empty() {
-      expect (ran.exit_code, ran.stderr) == (1, incomplete)
-    } else {
-      expect (ran.exit_code, ran.stdout) == (2, "")
-      expect messages.has(ran.stderr)
-    }
   })
 }
 
@@ -773,15 +680,6 @@ test "one survey may use two of a monument's names, and its unused name is liste
   })
 }
 
-test "a name can't come twice, or in two cases, even at the same coordinates" with scenarios {
-  (name, message) = each(
-    ("Stone", "monument Stone is listed twice"),
-    ("STONE", "corners Stone and STONE differ only in case"),
-  )
-  monuments = hale_monuments + "{name},5000.00,2000.00\n"
-  expect_refusal(with_second_course("S47-45E,12,34"), monuments, "monuments.csv:5: {message}")
-}
-
 test "a line between two of a monument's names is bad input" with scenarios {
   (from, to) = each(("Rock", "Stone"), ("Stone", "Rock"), ("Rock", "Boulder"))
   lines = with_second_course("S47-45E,12,34") + "Hale,1887-06-14,{from},{to},N 10°00' E,1,50\n"
@@ -803,60 +701,6 @@ test "one line under two plats' names gives no fit" with scenarios {
       expect ran.stdout.contains("No fit       fewer than two independent lines")
     }
   })
-}
-
-const ditto_mark = "is a ditto mark, but has to be written out"
-
-test "dittos for two corners don't make them one" with scenarios {
-  // The first is how a spreadsheet saves a ditto for two words.
-  ditto = each(`""" """`, "»", "do")
-  lines = lines_header
-    + "Hale,1887-06-14,Stone,Oak,N42-15E,20,0\n"
-    + "Hale,1887-06-14,{ditto},Pipe,N73-56E,23,50\n"
-    + "Hale,1887-06-14,Pipe,Oak,N47-45W,12,34\n"
-    + "Hale,1887-06-14,{ditto},Post,S42-15W,20,3\n"
-  expect_refusal(lines, hale_monuments, "lines.csv:3: from {ditto_mark}")
-}
-
-test "dittos for two crews don't put them in one fit" with scenarios {
-  lines = lines_header + """
-    J. Hale,1887-06-14,A,B,N7W,40,0
-    -Do-,1887-06-14,B,C,N83E,40,0
-    T. Ward,1887-06-14,C,D,S6E,40,0
-    -Do-,1887-06-14,D,A,S84W,40,0
-    -Do-,1887-06-14,D,Post,N84E,40,0
-
-    """
-  monuments = "{monuments_header}A,0,0\nB,2640,0\nC,2640,2640\nD,0,2640\n"
-  expect_refusal(lines, monuments, "lines.csv:3: crew {ditto_mark}")
-}
-
-test "names that only look like dittos are accepted" with scenarios {
-  lines = lines_header + """
-    D. O.,1887-06-14,Stone,Oak,N42-15E,20,0
-    D. O.,1887-06-14,Oak,Pipe,S47-45E,12,34
-    D. O.,1887-06-14,Pipe,¼,N07-05E,10,0
-    D. O.,1887-06-14,¼,Same Oak,N00-45E,5,0
-    D. O.,1887-06-14,Same Oak,Dover,N09W,3,0
-
-    """
-  stdout = """
-    {hale_heading.replace("Hale", "D. O.")}
-    {hale_fit}
-    Other lines
-    Row  From      To        Record     Links  Corrected    Length  Result
-      4  Pipe      ¼         N 7°05' E   1000  N 14°34' E  661.336  locates ¼
-      5  ¼         Same Oak  N 0°45' E    500  N 8°14' E   330.668  locates Same Oak
-      6  Same Oak  Dover     N 9°00' W    300  N 1°31' W   198.401  locates Dover
-
-    Predicted corners
-    Corner    Northing   Easting  Run from  Links
-    ¼         5872.148  3703.290  Pipe       1000
-    Same Oak  6199.405  3750.663  Pipe       1500
-    Dover     6397.736  3745.424  Pipe       1800
-
-    """
-  with_files(lines, hale_monuments, () => { expect run_compass() == CommandResult { stdout } })
 }
 
 test "E for W in a line outside the fit isn't a good run" with scenarios {
@@ -1079,97 +923,6 @@ test "degrees and minutes that are run together aren't read as degrees" with sce
   )
 }
 
-test "names that look the same are one corner, or one crew" with scenarios {
-  lines = lines_header
-    + "Hale,1887-06-14,Stone,Peña,N42-15E,20,0\n"
-    + "Hale,1887-06-14,Peña,Pipe,S47-45E,12,34\n"
-    + "Hale\u{200b},1887-06-14,Pipe,Post,S42-15W,20,3\n"
-    + "Hale,1887-06-14,Post,Stone\u{200e},N47-45W,12,34\n"
-  stdout = hale_report.replace("Oak ", "Peña")
-  with_files(lines, hale_monuments.replace("Oak", "Pen\u{303}a"), () => {
-    expect run_compass() == CommandResult { stdout }
-  })
-}
-
-test "an accent still makes a different name" with scenarios {
-  monuments = hale_monuments.replace("Stone", each("Peña", "Pen\u{303}a"))
-  with_files(hale_lines.replace("Stone", "Pena"), monuments, () => {
-    expect run_compass().stdout.ends_with("Monuments that no line names\nPeña\n")
-  })
-}
-
-// Some of Unicode's default ignorables. They include marks, and a letter.
-const invisibles = [
-  '\u{ad}', '\u{34f}', '\u{200b}', '\u{200d}', '\u{200e}', '\u{202e}', '\u{2060}', '\u{3164}',
-  '\u{fe0f}', '\u{feff}', '\u{e0041}',
-]
-
-// Another way to type a name. Each of `hidden` chooses an invisible character, and its place.
-data Disguise { is_decomposed: Bool, is_padded: Bool, hidden: List<(u8, u8)> }
-
-fn Disguise.of(self, name: Str) -> Text {
-  padded = if @is_padded { " {name}\u{a0} " } else { "{name}" }
-  var chars = (if @is_decomposed { unicode.nfd(padded) } else { padded }).char_list()
-  for (choice, place) in @hidden {
-    chars.insert(Int(place) % (chars.size + 1), invisibles[Int(choice) % invisibles.size])
-  }
-
-  chars.map(char => "{char}").join("")
-}
-
-// In the file, each name is between two bars. They take the disguises in turn.
-fn disguised(file: Str, disguises: [Disguise]) -> Text {
-  var text = ""
-  for at, piece in file.split('|').list() {
-    is_changed = at % 2 == 1 and not disguises.is_empty()
-    text += if is_changed { disguises[at / 2 % disguises.size].of(piece) } else { "{piece}" }
-  }
-
-  text
-}
-
-// A row to add to a good survey's lines, or to its monuments, for each rule about names.
-table Extra    | from_and_to: Str? | monument: Str?          | exit_code: u8 {
-  nothing      | none              | none                    | 0
-  lost_corner  | "|Việt|,|Pena|"   | none                    | 0
-  unused       | none              | "|Zoë|,1,2"             | 0
-  no_route     | "|Zoë|,|Ash|"     | none                    | 1
-  same_ends    | "|Việt|,|Việt|"   | none                    | 2
-  one_monument | "|Peña|,|Zoë|"    | "|Zoë|,5854.76,3009.35" | 2
-  listed_twice | none              | "|Peña|,1,2"            | 2
-  other_case   | "|Stone|,|peña|"  | none                    | 2
-  listed_case  | none              | "|PEñA|,1,2"            | 2
-  accent_case  | "|Stone|,|PEÑA|"  | none                    | 0
-  ditto        | "|Stone|,|Ditto|" | none                    | 2
-  listed_ditto | none              | "|» »|,1,2"             | 2
-  near_ditto   | "|Stone|,|dó|"    | none                    | 0
-}
-
-test "invisible characters in names, and their accents' encoding, change nothing" (
-  extra: Extra,
-  in_lines: List<Disguise>,
-  in_monuments: List<Disguise>,
-) with scenarios {
-  lines = lines_header
-    + "|Núñez|,1887-06-14,|Stone|,|Peña|,N42-15E,20,0\n"
-    + "|Núñez|,1887-06-14,|Peña|,|돌 2|,S47-45E,12,34\n"
-    + "|Núñez|,1887-06-14,|돌 2|,|Việt|,S42-15W,20,3\n"
-    + "|Núñez|,1887-06-14,|Việt|,|Stone|,N47-45W,12,34\n"
-    + (extra.from_and_to.map(ends => "|Núñez|,1887-06-14,{ends},N1E,1,0\n") else "")
-  monuments = monuments_header
-    + "|Stone|,5000.00,2000.00\n|Peña|,5854.76,3009.35\n|돌 2|,5232.08,3536.92\n"
-    + (extra.monument else "")
-
-  with_files(disguised(lines, []), disguised(monuments, []), () => {
-    plain = [run_compass(), run_adjusted()]
-    expect plain.all(ran => ran.exit_code == extra.exit_code)
-
-    scenarios.write_file("lines.csv", disguised(lines, in_lines))
-    scenarios.write_file("monuments.csv", disguised(monuments, in_monuments))
-    expect [run_compass(), run_adjusted()] == plain
-  })
-}
-
 test "a survey whose lines cancel out still lists its line to a lost corner" with scenarios {
   lines = lines_header + """
     Hale,1887-06-14,A,B,N0E,10,0
@@ -1387,38 +1140,6 @@ test "with --adjust, a dead end that's run twice has residuals, and traverses ma
   with_files(lines, monuments, () => {
     expect run_adjusted() == CommandResult { exit_code: 1, stdout, stderr: incomplete }
   })
-}
-
-test "only A to Z have a case, so PEÑA and Peña are two corners" with scenarios {
-  lines = lines_header + """
-    Hale,1887-06-14,A,Peña,N0E,10,0
-    Hale,1887-06-14,Peña,C,N90E,10,0
-    Hale,1887-06-14,C,PEÑA,S0E,5,0
-
-    """
-  monuments = "{monuments_header}A,0,0\nPeña,660,0\nC,660,660\n"
-  stdout = """
-    Crew          Hale
-    Survey date   1887-06-14
-    Declination   0°00.0'
-    Chain length  66.0000
-    RMS residual  0.000
-
-    Lines in the fit
-    Row  From  To    Record      Links  Corrected    Length  Resid N  Resid E
-      2  A     Peña  N 0°00' E    1000  N 0°00' E   660.000    0.000    0.000
-      3  Peña  C     N 90°00' E   1000  N 90°00' E  660.000    0.000    0.000
-
-    Other lines
-    Row  From  To    Record     Links  Corrected   Length  Result
-      4  C     PEÑA  S 0°00' E    500  S 0°00' E  330.000  locates PEÑA
-
-    Predicted corners
-    Corner  Northing  Easting  Run from  Links
-    PEÑA     330.000  660.000  C           500
-
-    """
-  with_files(lines, monuments, () => { expect run_compass() == CommandResult { stdout } })
 }
 
 test "a line from a name to itself is refused before the monuments are read" with scenarios {
