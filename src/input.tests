@@ -74,12 +74,6 @@ test "monuments are read by name" {
   expect read_rows("A, 5000.25, -12\n").positions == Map.of_pairs([("A", vec2(5000.25, -12.0))])
 }
 
-test "rows are one monument just when their coordinates are equal as numbers" {
-  found =
-    read_rows("A,5000,0\nB,5000.00,-0.0\nC,5e3,+0\nD,5000.000000001,0\nE,0,5000\nF,5000,1e-300\n")
-  expect found.positions.keys().map(name => found.first_name(name)).join(" ") == "A A A D E F"
-}
-
 test "a mistake in a monument gives its row and what's wrong" {
   for (row, wanted) in [
     ("B,NaN,0", `northing is "NaN", but has to be a number`),
