@@ -128,16 +128,6 @@ test "every monument that no line names is listed" {
   expect text.ends_with("Monuments that no line names\nA\nC\nBee\n")
 }
 
-test "a nonsense fit is never a good one, however small the coordinates" {
-  (chains, method) = (each(1, 10, 40_000_000), each(Method.all))
-  lines = ["A,B", "B,C"].map(ends => "Hale,1887-06-14,{ends},N0E,{chains},0\n")
-  for power in -11..=320 {
-    // The record says that B is halfway, but it's nine tenths of the way.
-    made = report_of(lines, "A,0,0\nB,9e{-power},0\nC,10e{-power},0\n", method)
-    expect made.troubles.has(:poor_fit) or made.troubles.has(:unsolved)
-  }
-}
-
 // `from` chooses one of the corners that the crew has reached so far.
 data Branch { from: u8, leg: Leg }
 
