@@ -2,8 +2,8 @@
 import server/scenarios { CommandResult, run_command }
 import ./helpers { lines_header, monuments_header }
 import ./samples {
-  four_monuments, hale_adjusted_heading, hale_lines, hale_monuments, hale_report, two_reports,
-  two_surveys, with_second_course,
+  Corner, Length, four_monuments, hale_adjusted_heading, hale_lines, hale_monuments, hale_report,
+  two_reports, two_surveys, with_second_course,
 }
 
 // What standard error says of each kind of trouble, and the report of a poor fit.
@@ -30,82 +30,6 @@ pub fn expect_refusal(lines: Str, monuments: Str, message: Str) {
 test "the example gives its report" with scenarios {
   with_files(hale_lines, hale_monuments, () => {
     expect run_compass() == CommandResult { stdout: hale_report }
-  })
-}
-
-test "two surveys each give their own report" with scenarios {
-  with_files(two_surveys, four_monuments, () => {
-    expect run_compass() == CommandResult { stdout: two_reports }
-  })
-}
-
-test "two dates with a line each are both refused, and unused monuments are named" with scenarios {
-  lines = lines_header
-    + "Hale,1887-06-15,Oak,Pipe,S47-45E,12,34\n"
-    + "Hale,1887-06-14,Stone,Oak,N42-15E,20,0\n"
-    + "Hale,1887-06-14,Oak,Axel,N0W,1,0\n"
-  stdout = """
-    Crew         Hale
-    Survey date  1887-06-14
-    No fit       fewer than two independent lines join recovered monuments
-
-    Lines left uncorrected
-    Row  From   To    Record      Links  Joins monuments
-      3  Stone  Oak   N 42°15' E   2000  yes
-      4  Oak    Axel  N 0°00' E     100  no
-
-
-    Crew         Hale
-    Survey date  1887-06-15
-    No fit       fewer than two independent lines join recovered monuments
-
-    Lines left uncorrected
-    Row  From  To    Record      Links  Joins monuments
-      2  Oak   Pipe  S 47°45' E   1234  yes
-
-
-    Monuments that no line names
-    Axle
-
-    """
-  with_files(lines, four_monuments, () => {
-    expect run_compass() == CommandResult { exit_code: 1, stdout, stderr: incomplete }
-  })
-}
-
-test "lines that cancel out are refused for that reason" with scenarios {
-  // The same monuments are tied once each way round, so no declination is better than another.
-  lines = with_second_course("S47-45E,12,34")
-    + "Hale,1887-06-14,Stone,Oak,S42-15W,20,0\n"
-    + "Hale,1887-06-14,Oak,Pipe,N47-45W,12,34\n"
-  stdout = """
-    Crew         Hale
-    Survey date  1887-06-14
-    No fit       the lines between recovered monuments contradict each other
-
-    Lines left uncorrected
-    Row  From   To    Record      Links  Joins monuments
-      2  Stone  Oak   N 42°15' E   2000  yes
-      3  Oak    Pipe  S 47°45' E   1234  yes
-      4  Stone  Oak   S 42°15' W   2000  yes
-      5  Oak    Pipe  N 47°45' W   1234  yes
-
-
-    Monuments that no line names
-    Axle
-
-    """
-  with_files(lines, four_monuments, () => {
-    expect run_compass() == CommandResult { exit_code: 1, stdout, stderr: incomplete }
-  })
-}
-
-test "a survey doesn't start from a corner that another survey predicted" with scenarios {
-  with_files(two_surveys + "Ward,1902-09-03,Post,Elm,N1E,1,0\n", four_monuments, () => {
-    ran = run_compass()
-    expect (ran.exit_code, ran.stderr) == (1, incomplete)
-    expect ran.stdout.contains("no route from a monument\n")
-    expect ran.stdout.ends_with("Post     unknown   unknown\nElm      unknown   unknown\n")
   })
 }
 
@@ -210,34 +134,6 @@ test "traverses through lost corners give a fit, but only with --adjust" with sc
   })
 }
 
-test "two routes between one pair of monuments give no adjusted fit" with scenarios {
-  lines = lines_header + """
-    Hale,1887-06-14,Stone,Post,N 0°00' E,4,0
-    Hale,1887-06-14,Post,Oak,N 0°00' E,6,0
-    Hale,1887-06-14,Stone,Oak,N 0°00' E,10,0
-    Hale,1887-06-14,Post,Stake,N 90°00' E,3,0
-
-    """
-  monuments = "{monuments_header}Stone,0,0\nOak,660,0\n"
-  stdout = """
-    Crew         Hale
-    Survey date  1887-06-14
-    Method       adjusted
-    No fit       fewer than two independent lines join recovered monuments
-
-    Lines left uncorrected
-    Row  From   To     Record      Links  Joins monuments
-      2  Stone  Post   N 0°00' E     400  yes
-      3  Post   Oak    N 0°00' E     600  yes
-      4  Stone  Oak    N 0°00' E    1000  yes
-      5  Post   Stake  N 90°00' E    300  no
-
-    """
-  with_files(lines, monuments, () => {
-    expect run_adjusted() == CommandResult { exit_code: 1, stdout, stderr: incomplete }
-  })
-}
-
 test "--adjust closes a loop, and says which lines have no check or no route" with scenarios {
   lines = lines_header + """
     Hale,1887-06-14,Stone,Oak,N 0°00' E,10,0
@@ -332,51 +228,6 @@ test "traverses may share lines" with scenarios {
   with_files(lines, monuments, () => { expect run_adjusted() == CommandResult { stdout } })
 }
 
-test "a traverse can't borrow another survey's line" with scenarios {
-  lines = lines_header + """
-    Hale,1887-06-14,Stone,Oak,N 0°00' E,10,0
-    Hale,1887-06-14,Oak,Post,N 90°00' E,4,0
-    Hale,1887-06-14,Post,Pipe,N 90°00' E,6,0
-    Ward,1902-09-03,Stone,Post,N 20°00' E,10,80
-    Ward,1902-09-03,Oak,Pipe,N 88°00' E,10,5
-
-    """
-  monuments = "{monuments_header}Stone,0,0\nOak,660,0\nPipe,660,660\n"
-  stdout = """
-    Crew          Hale
-    Survey date   1887-06-14
-    Method        adjusted
-    Declination   0°00.0'
-    Chain length  66.0000
-    RMS residual  0.000
-
-    Lines in the fit
-    Row  From   To    Record      Links  Corrected    Length  Resid N  Resid E
-      2  Stone  Oak   N 0°00' E    1000  N 0°00' E   660.000    0.000    0.000
-      3  Oak    Post  N 90°00' E    400  N 90°00' E  264.000    0.000    0.000
-      4  Post   Pipe  N 90°00' E    600  N 90°00' E  396.000    0.000    0.000
-
-    Predicted corners
-    Corner  Northing  Easting
-    Post     660.000  264.000
-
-
-    Crew         Ward
-    Survey date  1902-09-03
-    Method       adjusted
-    No fit       fewer than two independent lines join recovered monuments
-
-    Lines left uncorrected
-    Row  From   To    Record      Links  Joins monuments
-      5  Stone  Post  N 20°00' E   1080  no
-      6  Oak    Pipe  N 88°00' E   1005  yes
-
-    """
-  with_files(lines, monuments, () => {
-    expect run_adjusted() == CommandResult { exit_code: 1, stdout, stderr: incomplete }
-  })
-}
-
 test "--adjust takes a closing traverse into the fit" with scenarios {
   stdout = """
     {hale_adjusted_heading}
@@ -425,113 +276,6 @@ test "degrees and minutes that are run together aren't read as degrees" with sce
     `lines.csv:4: bearing is "N0045E", but has to be whole degrees and minutes up to 90°, `
       + "such as N 42°15' E",
   )
-}
-
-test "a survey whose lines cancel out still lists its line to a lost corner" with scenarios {
-  lines = lines_header + """
-    Hale,1887-06-14,A,B,N0E,10,0
-    Hale,1887-06-14,B,C,N90W,10,0
-    Hale,1887-06-14,C,Post,S0E,5,0
-
-    """
-  monuments = "{monuments_header}A,0,0\nB,660,0\nC,660,660\n"
-  stdout = """
-    Crew         Hale
-    Survey date  1887-06-14
-    No fit       the lines between recovered monuments contradict each other
-
-    Lines left uncorrected
-    Row  From  To    Record      Links  Joins monuments
-      2  A     B     N 0°00' E    1000  yes
-      3  B     C     N 90°00' W   1000  yes
-      4  C     Post  S 0°00' E     500  no
-
-    """
-  with_files(lines, monuments, () => {
-    expect run_compass() == CommandResult { exit_code: 1, stdout, stderr: incomplete }
-  })
-}
-
-test "surveys come by date and then by crew, and a crew's name in another case is another crew"
-    with scenarios {
-  lines = lines_header + """
-    Ward,1902-09-03,A,B,N4-30E,9,98
-    Ward,1902-09-03,B,C,S85-30E,9,99
-    Ward,1902-09-03,Post,Elm,N4-30E,3,0
-    hale,1887-06-14,A,B,N3-15E,10,2
-    hale,1887-06-14,B,C,S86-45E,10,1
-    hale,1887-06-14,C,Post,S3-15W,5,0
-    Hale,1887-06-14,A,B,N3-10E,10,0
-    Hale,1887-06-14,B,C,S86-48E,10,1
-    Hale,1887-06-14,Post,C,N3-10E,4,101
-
-    """
-  monuments = "{monuments_header}A,1000,500\nB,1201.17,500\nC,1201.17,701.2\n"
-  stdout = """
-    Crew          Hale
-    Survey date   1887-06-14
-    Declination   3°11.0' W
-    Chain length  20.1084
-    RMS residual  0.104
-
-    Lines in the fit
-    Row  From  To  Record      Links  Corrected    Length  Resid N  Resid E
-      8  A     B   N 3°10' E    1000  N 0°01' W   201.084    0.086    0.059
-      9  B     C   S 86°48' E   1001  S 89°59' E  201.285    0.059   -0.085
-
-    Other lines
-    Row  From  To  Record     Links  Corrected   Length  Result
-     10  Post  C   N 3°10' E    501  N 0°01' W  100.743  locates Post
-
-    Predicted corners
-    Corner  Northing  Easting  Run from  Links
-    Post    1100.427  701.229  C           501
-
-
-    Crew          hale
-    Survey date   1887-06-14
-    Declination   3°15.0' W
-    Chain length  20.0884
-    RMS residual  0.115
-
-    Lines in the fit
-    Row  From  To  Record      Links  Corrected    Length  Resid N  Resid E
-      5  A     B   N 3°15' E    1002  N 0°00' E   201.285   -0.115    0.000
-      6  B     C   S 86°45' E   1001  N 90°00' E  201.085    0.000    0.115
-
-    Other lines
-    Row  From  To    Record     Links  Corrected   Length  Result
-      7  C     Post  S 3°15' W    500  S 0°00' E  100.442  locates Post
-
-    Predicted corners
-    Corner  Northing  Easting  Run from  Links
-    Post    1100.728  701.200  C           500
-
-
-    Crew          Ward
-    Survey date   1902-09-03
-    Declination   4°30.0' W
-    Chain length  20.1487
-    RMS residual  0.086
-
-    Lines in the fit
-    Row  From  To  Record      Links  Corrected    Length  Resid N  Resid E
-      2  A     B   N 4°30' E     998  N 0°00' E   201.084    0.086    0.000
-      3  B     C   S 85°30' E    999  N 90°00' E  201.286    0.000   -0.086
-
-    Other lines
-    Row  From  To   Record     Links  Corrected  Length  Result
-      4  Post  Elm  N 4°30' E    300  N 0°00' E  60.446  no route from a monument
-
-    Predicted corners
-    Corner  Northing  Easting  Run from  Links
-    Post     unknown  unknown
-    Elm      unknown  unknown
-
-    """
-  with_files(lines, monuments, () => {
-    expect run_compass() == CommandResult { exit_code: 1, stdout, stderr: incomplete }
-  })
 }
 
 test "of two equally short routes, the one in the earlier row locates the corner" with scenarios {

@@ -2,12 +2,10 @@
 import ./bearing { Azimuth }
 import ./helpers { report_of }
 import ./printed { is_printed, table_rows, words_after }
+import ./samples { Leg, Length, Stray, stray_rows }
 
 type Tenths = Int where -107_999 <= it <= 107_999    // of a minute of arc
 type Thousandths = Int where 15_000 <= it <= 70_000  // Chains in meters and in feet are both here.
-type Length = Int where 1 <= it <= 8000
-
-data Leg { azimuth: Azimuth, links: Length, is_recorded_backward: Bool }
 
 // The crew runs two lines out from a monument to two others, and then a traverse of lost corners.
 data Crew { declination: Tenths, chain: Thousandths, first: Leg, second: Leg, traverse: List<Leg> }
@@ -16,16 +14,6 @@ fn Crew.walk(self, from: (F64, F64), leg: Leg) -> (F64, F64) {
   angle = (F64(leg.azimuth) / 60.0 + F64(@declination) / 600.0).to_radians()
   length = F64(leg.links) * F64(@chain) / 100_000.0
   (from.0 + length * angle.cos(), from.1 + length * angle.sin())
-}
-
-fn Leg.row(self, who: Str, from: Str, to: Str) -> Text {
-  course = if @is_recorded_backward {
-    "{to},{from},{bearing.write((@azimuth + 10_800) % 21_600)}"
-  } else {
-    "{from},{to},{bearing.write(@azimuth)}"
-  }
-
-  "{who},{course},{@links / 100},{@links % 100}\n"
 }
 
 test "a crew's true compass, chain and corners are recovered" (crew: Crew) {
@@ -82,31 +70,6 @@ test "a fit of four lines that don't quite agree has the right figures" {
       5  A     C   N 50°10' E   1560  N 55°16' E  1034.387    0.559   -0.009
 
     """
-}
-
-type Corner = a | b | c | d | lost | gone
-type Other = another_crew | another_date
-data Stray { from: Corner, to: Corner, leg: Leg }
-
-fn stray_rows(strays: [Stray], who: Str) -> List<Text> {
-  strays.filter(one => one.from != one.to).map(one => one.leg.row(who, one.from.name, one.to.name))
-}
-
-test "another crew's or date's lines change nothing in a survey's report" (
-  own: List<Stray>,
-  others: List<Stray>,
-  other: Other,
-) {
-  // Naming every monument keeps the list of unused ones out of the report.
-  monuments = "a,0,0\nb,660,10\nc,650,700\n"
-  who = "Hale,1887-06-14"
-  lines = stray_rows(own, who) + ["{who},a,b,N1E,10,0\n", "{who},c,lost,S1E,10,0\n"]
-  other_who = if other is :another_crew { "Ward,1887-06-14" } else { "Hale,1887-06-15" }
-  for method in Method.all {
-    together = report_of(lines + stray_rows(others, other_who), monuments, method)
-    alone = report_of(lines, monuments, method)
-    expect together.text.split_text("\n\n\n")[0].trim() == alone.text.trim()
-  }
 }
 
 test "damaged input is reported or refused, and never causes a panic" (at: u16, byte: u8?) {

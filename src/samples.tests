@@ -1,4 +1,5 @@
 // Surveys that many tests start from, and their reports.
+import ./bearing { Azimuth }
 import ./helpers { lines_header }
 
 // Hale's survey is the example in README.md. It runs from Stone to Oak, Pipe and Post, and back to
@@ -56,4 +57,28 @@ pub const two_reports: Text = hale_report + "\n\n" + """
 // Hale's first two lines, with the second given this course. Its own is S47-45E,12,34.
 pub fn with_second_course(course: Str) -> Text {
   "{lines_header}Hale,1887-06-14,Stone,Oak,N42-15E,20,0\nHale,1887-06-14,Oak,Pipe,{course}\n"
+}
+
+// The rest is for generating surveys.
+
+pub type Length = Int where 1 <= it <= 8000
+
+pub data Leg { azimuth: Azimuth, links: Length, is_recorded_backward: Bool }
+
+pub fn Leg.row(self, who: Str, from: Str, to: Str) -> Text {
+  course = if @is_recorded_backward {
+    "{to},{from},{bearing.write((@azimuth + 10_800) % 21_600)}"
+  } else {
+    "{from},{to},{bearing.write(@azimuth)}"
+  }
+
+  "{who},{course},{@links / 100},{@links % 100}\n"
+}
+
+pub type Corner = a | b | c | d | lost | gone
+
+pub data Stray { from: Corner, to: Corner, leg: Leg }
+
+pub fn stray_rows(strays: [Stray], who: Str) -> List<Text> {
+  strays.filter(one => one.from != one.to).map(one => one.leg.row(who, one.from.name, one.to.name))
 }
