@@ -1,3 +1,7 @@
+import server/scenarios
+import ./main { expect_refusal }
+import ./samples { hale_monuments, with_second_course }
+
 test "each quadrant has its azimuths" {
   expect read("N 42°15' E") == 2535
   expect read("S 42°15' E") == 8265
@@ -65,6 +69,15 @@ test "what isn't a quadrant bearing is refused" {
   ] {
     expect read(text) is none
   }
+}
+
+test "degrees and minutes that are run together aren't read as degrees" with scenarios {
+  expect_refusal(
+    with_second_course("S47-45E,12,34") + "Hale,1887-06-14,Pipe,Post,N0045E,40,0\n",
+    hale_monuments,
+    `lines.csv:4: bearing is "N0045E", but has to be whole degrees and minutes up to 90°, `
+      + "such as N 42°15' E",
+  )
 }
 
 test "no text between the letters causes a panic" (middle: Text) { _ = read("N{middle}E") }

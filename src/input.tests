@@ -1,5 +1,6 @@
 import vectors { vec2 }
-import ./helpers { lines_header, monument_columns, monuments_header, read_rows, tag }
+import ./helpers { lines_header, monument_columns, monuments_header, read_rows, report_of, tag }
+import ./method { Method }
 
 test "a record line is read, from columns in any order and among others" {
   text = "\u{feff}Links, Chains,note,Bearing,To,From,Date,Crew\r\n"
@@ -105,4 +106,18 @@ test "blank lines at the top move any mistake down by as many rows" (blanks: u8)
   }
 
   expect read_lines(top + lines_header) fails Mistake { row, .. } and row == 1 + Int(blanks)
+}
+
+test "damaged input is reported or refused, and never causes a panic" (at: u16, byte: u8?) {
+  var files = concat([
+    "H,1887-06-14,A,B,N 42°15' E,20,0\nH,1887-06-14,B,C,S1W,1,34\nH,1887-06-14,C,D,N9W,1,1\n",
+    "|A,0,0\nB,1e3,9.5\nC,-7,1e-9\n",
+  ])
+  index = Int(at) % files.size
+  if byte is some(new_byte) { files[index] = new_byte } else { _ = files.remove(index) }
+  (lines, monuments) = files.utf8_lossy().cut('|')
+  for method in Method.all {
+    text = report_of([lines], monuments else "", method).text catch _ { return }
+    expect not text.contains("NaN") and not text.contains("Infinity")
+  }
 }

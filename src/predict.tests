@@ -1,6 +1,8 @@
 import vectors { vec2 }
+import server/scenarios { CommandResult }
 import ./direct
-import ./helpers { is_near, record_line, square }
+import ./helpers { is_near, lines_header, monuments_header, record_line, square }
+import ./main { run_compass, with_files }
 import ./solution { Solution }
 
 // Predicts for a crew whose needle pointed 5° east, and whose chain was 66 long.
@@ -45,6 +47,65 @@ test "row order settles a tie between routes" {
   (from_a, from_c) = (record_line("A", "D", "N 85° E", 1000), record_line("C", "D", "S 5° E", 1000))
   expect predict_lines([from_a, from_c]).route("D").monument == "A"
   expect predict_lines([from_c, from_a]).route("D").monument == "C"
+}
+
+test "of two equally short routes, the one in the earlier row locates the corner" with scenarios {
+  lines = lines_header + """
+    Hale,1887-06-14,A,B,N0E,10,0
+    Hale,1887-06-14,B,C,N90E,10,0
+    Hale,1887-06-14,C,Post,S0E,10,0
+    Hale,1887-06-14,A,Post,N89-30E,10,0
+    Ward,1902-09-03,A,B,N0E,10,0
+    Ward,1902-09-03,B,C,N90E,10,0
+    Ward,1902-09-03,A,Post,N89-30E,10,0
+    Ward,1902-09-03,C,Post,S0E,10,0
+
+    """
+  monuments = "{monuments_header}A,0,0\nB,660,0\nC,660,660\n"
+  stdout = """
+    Crew          Hale
+    Survey date   1887-06-14
+    Declination   0°00.0'
+    Chain length  66.0000
+    RMS residual  0.000
+
+    Lines in the fit
+    Row  From  To  Record      Links  Corrected    Length  Resid N  Resid E
+      2  A     B   N 0°00' E    1000  N 0°00' E   660.000    0.000    0.000
+      3  B     C   N 90°00' E   1000  N 90°00' E  660.000    0.000    0.000
+
+    Other lines
+    Row  From  To    Record      Links  Corrected    Length  Result
+      4  C     Post  S 0°00' E    1000  S 0°00' E   660.000  locates Post
+      5  A     Post  N 89°30' E   1000  N 89°30' E  660.000  misclosure N -5.760 E 0.025
+
+    Predicted corners
+    Corner  Northing  Easting  Run from  Links
+    Post       0.000  660.000  C          1000
+
+
+    Crew          Ward
+    Survey date   1902-09-03
+    Declination   0°00.0'
+    Chain length  66.0000
+    RMS residual  0.000
+
+    Lines in the fit
+    Row  From  To  Record      Links  Corrected    Length  Resid N  Resid E
+      6  A     B   N 0°00' E    1000  N 0°00' E   660.000    0.000    0.000
+      7  B     C   N 90°00' E   1000  N 90°00' E  660.000    0.000    0.000
+
+    Other lines
+    Row  From  To    Record      Links  Corrected    Length  Result
+      8  A     Post  N 89°30' E   1000  N 89°30' E  660.000  locates Post
+      9  C     Post  S 0°00' E    1000  S 0°00' E   660.000  misclosure N 5.760 E -0.025
+
+    Predicted corners
+    Corner  Northing  Easting  Run from  Links
+    Post       5.760  659.975  A          1000
+
+    """
+  with_files(lines, monuments, () => { expect run_compass() == CommandResult { stdout } })
 }
 
 test "a corner is run from the name that its route's first line uses" {

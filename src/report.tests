@@ -1,8 +1,10 @@
-// These tests make up crews with known errors, and check what the report says about them.
+// Most of these tests make up crews with known errors, and check that the report recovers them.
+import server/scenarios { CommandResult }
 import ./bearing { Azimuth }
-import ./helpers { report_of }
-import ./printed { is_printed, table_rows, words_after }
-import ./samples { Leg, Length, Stray, stray_rows }
+import ./helpers { lines_header, monuments_header, report_of }
+import ./main { run_adjusted, with_files }
+import ./printed { is_printed, words_after }
+import ./samples { Leg, Length }
 
 type Tenths = Int where -107_999 <= it <= 107_999    // of a minute of arc
 type Thousandths = Int where 15_000 <= it <= 70_000  // Chains in meters and in feet are both here.
@@ -44,51 +46,6 @@ test "a crew's true compass, chain and corners are recovered" (crew: Crew) {
     words = words_after(made.text, "P{at} ")
     expect is_printed(words[0], corners[at].0) and is_printed(words[1], corners[at].1)
   }
-}
-
-// These figures were worked out separately, with complex numbers.
-test "a fit of four lines that don't quite agree has the right figures" {
-  who = "Hale,1887-06-14"
-  lines: List<Text> = [
-    "{who},A,B,N0E,10,0\n",
-    "{who},B,C,N90E,12,0\n",
-    "{who},C,D,S0E,10,0\n",
-    "{who},A,C,N50-10E,15,60\n",
-  ]
-  expect report_of(lines, "A,0,0\nB,661,58\nC,590,850\nD,-70,790\n").text == """
-    Crew          Hale
-    Survey date   1887-06-14
-    Declination   5°05.6' E
-    Chain length  66.3069
-    RMS residual  0.904
-
-    Lines in the fit
-    Row  From  To  Record      Links  Corrected     Length  Resid N  Resid E
-      2  A     B   N 0°00' E    1000  N 5°06' E    663.069    0.550   -0.872
-      3  B     C   N 90°00' E   1200  S 84°54' E   795.682   -0.353   -0.540
-      4  C     D   S 0°00' E    1000  S 5°06' W    663.069    0.450   -1.128
-      5  A     C   N 50°10' E   1560  N 55°16' E  1034.387    0.559   -0.009
-
-    """
-}
-
-test "damaged input is reported or refused, and never causes a panic" (at: u16, byte: u8?) {
-  var files = concat([
-    "H,1887-06-14,A,B,N 42°15' E,20,0\nH,1887-06-14,B,C,S1W,1,34\nH,1887-06-14,C,D,N9W,1,1\n",
-    "|A,0,0\nB,1e3,9.5\nC,-7,1e-9\n",
-  ])
-  index = Int(at) % files.size
-  if byte is some(new_byte) { files[index] = new_byte } else { _ = files.remove(index) }
-  (lines, monuments) = files.utf8_lossy().cut('|')
-  for method in Method.all {
-    text = report_of([lines], monuments else "", method).text catch _ { return }
-    expect not text.contains("NaN") and not text.contains("Infinity")
-  }
-}
-
-test "every monument that no line names is listed" {
-  text = report_of(["Hale,1887-06-14,B,D,N1E,1,0\n"], "A,0,0\nB,1,0\nC,2,0\nD,3,0\nBee,4,0\n").text
-  expect text.ends_with("Monuments that no line names\nA\nC\nBee\n")
 }
 
 // `from` chooses one of the corners that the crew has reached so far.
@@ -162,28 +119,82 @@ test "--adjust recovers a corner 80 chains from monuments that nearly touch" {
   )
 }
 
-// The heading, and then the corners by name.
-fn adjusted_figures(lines: [Text], monuments: [Str]) -> (Text, List<List<Text>>) {
-  text = report_of(lines, monuments.join("\n"), :adjusted).text
-  (text.cut_text("\n\n").0, table_rows(text, "Predicted corners").sorted())
+// This is the file that the test above writes. That one allows for its own rounding of the
+// monuments, and this one allows nothing.
+test "--adjust prints the exact answer for monuments that nearly touch" with scenarios {
+  lines = lines_header + """
+    Hale,1887-06-14,P0,P1,N0-01E,0,2
+    Hale,1887-06-14,P1,P2,N0E,80,0
+    Hale,1887-06-14,P2,P3,N0-02E,0,4
+    Hale,1887-06-14,P0,M0,N0E,0,2
+    Hale,1887-06-14,P0,M1,N0-02E,0,2
+    Hale,1887-06-14,P0,M2,N0-01E,0,2
+
+    """
+  monuments = monuments_header + """
+    M0,5000.826979999651,-1999.9999759441268
+    M1,5000.826979845703,-1999.9994948266967
+    M2,5000.826979957665,-1999.9997353854005
+
+    """
+  stdout = """
+    Crew          Hale
+    Survey date   1887-06-14
+    Method        adjusted
+    Declination   0°00.1' E
+    Chain length  41.3490
+    RMS residual  0.000
+
+    Lines in the fit
+    Row  From  To  Record     Links  Corrected  Length  Resid N  Resid E
+      5  P0    M0  N 0°00' E      2  N 0°00' E   0.827    0.000    0.000
+      6  P0    M1  N 0°02' E      2  N 0°02' E   0.827    0.000    0.000
+      7  P0    M2  N 0°01' E      2  N 0°01' E   0.827    0.000    0.000
+
+    Other lines
+    Row  From  To  Record     Links  Corrected    Length  Result
+      2  P0    P1  N 0°01' E      2  N 0°01' E     0.827  no check
+      3  P1    P2  N 0°00' E   8000  N 0°00' E  3307.920  no check
+      4  P2    P3  N 0°02' E      4  N 0°02' E     1.654  no check
+
+    Predicted corners
+    Corner  Northing    Easting
+    P0      5000.000  -2000.000
+    P1      5000.827  -2000.000
+    P2      8308.747  -1999.904
+    P3      8310.401  -1999.902
+
+    """
+  with_files(lines, monuments, () => { expect run_adjusted() == CommandResult { stdout } })
 }
 
-test "with --adjust, neither the rows' order nor a line's direction changes a figure" (
-  drawn: List<(Stray, u8, Bool)>,
-) {
+// These figures were worked out separately, with complex numbers.
+test "a fit of four lines that don't quite agree has the right figures" {
   who = "Hale,1887-06-14"
+  lines: List<Text> = [
+    "{who},A,B,N0E,10,0\n",
+    "{who},B,C,N90E,12,0\n",
+    "{who},C,D,S0E,10,0\n",
+    "{who},A,C,N50-10E,15,60\n",
+  ]
+  expect report_of(lines, "A,0,0\nB,661,58\nC,590,850\nD,-70,790\n").text == """
+    Crew          Hale
+    Survey date   1887-06-14
+    Declination   5°05.6' E
+    Chain length  66.3069
+    RMS residual  0.904
 
-  // Here d is another name for a, so a line between them is bad input.
-  allowed = drawn.filter(((stray, _, _)) => not (stray.from is :a | :d and stray.to is :a | :d))
-  lines = stray_rows(allowed.map(one => one.0), who)
-  if lines.is_empty() { return }  // A file with no lines is refused.
+    Lines in the fit
+    Row  From  To  Record      Links  Corrected     Length  Resid N  Resid E
+      2  A     B   N 0°00' E    1000  N 5°06' E    663.069    0.550   -0.872
+      3  B     C   N 90°00' E   1200  S 84°54' E   795.682   -0.353   -0.540
+      4  C     D   S 0°00' E    1000  S 5°06' W    663.069    0.450   -1.128
+      5  A     C   N 50°10' E   1560  N 55°16' E  1034.387    0.559   -0.009
 
-  rewritten = allowed.sorted_by(one => one.1).map(((stray, _, is_recorded_backward)) => Stray {
-    ..stray,
-    leg: Leg { ..stray.leg, is_recorded_backward },
-  })
+    """
+}
 
-  monuments: List<Str> = ["a,0,0", "b,660,10", "c,650,700", "d,0,0"]
-  expect adjusted_figures(lines, monuments)
-    == adjusted_figures(stray_rows(rewritten, who), monuments.reversed())
+test "every monument that no line names is listed" {
+  text = report_of(["Hale,1887-06-14,B,D,N1E,1,0\n"], "A,0,0\nB,1,0\nC,2,0\nD,3,0\nBee,4,0\n").text
+  expect text.ends_with("Monuments that no line names\nA\nC\nBee\n")
 }

@@ -62,7 +62,6 @@ pub fn with_second_course(course: Str) -> Text {
 // The rest is for generating surveys.
 
 pub type Length = Int where 1 <= it <= 8000
-
 pub data Leg { azimuth: Azimuth, links: Length, is_recorded_backward: Bool }
 
 pub fn Leg.row(self, who: Str, from: Str, to: Str) -> Text {
@@ -76,7 +75,6 @@ pub fn Leg.row(self, who: Str, from: Str, to: Str) -> Text {
 }
 
 pub type Corner = a | b | c | d | lost | gone
-
 pub data Stray { from: Corner, to: Corner, leg: Leg }
 
 pub fn stray_rows(strays: [Stray], who: Str) -> List<Text> {

@@ -1,7 +1,6 @@
 // A crew or corner can't be named by a ditto, which has no word but do, ditto or same.
 import unicode
 import server/scenarios { CommandResult }
-import ../distance { Links }
 import ../helpers { ditto_refusals, lines_header, monuments_header, read_rows, readings }
 import ../input { Mistake, read_lines }
 import ../main { expect_refusal, run_compass, with_files }

@@ -3,10 +3,8 @@
 //
 // src/model.tests also tries generated lines near those limits.
 import server/scenarios { CommandResult, run_command }
-import ../distance { Links }
 import ../helpers { lines_header, monuments_header }
 import ../main { misclosed, run_adjusted, run_compass, with_files }
-import ../method { Method }
 import ../samples { hale_fit, hale_heading, hale_lines, hale_monuments, with_second_course }
 
 test "E for W in a line outside the fit isn't a good run" with scenarios {

@@ -2,7 +2,6 @@
 //
 // src/monuments.stet also tests that a monument is listed in one case.
 import server/scenarios { CommandResult }
-import ../distance { Links }
 import ../helpers { lines_header, monuments_header }
 import ../main { expect_refusal, incomplete, run_compass, with_files }
 import ../samples { hale_lines, hale_monuments, with_second_course }

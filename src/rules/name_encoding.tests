@@ -4,7 +4,6 @@ import server/scenarios { CommandResult }
 import ../helpers { ditto_refusals, lines_header, monuments_header, readings, tag }
 import ../input { read_lines }
 import ../main { run_adjusted, run_compass, with_files }
-import ../monuments { Monuments }
 import ../samples { hale_lines, hale_monuments, hale_report }
 
 test "a pasted no-break space doesn't make a different crew or corner" {

@@ -3,11 +3,8 @@
 // src/direct.tests and src/traverse.tests have the cases of which lines are independent, and
 // src/correction.tests those of cancelling out.
 import server/scenarios { CommandResult }
-import ../distance { Links }
 import ../helpers { lines_header, monuments_header }
 import ../main { incomplete, run_adjusted, run_compass, with_files }
-import ../method { Method }
-import ../monuments { Monuments }
 import ../samples { four_monuments, with_second_course }
 
 test "two routes between one pair of monuments give no adjusted fit" with scenarios {

@@ -3,7 +3,6 @@
 //
 // src/model.tests also tries generated fits near that limit.
 import server/scenarios { CommandResult }
-import ../distance { Links }
 import ../helpers { lines_header, monuments_header, report_of }
 import ../main { misclosed, poor, poor_warning, run_adjusted, run_compass, with_files }
 import ../method { Method }

@@ -3,12 +3,10 @@
 // src/survey.tests has the sorting of lines into surveys. src/direct.tests, src/adjustment.tests
 // and src/model.tests also try files that mix them.
 import server/scenarios { CommandResult }
-import ../distance { Links }
 import ../helpers { lines_header, monuments_header, report_of }
 import ../main { incomplete, run_adjusted, run_compass, with_files }
 import ../method { Method }
-import ../monuments { Monuments }
-import ../samples { Corner, Length, Stray, four_monuments, stray_rows, two_reports, two_surveys }
+import ../samples { Stray, four_monuments, stray_rows, two_reports, two_surveys }
 
 test "two surveys each give their own report" with scenarios {
   with_files(two_surveys, four_monuments, () => {

@@ -3,11 +3,8 @@
 // The tests of each module that meets a second name try it too, as M and N in src/helpers.tests. So
 // does src/model.tests, and test/names.sh gives a monument 50,000 names.
 import server/scenarios { CommandResult }
-import ../distance { Links }
 import ../helpers { lines_header, read_rows }
 import ../main { incomplete, run_adjusted, run_compass, with_files }
-import ../method { Method }
-import ../monuments { Monuments }
 import ../samples { hale_adjusted_heading, hale_fit, hale_heading, hale_lines, hale_monuments }
 
 test "rows are one monument just when their coordinates are equal as numbers" {
