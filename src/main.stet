@@ -6,6 +6,7 @@ import io
 import system
 import ./input
 import ./method { Method }
+import ./mistake { Mistake }
 import ./report { Report }
 
 // Fits each survey crew's compass declination and chain length, and predicts where its lost corners
@@ -25,12 +26,12 @@ Options is cli.Cli { lines as "LINES", monuments as "MONUMENTS" }
 
 type BadInput { message: Text }
 
-fn load<T: Owned>(file: cli.File, parse: fn(Str) -> T fails input.Mistake) -> T {
+fn load<T: Owned>(file: cli.File, parse: fn(Str) -> T fails Mistake) -> T {
   text = io.read_text(file.path()) catch e { fail BadInput { message: "{e.unquoted()}" } }
   parse(text) catch e { fail bad_row(file, e) }
 }
 
-fn bad_row(file: cli.File, mistake: input.Mistake) -> BadInput {
+fn bad_row(file: cli.File, mistake: Mistake) -> BadInput {
   BadInput { message: "{file.path()}:{mistake.row}: {mistake.message}" }
 }
 

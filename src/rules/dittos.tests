@@ -2,8 +2,9 @@
 import unicode
 import server/scenarios { CommandResult }
 import ../helpers { ditto_refusals, lines_header, monuments_header, read_rows, readings }
-import ../input { Mistake, read_lines }
+import ../input { read_lines }
 import ../main { expect_refusal, run_compass, with_files }
+import ../mistake { Mistake }
 import ../samples { four_monuments, hale_fit, hale_heading, hale_monuments }
 
 // A ditto as a spreadsheet saves it, as autocorrect changes it, and as old plats write it.

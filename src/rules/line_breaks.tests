@@ -2,8 +2,9 @@
 // one, and would hide a row.
 import server/scenarios { CommandResult }
 import ../helpers { line_columns, lines_header, monument_columns }
-import ../input { Mistake, read_lines, read_monuments }
+import ../input { read_lines, read_monuments }
 import ../main { expect_refusal, run_compass, with_files }
+import ../mistake { Mistake }
 import ../samples { hale_lines, hale_monuments, hale_report }
 
 const line_break = "a cell has a line break in it, which a stray quote or a ditto mark can cause"

@@ -3,7 +3,8 @@
 // line_breaks.tests has the ways that a quote could hide a row, and src/model.tests checks that
 // each line is reported once.
 import ../helpers { line_columns, lines_header, monument_columns, report_of }
-import ../input { Mistake, read_lines, read_monuments }
+import ../input { read_lines, read_monuments }
+import ../mistake { Mistake }
 import ../printed { table_rows, words_after }
 import ../report { Report }
 
