@@ -2,6 +2,7 @@
 import csv
 import time
 import ./bearing
+import ./checks
 import ./distance
 import ./mistake { Mistake }
 import ./monuments { Coordinate, Monuments }
@@ -9,19 +10,10 @@ import ./names
 import ./sheet { Sheet, has_one_line_rows, rows_in }
 import ./survey { Line, Tag }
 
-spec fn is_written_out(line: Line) -> Bool {
-  not (names.is_ditto(line.tag.crew) or names.is_ditto(line.from) or names.is_ditto(line.to))
-}
-
-pub spec fn has_no_ditto(lines: [Line], monuments: Monuments) -> Bool {
-  (every line in lines { is_written_out(line) })
-    and every name, _ in monuments.positions { not names.is_ditto(name) }
-}
-
 pub fn read_lines(text: Str) -> List<Line> {
   claim if succeeds { result.size == rows_in(text) }
   claim if succeeds {
-    every line in result { is_written_out(line) }
+    every line in result { checks.is_written_out(line) }
   }
 
   claim if succeeds { has_one_line_rows(csv.without_bom(text, true)) }
@@ -60,7 +52,7 @@ pub fn read_monuments(text: Str) -> Monuments {
     found.add(name, northing, easting) catch conflict {
       fail sheet.mistake(match conflict {
         :same_name => "monument {name} is listed twice"
-        :differs_only_in_case_from(other) => differ_in_case(other, name)
+        :differs_only_in_case_from(other) => checks.differ_in_case(other, name)
       })
     }
   }
@@ -68,73 +60,14 @@ pub fn read_monuments(text: Str) -> Monuments {
   found
 }
 
-// Fails at the first line that runs from one of a monument's names to another.
-pub fn check_ends(lines: [Line], monuments: Monuments) {
-  claim succeeds == has_different_ends(lines, monuments)
-
-  for line in lines {
-    if monuments.is_same_corner(line.from, line.to) {
-      message = "the line starts and ends at one monument, since {line.from} and {line.to} "
-        + "have the same coordinates"
-      fail Mistake { row: line.row, message }
-    }
-  }
-}
-
-pub spec fn has_different_ends(lines: [Line], monuments: Monuments) -> Bool {
-  every line in lines {
-    line.from != line.to and not monuments.is_one_place(line.from, line.to)
-  }
-}
-
-// Fails at the first line that has a monument's name, or an earlier corner's, in another case.
-pub fn check_spellings(lines: [Line], monuments: Monuments) {
-  claim succeeds == has_one_spelling_each(lines, monuments)
-
-  var spellings = copy monuments.names_by_lower_case
-  for at, line in lines {
-    invariant every key, name in spellings {
-      name.lower_ascii() == key and is_corner(name, lines, monuments)
-    }
-
-    invariant every name: Text {
-      if is_corner(name, lines[..at], monuments) { spellings.get(name.lower_ascii()) == name }
-    }
-
-    note_spelling(edit spellings, line.from, line.row)
-    note_spelling(edit spellings, line.to, line.row)
-  }
-}
-
-fn note_spelling(edit spellings: Map<Text, Text>, name: Str, row: Int) {
-  first = spellings.get_or_insert(name.lower_ascii(), name)
-  if first != name { fail Mistake { row, message: differ_in_case(first, name) } }
-}
-
-// No two corners have names that differ only in the case of A to Z.
-pub spec fn has_one_spelling_each(lines: [Line], monuments: Monuments) -> Bool {
-  every a: Text {
-    every b: Text {
-      if is_corner(a, lines, monuments) and is_corner(b, lines, monuments) {
-        a == b or a.lower_ascii() != b.lower_ascii()
-      }
-    }
-  }
-}
-
-spec fn is_corner(name: Str, lines: [Line], monuments: Monuments) -> Bool {
-  monuments.positions.has(name) or any line in lines { line.from == name or line.to == name }
-}
-
-fn differ_in_case(first: Str, second: Str) -> Text {
-  "corners {first} and {second} differ only in case"
-}
-
 fn line_in(sheet: Sheet) -> Line {
   crew = name_in(sheet, "crew")
   date =
     time.Date.read(sheet.cell("date")) else fail sheet.expected("date", "a date such as 1887-06-14")
   (from, to) = (name_in(sheet, "from"), name_in(sheet, "to"))
+
+  // `checks.check_ends` would refuse this too, but not until both files were read. It's refused
+  // here so that the mistake that's reported is the first in the file.
   if from == to { fail sheet.mistake("the line starts and ends at {from}") }
 
   azimuth = bearing.read(sheet.cell("bearing"))

@@ -4,6 +4,7 @@
 import cli
 import io
 import system
+import ./checks
 import ./input
 import ./method { Method }
 import ./mistake { Mistake }
@@ -38,8 +39,8 @@ fn bad_row(file: cli.File, mistake: Mistake) -> BadInput {
 fn make_report(options: Options) -> Report {
   lines = load(options.lines, input.read_lines)
   monuments = load(options.monuments, input.read_monuments)
-  input.check_ends(lines, monuments) catch e { fail bad_row(options.lines, e) }
-  input.check_spellings(lines, monuments) catch e { fail bad_row(options.lines, e) }
+  checks.check_ends(lines, monuments) catch e { fail bad_row(options.lines, e) }
+  checks.check_spellings(lines, monuments) catch e { fail bad_row(options.lines, e) }
   Report.of(lines, monuments, if options.adjust { Method.adjusted } else { Method.direct })
 }
 

@@ -3,9 +3,9 @@ import unicode { Align }
 import extra/space
 import ./adjustment
 import ./bearing
+import ./checks
 import ./correction { Correction, Miss, Vector }
 import ./direct
-import ./input
 import ./method { Method }
 import ./monuments { Monuments }
 import ./solution { Location, Outcome, Refusal, Solution }
@@ -16,9 +16,9 @@ import ./trouble { Trouble }
 pub data Report { text: Text, troubles: List<Trouble> }
 
 pub fn Report.of(lines: [Line], monuments: Monuments, method: Method = :direct) -> Report {
-  proved require input.has_different_ends(lines, monuments)
-  proved require input.has_no_ditto(lines, monuments)
-  proved require input.has_one_spelling_each(lines, monuments)
+  proved require checks.has_different_ends(lines, monuments)
+  proved require checks.has_no_ditto(lines, monuments)
+  proved require checks.has_one_spelling_each(lines, monuments)
   claim every trouble: Trouble {
     result.troubles.has(trouble)
       == any one in survey.split(lines) { has_trouble(one, monuments, method, trouble) }
