@@ -39,32 +39,26 @@ pub spec fn has_different_ends(lines: [Line], monuments: Monuments) -> Bool {
 pub fn check_spellings(lines: [Line], monuments: Monuments) {
   claim succeeds == has_one_spelling_each(lines, monuments)
 
-  var spellings = copy monuments.names_by_lower_case
+  var spellings = copy monuments.spellings
   for at, line in lines {
-    invariant every key, name in spellings {
-      name.lower_ascii() == key and is_corner(name, lines, monuments)
-    }
-
     invariant every name: Text {
-      if is_corner(name, lines[..at], monuments) { spellings.get(name.lower_ascii()) == name }
+      spellings.has(name) == is_corner(name, lines[..at], monuments)
     }
 
-    note_spelling(edit spellings, line.from, line.row)
-    note_spelling(edit spellings, line.to, line.row)
+    {
+      spellings.add(line.from)
+      spellings.add(line.to)
+    } catch clash {
+      fail Mistake { row: line.row, message: clash.message() }
+    }
   }
 }
 
-fn note_spelling(edit spellings: Map<Text, Text>, name: Str, row: Int) {
-  first = spellings.get_or_insert(name.lower_ascii(), name)
-  if first != name { fail Mistake { row, message: differ_in_case(first, name) } }
-}
-
-// No two corners have names that differ only in the case of A to Z.
 pub spec fn has_one_spelling_each(lines: [Line], monuments: Monuments) -> Bool {
   every a: Text {
     every b: Text {
       if is_corner(a, lines, monuments) and is_corner(b, lines, monuments) {
-        a == b or a.lower_ascii() != b.lower_ascii()
+        not names.differ_only_in_case(a, b)
       }
     }
   }
@@ -72,8 +66,4 @@ pub spec fn has_one_spelling_each(lines: [Line], monuments: Monuments) -> Bool {
 
 spec fn is_corner(name: Str, lines: [Line], monuments: Monuments) -> Bool {
   monuments.positions.has(name) or any line in lines { line.from == name or line.to == name }
-}
-
-pub fn differ_in_case(first: Str, second: Str) -> Text {
-  "corners {first} and {second} differ only in case"
 }

@@ -52,7 +52,7 @@ pub fn read_monuments(text: Str) -> Monuments {
     found.add(name, northing, easting) catch conflict {
       fail sheet.mistake(match conflict {
         :same_name => "monument {name} is listed twice"
-        :differs_only_in_case_from(other) => checks.differ_in_case(other, name)
+        :same_but_for_case(clash) => clash.message()
       })
     }
   }

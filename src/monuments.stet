@@ -2,25 +2,22 @@
 // one monument's.
 import vectors { vec2 }
 import ./correction { Vector }
+import ./names { CaseClash, Spellings }
 
 // Beyond this, a float couldn't hold the thousandths that the report prints.
 pub type Coordinate = F64 where -1e12 <= it <= 1e12
 
 pub type Monuments {
   pub readonly positions: Map<Text, Vector> = Map(),
-  pub readonly names_by_lower_case: Map<Text, Text> = Map(),
+  pub readonly spellings: Spellings = Spellings.new(),
   first_names_by_position: Map<(u64, u64), Text> = Map(),
   // This has only the names that aren't a monument's first, so it's usually empty.
   first_names: Map<Text, Text> = Map(),
 }
   claim every _, at in @positions { is_in_range(at) }
 
-  // The other maps are indexes of the first.
-  claim every name, _ in @positions { @names_by_lower_case.get(name.lower_ascii()) == name }
-  claim every key, name in @names_by_lower_case {
-    @positions.has(name) and name.lower_ascii() == key
-  }
-
+  // The other fields are indexes of the first.
+  claim every name: Text { @spellings.has(name) == @positions.has(name) }
   claim every name, _ in @first_names { @positions.has(name) }
   claim every name, at in @positions {
     @first_names_by_position.get(position_key(at)) == (@first_names.get(name) else name)
@@ -30,7 +27,7 @@ pub type Monuments {
     @positions.get(name) is some(at) and position_key(at) == key
   }
 
-pub type Conflict = same_name | differs_only_in_case_from(Text)
+pub type Conflict = same_name | same_but_for_case(CaseClash)
 
 pub fn Monuments.new() -> Monuments { Monuments {} }
 
@@ -49,16 +46,11 @@ pub fn Monuments.add(edit self, name: Str, northing: Coordinate, easting: Coordi
   }
 
   if @has(name) { fail Conflict.same_name }
-
-  lower_case = name.lower_ascii()
-  if @names_by_lower_case.get(lower_case) is some(other) {
-    fail Conflict.differs_only_in_case_from(other)
-  }
+  @spellings.add(name) catch clash { fail Conflict.same_but_for_case(clash) }
 
   position = vec2(northing, easting)
   first = @first_names_by_position.get_or_insert(position_key(position), name)
   if first != name { @first_names[name] = first }
-  @names_by_lower_case[lower_case] = name
   @positions[name] = position
 }
 
@@ -113,7 +105,11 @@ test "a name is listed once, in one case, whatever its position" {
   monuments.add("B", 5.0, 0.0)
   (northing, easting) = each((1.0, 1.0), (0.0, 5.0), (5.0, 0.0))
   expect monuments.add("A", northing, easting) fails :same_name
-  expect monuments.add("a", northing, easting) fails :differs_only_in_case_from("A")
+  expect monuments.add("a", northing, easting) fails :same_but_for_case(CaseClash {
+    first: "A",
+    second: "a",
+  })
+
   expect monuments.positions.keys() == ["A", "B"]
 }
 
