@@ -2,6 +2,7 @@
 import vectors { Vec2 }
 import ./bearing
 import ./correction { Correction, Tie, Vector }
+import ./lost
 import ./monuments { Monuments }
 import ./network { Leg }
 import ./solution { Location, Outcome, Refusal, Solution }
@@ -30,9 +31,7 @@ pub fn solve(survey: Survey, monuments: Monuments) -> Solution {
 
   claim if succeeds {
     every name: Text {
-      result.lost_corners.has(name)
-        == (not monuments.positions.has(name)
-          and any line in survey.lines { line.from == name or line.to == name })
+      result.lost_corners.has(name) == lost.is_lost(name, survey.lines, monuments)
     }
   }
 
@@ -50,7 +49,7 @@ pub fn solve(survey: Survey, monuments: Monuments) -> Solution {
     ties: on_traverses.map(line => layout.tie(line)),
     other_lines: others.map(((line, _)) => line),
     outcomes: others.map(((line, role)) => layout.outcome(line, role, best)),
-    lost_corners: layout.lost_corners(survey.lines, monuments),
+    lost_corners: lost.corners(survey.lines, monuments, name => layout.location(name)),
   )
 }
 
@@ -115,28 +114,6 @@ fn Layout.of(lines: [Line], monuments: Monuments, offset_of: fn(Line) -> Vector)
   })
 
   Layout { places, shifts: network.settle(node_count, legs) }
-}
-
-fn Layout.lost_corners(self, lines: [Line], monuments: Monuments) -> Map<Text, Location?> {
-  claim every name: Text {
-    result.has(name)
-      == (not monuments.positions.has(name)
-        and any line in lines { line.from == name or line.to == name })
-  }
-
-  var found = Map<Text, Location?>()
-  for at, line in lines {
-    invariant every name: Text {
-      found.has(name)
-        == (not monuments.positions.has(name)
-          and any done in lines[..at] { done.from == name or done.to == name })
-    }
-
-    if not monuments.has(line.from) { found[line.from] = @location(line.from) }
-    if not monuments.has(line.to) { found[line.to] = @location(line.to) }
-  }
-
-  found
 }
 
 fn Layout.location(self, corner: Str) -> Location? {

@@ -1,5 +1,6 @@
 // The direct method. It fits the lines that join two monuments, and runs the others out from there.
 import ./correction { Tie }
+import ./lost
 import ./monuments { Monuments }
 import ./predict
 import ./solution { Refusal, Solution }
@@ -48,9 +49,7 @@ pub fn solve(survey: Survey, monuments: Monuments) -> Solution {
 
   claim if succeeds {
     every name: Text {
-      result.lost_corners.has(name)
-        == (not monuments.positions.has(name)
-          and any line in result.other_lines { line.from == name or line.to == name })
+      result.lost_corners.has(name) == lost.is_lost(name, survey.lines, monuments)
     }
   }
 

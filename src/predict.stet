@@ -1,6 +1,7 @@
 // Runs a fit's corrected lines out from the monuments, to where the lost corners should be.
 import graph
 import ./correction { Correction, Vector }
+import ./lost
 import ./monuments { Monuments }
 import ./solution { Location, Outcome, Route }
 import ./survey { Line }
@@ -18,22 +19,13 @@ pub fn predict(
   monuments: Monuments,
 ) -> (List<Outcome>, Map<Text, Location?>) {
   claim result.0.size == lines.size
-  claim every name: Text {
-    result.1.has(name)
-      == (not monuments.positions.has(name)
-        and any line in lines { line.from == name or line.to == name })
-  }
+  claim every name: Text { result.1.has(name) == lost.is_lost(name, lines, monuments) }
 
   // A monument is one node, so that its names can't settle a tie between routes.
   names = Set.of(lines.flat_map(line => [
     monuments.first_name(line.from),
     monuments.first_name(line.to),
   ])).keys()
-  prove every name: Text {
-    monuments.has(name)
-      or names.has(name) == any line in lines { line.from == name or line.to == name }
-  }
-
   nodes = Map.of_pairs(List.filled_by(names.size, node => (names[node], node)))
   edges = lines.map(
     line => (nodes[monuments.first_name(line.from)], nodes[monuments.first_name(line.to)])
@@ -86,16 +78,5 @@ pub fn predict(
     outcomes[edge] = :checks(correction.judge(misclosure, run))
   }
 
-  var lost_corners = Map<Text, Location?>()
-  for node, name in names {
-    invariant every corner: Text {
-      lost_corners.has(corner) == (names[..node].has(corner) and not monuments.has(corner))
-    }
-
-    if not monuments.has(name) {
-      lost_corners[name] = locations[node].map(one => one.location())
-    }
-  }
-
-  (outcomes, lost_corners)
+  (outcomes, lost.corners(lines, monuments, name => locations[nodes[name]]?.location()))
 }
