@@ -1,15 +1,10 @@
 // Runs a fit's corrected lines out from the monuments, to where the lost corners should be.
 import graph
-import ./correction { Correction, Vector }
+import ./correction { Correction, Miss, Vector }
 import ./lost
 import ./monuments { Monuments }
 import ./solution { Location, Outcome, Route }
 import ./survey { Line }
-
-// A corner that a route has reached.
-data Reached { position: Vector, route: Route }
-
-fn Reached.location(self) -> Location { Location { position: @position, route: @route } }
 
 // Returns each line's outcome, and the lost corners. Error builds up along a route, so each corner
 // is located by its shortest one.
@@ -21,62 +16,90 @@ pub fn predict(
   claim result.0.size == lines.size
   claim every name: Text { result.1.has(name) == lost.is_lost(name, lines, monuments) }
 
-  // A monument is one node, so that its names can't settle a tie between routes.
-  names = Set.of(lines.flat_map(line => [
-    monuments.first_name(line.from),
-    monuments.first_name(line.to),
-  ])).keys()
-  nodes = Map.of_pairs(List.filled_by(names.size, node => (names[node], node)))
-  edges = lines.map(
-    line => (nodes[monuments.first_name(line.from)], nodes[monuments.first_name(line.to)])
-  )
-  network = graph.Network.undirected(names.size, edges) else panic("too many lines for a graph")
-  starts = names.filter(name => monuments.has(name)).map(name => nodes[name])
+  plat = Plat.of(lines, monuments)
+  stations = run_out(plat, lines, correction, monuments)
+  outcomes = List.filled_by(lines.size, edge => {
+    (from, to) = plat.edges[edge]
+    (some(start), some(end)) = (stations[from], stations[to]) else return Outcome.unconnected
+    if end.last_edge == edge { return Outcome.locates(lines[edge].to) }
+    if start.last_edge == edge { return Outcome.locates(lines[edge].from) }
+    Outcome.checks(misclosure(lines[edge], start, end, correction))
+  })
+
+  (outcomes, lost.corners(lines, monuments, name => stations[plat.nodes[name]]?.location()))
+}
+
+// The lines as a graph. It has a node for each corner, and an edge for each line, in their order.
+// A monument is one node, under its first name, so that its names can't settle a tie between
+// routes.
+data Plat { nodes: Map<Text, Int>, edges: List<(Int, Int)> }
+
+fn Plat.of(lines: [Line], monuments: Monuments) -> Plat {
+  var nodes = Map<Text, Int>(), edges = List<(Int, Int)>()
+  for line in lines {
+    from = nodes.get_or_insert(monuments.first_name(line.from), nodes.size)
+    to = nodes.get_or_insert(monuments.first_name(line.to), nodes.size)
+    edges.push((from, to))
+  }
+
+  Plat { nodes, edges }
+}
+
+fn Plat.shortest_routes(self, starts: [Int], lines: [Line]) -> graph.ShortestPaths {
+  searched = graph.Network.undirected(@nodes.size, @edges) else panic("too many lines for a graph")
 
   // allow(slow-guard): it looks at each start once, which costs less than the search does.
-  routes = network.shortest_paths(starts, lines.map(line => u32(line.links)))
+  searched.shortest_paths(starts, lines.map(line => u32(line.links)))
+}
 
-  var locations = List<Reached?>.filled(names.size, none)
-  for node in starts {
-    name = names[node]
-    locations[node] = Reached {
-      position: monuments.positions[name],
+// A corner that has a position. `last_edge` is the line that ends its route, and a monument has
+// none.
+data Station { position: Vector, route: Route, last_edge: Int? }
+
+fn Station.location(self) -> Location { Location { position: @position, route: @route } }
+
+// Returns each node's station, or none if it has no route from a monument.
+fn run_out(
+  plat: Plat,
+  lines: [Line],
+  correction: Correction,
+  monuments: Monuments,
+) -> List<Station?> {
+  var stations = List<Station?>.filled(plat.nodes.size, none), starts = List<Int>()
+  for name, node in plat.nodes {
+    position = monuments.positions.get(name) else continue
+    stations[node] = Station {
+      position,
       route: Route { monument: name, links: 0 },
+      last_edge: none,
     }
+
+    starts.push(node)
   }
 
   // Every line has some length, so going nearest first reaches a corner after the one before it.
-  var outcomes = List.filled(lines.size, Outcome.unconnected)
-  for node in nodes.values().sorted_by(node => routes.cost(node) else 0) {
+  routes = plat.shortest_routes(starts, lines)
+  for node in plat.nodes.values().sorted_by(node => routes.cost(node) else 0) {
     (previous, edge) = routes.last_step(node) else continue
-    start = locations[previous] else panic("a nearer corner is located first")
+    start = stations[previous] else panic("a nearer corner is located first")
     line = lines[edge]
     offset = correction.apply(line)
-    (near_end, position) = if line.to == names[node] {
+    (near_end, position) = if plat.edges[edge].1 == node {
       (line.from[..], start.position + offset)
     } else {
       (line.to[..], start.position - offset)
     }
 
-    locations[node] = Reached {
-      position,
-      route: Route {
-        monument: if monuments.has(near_end) { near_end } else { start.route.monument },
-        links: start.route.links + line.links,
-      },
-    }
-
-    outcomes[edge] = :locates(names[node])
+    monument = if monuments.has(near_end) { near_end } else { start.route.monument }
+    route = Route { monument, links: start.route.links + line.links }
+    stations[node] = Station { position, route, last_edge: edge }
   }
 
-  for edge, (from, to) in edges {
-    if outcomes[edge] is :locates(_) { continue }
-    (some(start), some(end)) = (locations[from], locations[to]) else continue
-    line = lines[edge]
-    misclosure = end.position - start.position - correction.apply(line)
-    run = start.route.links + line.links + end.route.links
-    outcomes[edge] = :checks(correction.judge(misclosure, run))
-  }
+  stations
+}
 
-  (outcomes, lost.corners(lines, monuments, name => locations[nodes[name]]?.location()))
+// Judges a line whose ends were both located without it. Its error built up over both their routes.
+fn misclosure(line: Line, start: Station, end: Station, correction: Correction) -> Miss {
+  offset = end.position - start.position - correction.apply(line)
+  correction.judge(offset, start.route.links + line.links + end.route.links)
 }
