@@ -22,37 +22,42 @@ const least_agreement = 1e-9
 // Returns the correction with the least sum of squared residuals, or none if the ties cancel each
 // other out, so that no declination is better than another.
 pub fn least_squares(ties: [Tie]) -> Correction? {
-  // Treating vectors as complex numbers, the best z in `ground = z * record` is the sum of
-  // `conjugate(record) * ground` over the sum of the records' squared lengths.
-  var products: Vector = Vec2.zero(), product_lengths = 0.0, squares = 0.0
-  for tie in ties {
-    record = in_chains(tie.line)
-    product = vec2(record.dot(tie.ground), record.cross(tie.ground))
-    products = products + product
-    product_lengths += product.length()
-    squares += record.length_squared()
-  }
-
-  if products.length() <= least_agreement * product_lengths { return none }
-  Correction { declination: space.angle_of(products), chain_length: products.length() / squares }
+  // The best z in `ground = z * record` is the products over the records' squares.
+  sums = try Sums.of(ties, _ => 1.0)
+  sums.with_chain(sums.products.length() / sums.record_squares)
 }
 
 // Like `least_squares`, but each residual is measured in the crew's links, and its square is
 // divided by the line's record length.
 pub fn least_squares_in_links(ties: [Tie]) -> Correction? {
   // The residual is then `ground / z - record`, which is linear in 1 / z. So the best z is the
-  // weighted sum of the grounds' squared lengths over that of `conjugate(ground) * record`.
-  var products: Vector = Vec2.zero(), product_lengths = 0.0, squares = 0.0
+  // grounds' squares over the products' conjugate.
+  sums = try Sums.of(ties, line => F64(line.links))
+  sums.with_chain(sums.ground_squares / sums.products.length())
+}
+
+// Treating vectors as complex numbers, a correction is a number z that multiplies each record.
+// These are the sums of `conjugate(record) * ground`, and of the two vectors' squared lengths.
+data Sums { products: Vector = Vec2.zero(), record_squares: F64 = 0.0, ground_squares: F64 = 0.0 }
+
+// Each line's terms are divided by its divisor. Returns none if the products cancel out.
+fn Sums.of(ties: [Tie], divisor_of: fn(Line) -> F64) -> Sums? {
+  var sums = Sums {}, product_lengths = 0.0
   for tie in ties {
-    record = in_chains(tie.line)
-    product = vec2(record.dot(tie.ground), record.cross(tie.ground)) / F64(tie.line.links)
-    products = products + product
+    (record, divisor) = (in_chains(tie.line), divisor_of(tie.line))
+    product = vec2(record.dot(tie.ground), record.cross(tie.ground)) / divisor
     product_lengths += product.length()
-    squares += tie.ground.length_squared() / F64(tie.line.links)
+    sums.products += product
+    sums.record_squares += record.length_squared() / divisor
+    sums.ground_squares += tie.ground.length_squared() / divisor
   }
 
-  if products.length() <= least_agreement * product_lengths { return none }
-  Correction { declination: space.angle_of(products), chain_length: squares / products.length() }
+  if sums.products.length() <= least_agreement * product_lengths { none } else { sums }
+}
+
+// In both kinds of fit, the best declination is the direction of the products.
+fn Sums.with_chain(self, chain_length: F64) -> Correction {
+  Correction { declination: space.angle_of(@products), chain_length }
 }
 
 // Returns the offset on the ground from the line's start to its end.
