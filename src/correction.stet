@@ -1,4 +1,5 @@
-// The rotation and scale that take a crew's record lines to the ground.
+// Finds the rotation and scale that take a crew's record lines to the ground, and judges what they
+// leave over: whether the fit is poor, and whether a line's miss is too large.
 import vectors { Vec2, vec2 }
 import extra/space
 import ./distance { links_per_chain }
@@ -71,25 +72,31 @@ pub fn Correction.residual(self, tie: Tie) -> Vector { tie.ground - @apply(tie.l
 // How well a correction fits some ties.
 pub data Quality { rms_residual: F64, is_poor: Bool }
 
-// A fit is poor if it misses by more than a fiftieth of its corrected lines' length.
+// A fit is poor if it misses by more than one part in this many of its corrected lines' length.
+const poor_fit_ratio = 50.0
+
 pub fn Correction.quality(self, ties: [Tie]) -> Quality {
   rms_residual = rms_length(ties.map(tie => @residual(tie)))
-  limit = rms_length(ties.map(tie => @apply(tie.line))) / 50.0
+  limit = rms_length(ties.map(tie => @apply(tie.line))) / poor_fit_ratio
   Quality { rms_residual, is_poor: rms_residual > limit }
 }
 
 // The misclosure or the residual of a line that isn't in the fit.
 pub data Miss { offset: Vector, is_too_large: Bool }
 
+// A miss is too large if it's more than this many of the crew's links, and also more than one part
+// in `large_miss_ratio` of its run.
+const large_miss_links = 10.0
+const large_miss_ratio = 50.0
+
 // Records are in whole links, so a miss can be exactly on its limit. This keeps rounding error from
 // tipping it over.
 const rounding_allowance = 1e-9
 
-// A miss is too large if it's more than 10 of the crew's links, and more than a fiftieth of `run`,
-// which is the record links that it built up over.
+// `run` is the record links that the offset built up over.
 pub fn Correction.judge(self, offset: Vector, run: Int) -> Miss {
   links = (offset / @chain_length).length() * F64(links_per_chain)
-  limit = max(10.0, F64(run) / 50.0)
+  limit = max(large_miss_links, F64(run) / large_miss_ratio)
   Miss { offset, is_too_large: links > limit * (1.0 + rounding_allowance) }
 }
 
