@@ -1,7 +1,7 @@
 // The method of --adjust. It finds a survey's declination, chain length and lost corners together.
 import vectors { Vec2 }
 import ./bearing
-import ./correction { Correction, Tie, Vector }
+import ./correction { Correction, FitLine, Vector }
 import ./lost
 import ./monuments { Monuments }
 import ./network { Leg }
@@ -16,17 +16,17 @@ pub fn solve(survey: Survey, monuments: Monuments) -> Solution {
 
   // Each of the survey's lines is in one list or the other.
   claim if succeeds {
-    result.ties.size + result.other_lines.size == survey.lines.size
+    result.fit_lines.size + result.other_lines.size == survey.lines.size
   }
 
   claim if succeeds {
     every line in survey.lines {
-      result.ties.any(tie => tie.line == line) or result.other_lines.has(line)
+      result.fit_lines.any(fitted => fitted.line == line) or result.other_lines.has(line)
     }
   }
 
   claim if succeeds {
-    every tie in result.ties { survey.lines.has(tie.line) }
+    every fitted in result.fit_lines { survey.lines.has(fitted.line) }
   }
 
   claim if succeeds {
@@ -38,15 +38,15 @@ pub fn solve(survey: Survey, monuments: Monuments) -> Solution {
   if not traverse.joins_two_pairs(survey.lines, monuments) { fail Refusal.too_few_lines }
 
   (on_traverses, others) = sort_out(survey.lines, traverse.roles(survey.lines, monuments))
-  fitted = in_standard_form(on_traverses)
-  best = best_correction(fitted, monuments) else fail Refusal.lines_cancel_out
+  standard = in_standard_form(on_traverses)
+  best = best_correction(standard, monuments) else fail Refusal.lines_cancel_out
   layout = Layout.of(in_standard_form(survey.lines), monuments, line => best.apply(line))
 
   Solution(
     survey.tag,
     best,
-    quality: best.quality(fitted.map(line => layout.tie(line))),
-    ties: on_traverses.map(line => layout.tie(line)),
+    quality: best.quality(standard.map(line => layout.measure(line))),
+    fit_lines: on_traverses.map(line => layout.measure(line)),
     other_lines: others.map(((line, _)) => line),
     outcomes: others.map(((line, role)) => layout.outcome(line, role, best)),
     lost_corners: lost.corners(survey.lines, monuments, name => layout.location(name)),
@@ -74,7 +74,7 @@ fn sort_out(lines: [Line], roles: [Role]) -> (List<Line>, List<(Line, Role)>) {
 // best correction, which can be found from the first alone.
 fn best_correction(lines: [Line], monuments: Monuments) -> Correction? {
   layout = Layout.of(lines, monuments, _ => Vec2.zero())
-  correction.least_squares_in_links(lines.map(line => layout.tie(line)))
+  correction.least_squares_in_links(lines.map(line => layout.measure(line)))
 }
 
 // Gives the lines an order and a direction that don't depend on how they were entered. Then not
@@ -121,15 +121,15 @@ fn Layout.location(self, corner: Str) -> Location? {
   Location { position: place.origin + @shifts[place.node], route: none }
 }
 
-fn Layout.tie(self, line: Line) -> Tie {
+fn Layout.measure(self, line: Line) -> FitLine {
   (from, to) = (@places[line.from], @places[line.to])
-  Tie { line, ground: (to.origin - from.origin) + (@shifts[to.node] - @shifts[from.node]) }
+  FitLine { line, ground: (to.origin - from.origin) + (@shifts[to.node] - @shifts[from.node]) }
 }
 
 fn Layout.outcome(self, line: Line, role: Role, correction: Correction) -> Outcome {
   match role {
     :on_traverse | :in_loop =>
-      :checks(correction.judge(correction.residual(@tie(line)), line.links))
+      :checks(correction.judge(correction.residual(@measure(line)), line.links))
     :unchecked => :unchecked
     :unconnected => :unconnected
   }

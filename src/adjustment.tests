@@ -7,8 +7,8 @@ fn Solution.is_at(self, corner: Str, north: F64, east: F64) -> Bool {
   @lost_corners[corner] is some(location) and is_near(location.position, vec2(north, east))
 }
 
-// A crew whose needle pointed 5° east, and whose chain was 66 long, ties A, B and E to P.
-fn three_ties() -> List<Line> {
+// A crew whose needle pointed 5° east, and whose chain was 66 long, joins A, B and E to P.
+fn three_spokes() -> List<Line> {
   [
     record_line("A", "P", "N 5° W", 400),
     record_line("P", "B", "N 5° W", 600),
@@ -16,8 +16,8 @@ fn three_ties() -> List<Line> {
   ]
 }
 
-test "three monuments that are tied to one lost corner give a fit" {
-  found = adjust(three_ties())
+test "three monuments that are joined to one lost corner give a fit" {
+  found = adjust(three_spokes())
   expect (found.correction.declination.to_degrees() - 5.0).abs() < 1e-9
   expect (found.correction.chain_length - 66.0).abs() < 1e-9
   expect found.is_at("P", 264.0, 0.0) and not found.quality.is_poor
@@ -34,9 +34,9 @@ test "a traverse shares out its misclosure in proportion to record length" {
 }
 
 test "a loop on no traverse is closed, and its blunder leaves the fit alone" {
-  without = adjust(three_ties())
+  without = adjust(three_spokes())
   found = adjust(
-    three_ties() + [record_line("P", "Q", "N 85° E", 100), record_line("Q", "P", "N 85° E", 300)]
+    three_spokes() + [record_line("P", "Q", "N 85° E", 100), record_line("Q", "P", "N 85° E", 300)]
   )
   expect found.correction == without.correction and found.quality.rms_residual < 1e-9
   expect found.is_at("P", 264.0, 0.0) and found.is_at("Q", 264.0, 0.0)
@@ -46,10 +46,10 @@ test "a loop on no traverse is closed, and its blunder leaves the fit alone" {
 
 test "a loop back to a monument's other name is closed, and isn't a traverse" {
   loop_lines = [record_line("A", "Q", "N 85° E", 100), record_line("Q", "M", "N 85° E", 300)]
-  expect adjust(three_ties()[..2] + loop_lines) fails :too_few_lines
+  expect adjust(three_spokes()[..2] + loop_lines) fails :too_few_lines
 
-  found = adjust(three_ties() + loop_lines)
-  expect found.correction == adjust(three_ties()).correction
+  found = adjust(three_spokes() + loop_lines)
+  expect found.correction == adjust(three_spokes()).correction
   expect found.other_lines == loop_lines and found.is_at("Q", 0.0, 0.0)
   expect found.outcomes[0] is :checks(short) and is_near(short.offset, vec2(0.0, -66.0))
   expect found.outcomes[1] is :checks(long) and is_near(long.offset, vec2(0.0, -198.0))
@@ -57,7 +57,7 @@ test "a loop back to a monument's other name is closed, and isn't a traverse" {
 
 test "a dead end has no check, and a corner with no route has no position" {
   found = adjust(
-    [record_line("Y", "X", "N 1° E", 1), record_line("Q", "P", "N 85° E", 100)] + three_ties()
+    [record_line("Y", "X", "N 1° E", 1), record_line("Q", "P", "N 85° E", 100)] + three_spokes()
   )
   expect found.outcomes == [:unconnected, :unchecked]
   expect found.lost_corners.keys() == ["Y", "X", "Q", "P"]
@@ -66,7 +66,7 @@ test "a dead end has no check, and a corner with no route has no position" {
 
 test "another crew or date can't supply a line of the second traverse" {
   other = each(tag(crew: "Ward"), tag(date: "1887-06-15"))
-  surveys = survey.split(three_ties()[..2] + [record_line("E", "P", "S 5° E", 1600, other)])
+  surveys = survey.split(three_spokes()[..2] + [record_line("E", "P", "S 5° E", 1600, other)])
   expect solve(surveys[each(0, 1)], square()) fails :too_few_lines
 }
 
@@ -84,7 +84,7 @@ test "traverses that cancel out are refused, whatever else the survey has" {
 
 // Anything less could tip a fit that's on the limit into being poor.
 test "not even rounding depends on the lines' order or direction" {
-  lines = three_ties() + [
+  lines = three_spokes() + [
     record_line("P", "Q", "N 81°07' E", 1013),
     record_line("Q", "C", "N 4°41' W", 590),
     record_line("Q", "C", "N 4°43' W", 590),

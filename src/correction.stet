@@ -10,8 +10,8 @@ import ./survey { Line }
 // map.
 pub type Vector = Vec2<F64>
 
-// A record line, and the offset between its ends on the ground.
-pub data Tie { line: Line, ground: Vector }
+// A record line that's in a fit, and the offset between its ends on the ground.
+pub data FitLine { line: Line, ground: Vector }
 
 // `declination` is in radians, and is positive if the needle pointed east of north.
 // `chain_length` is in the monuments' units.
@@ -20,20 +20,20 @@ pub data Correction { declination: F64, chain_length: F64 }
 // If the lines agree no better than this, their mean direction is only rounding error.
 const least_agreement = 1e-9
 
-// Returns the correction with the least sum of squared residuals, or none if the ties cancel each
+// Returns the correction with the least sum of squared residuals, or none if the lines cancel each
 // other out, so that no declination is better than another.
-pub fn least_squares(ties: [Tie]) -> Correction? {
+pub fn least_squares(fit_lines: [FitLine]) -> Correction? {
   // The best z in `ground = z * record` is the products over the records' squares.
-  sums = try Sums.of(ties, _ => 1.0)
+  sums = try Sums.of(fit_lines, _ => 1.0)
   sums.with_chain(sums.products.length() / sums.record_squares)
 }
 
 // Like `least_squares`, but each residual is measured in the crew's links, and its square is
 // divided by the line's record length.
-pub fn least_squares_in_links(ties: [Tie]) -> Correction? {
+pub fn least_squares_in_links(fit_lines: [FitLine]) -> Correction? {
   // The residual is then `ground / z - record`, which is linear in 1 / z. So the best z is the
   // grounds' squares over the products' conjugate.
-  sums = try Sums.of(ties, line => F64(line.links))
+  sums = try Sums.of(fit_lines, line => F64(line.links))
   sums.with_chain(sums.ground_squares / sums.products.length())
 }
 
@@ -42,15 +42,15 @@ pub fn least_squares_in_links(ties: [Tie]) -> Correction? {
 data Sums { products: Vector = Vec2.zero(), record_squares: F64 = 0.0, ground_squares: F64 = 0.0 }
 
 // Each line's terms are divided by its divisor. Returns none if the products cancel out.
-fn Sums.of(ties: [Tie], divisor_of: fn(Line) -> F64) -> Sums? {
+fn Sums.of(fit_lines: [FitLine], divisor_of: fn(Line) -> F64) -> Sums? {
   var sums = Sums {}, product_lengths = 0.0
-  for tie in ties {
-    (record, divisor) = (in_chains(tie.line), divisor_of(tie.line))
-    product = vec2(record.dot(tie.ground), record.cross(tie.ground)) / divisor
+  for fitted in fit_lines {
+    (record, divisor) = (in_chains(fitted.line), divisor_of(fitted.line))
+    product = vec2(record.dot(fitted.ground), record.cross(fitted.ground)) / divisor
     product_lengths += product.length()
     sums.products += product
     sums.record_squares += record.length_squared() / divisor
-    sums.ground_squares += tie.ground.length_squared() / divisor
+    sums.ground_squares += fitted.ground.length_squared() / divisor
   }
 
   if sums.products.length() <= least_agreement * product_lengths { none } else { sums }
@@ -66,18 +66,18 @@ pub fn Correction.apply(self, line: Line) -> Vector {
   in_chains(line).rotate(space.direction(@declination)) * @chain_length
 }
 
-// Returns how far the tie's end is from where the corrected line puts it.
-pub fn Correction.residual(self, tie: Tie) -> Vector { tie.ground - @apply(tie.line) }
+// Returns how far the line's end is from where the corrected line puts it.
+pub fn Correction.residual(self, fitted: FitLine) -> Vector { fitted.ground - @apply(fitted.line) }
 
-// How well a correction fits some ties.
+// How well a correction fits some lines.
 pub data Quality { rms_residual: F64, is_poor: Bool }
 
 // A fit is poor if it misses by more than one part in this many of its corrected lines' length.
 const poor_fit_ratio = 50.0
 
-pub fn Correction.quality(self, ties: [Tie]) -> Quality {
-  rms_residual = rms_length(ties.map(tie => @residual(tie)))
-  limit = rms_length(ties.map(tie => @apply(tie.line))) / poor_fit_ratio
+pub fn Correction.quality(self, fit_lines: [FitLine]) -> Quality {
+  rms_residual = rms_length(fit_lines.map(fitted => @residual(fitted)))
+  limit = rms_length(fit_lines.map(fitted => @apply(fitted.line))) / poor_fit_ratio
   Quality { rms_residual, is_poor: rms_residual > limit }
 }
 

@@ -1,5 +1,5 @@
 // The direct method. It fits the lines that join two monuments, and runs the others out from there.
-import ./correction { Tie }
+import ./correction { FitLine }
 import ./lost
 import ./monuments { Monuments }
 import ./predict
@@ -10,12 +10,12 @@ spec fn joins(line: Line, monuments: Monuments) -> Bool {
   monuments.positions.has(line.from) and monuments.positions.has(line.to)
 }
 
-// The tie's offset runs from its line's first monument to its second.
-spec fn is_measured(tie: Tie, monuments: Monuments) -> Bool {
-  monuments.positions.get(tie.line.from) is some(start)
-    and monuments.positions.get(tie.line.to) is some(end)
-    and identical(tie.ground.x, end.x - start.x)
-    and identical(tie.ground.y, end.y - start.y)
+// The offset runs from the line's first monument to its second.
+spec fn is_measured(fitted: FitLine, monuments: Monuments) -> Bool {
+  monuments.positions.get(fitted.line.from) is some(start)
+    and monuments.positions.get(fitted.line.to) is some(end)
+    and identical(fitted.ground.x, end.x - start.x)
+    and identical(fitted.ground.y, end.y - start.y)
 }
 
 spec fn cover_same_ground(a: Line, b: Line, monuments: Monuments) -> Bool {
@@ -30,21 +30,21 @@ pub fn solve(survey: Survey, monuments: Monuments) -> Solution {
   }
 
   claim if succeeds { result.tag == survey.tag }
-  claim if succeeds { result.ties.map(tie => tie.line) == joining }
+  claim if succeeds { result.fit_lines.map(fitted => fitted.line) == joining }
   claim if succeeds {
     result.other_lines == survey.lines.filter(line => not joins(line, monuments))
   }
 
   claim if succeeds {
-    every tie in result.ties { is_measured(tie, monuments) }
+    every fitted in result.fit_lines { is_measured(fitted, monuments) }
   }
 
   claim if succeeds {
-    identical(correction.least_squares(result.ties), some(result.correction))
+    identical(correction.least_squares(result.fit_lines), some(result.correction))
   }
 
   claim if succeeds {
-    identical(result.quality, result.correction.quality(result.ties))
+    identical(result.quality, result.correction.quality(result.fit_lines))
   }
 
   claim if succeeds {
@@ -53,30 +53,38 @@ pub fn solve(survey: Survey, monuments: Monuments) -> Solution {
     }
   }
 
-  tied = survey.lines.filter(line => is_tied(line, monuments))
-  if not has_two_independent(tied, monuments) { fail Refusal.too_few_lines }
+  lines = survey.lines.filter(line => joins_monuments(line, monuments))
+  if not has_two_independent(lines, monuments) { fail Refusal.too_few_lines }
 
-  ties = tied.map(line => Tie {
+  fit_lines = lines.map(line => FitLine {
     line,
     ground: monuments.positions[line.to] - monuments.positions[line.from],
   })
 
-  best = correction.least_squares(ties) else fail Refusal.lines_cancel_out
-  other_lines = survey.lines.filter(line => not is_tied(line, monuments))
+  best = correction.least_squares(fit_lines) else fail Refusal.lines_cancel_out
+  other_lines = survey.lines.filter(line => not joins_monuments(line, monuments))
   (outcomes, lost_corners) = predict.predict(other_lines, best, monuments)
-  Solution(survey.tag, best, best.quality(ties), ties, other_lines, outcomes, lost_corners)
+  Solution(
+    survey.tag,
+    best,
+    best.quality(fit_lines),
+    fit_lines,
+    other_lines,
+    outcomes,
+    lost_corners,
+  )
 }
 
 // Whatever the monuments are called, a fit never rests on just one stretch of ground.
 pub proof fn one_stretch_gives_no_fit(survey: Survey, monuments: Monuments) {
   claim if solve(survey, monuments) returns found {
-    any a in found.ties {
-      any b in found.ties { not cover_same_ground(a.line, b.line, monuments) }
+    any a in found.fit_lines {
+      any b in found.fit_lines { not cover_same_ground(a.line, b.line, monuments) }
     }
   }
 }
 
-pub fn is_tied(line: Line, monuments: Monuments) -> Bool {
+pub fn joins_monuments(line: Line, monuments: Monuments) -> Bool {
   monuments.has(line.from) and monuments.has(line.to)
 }
 

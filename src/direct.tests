@@ -22,11 +22,12 @@ test "a line isn't a second line under its monuments' other names" {
   (south, north) = (each("A", "M"), each("B", "N"))
   again = each(record_line(south, north, "N 5° W", 1001), record_line(north, south, "S 5° E", 1001))
   expect fit_only([west_side(), again]) fails :too_few_lines
-  expect fit_only([west_side(), again, record_line(north, "C", "N 85° E", 1000)]).ties.size == 3
+  expect fit_only([west_side(), again, record_line(north, "C", "N 85° E", 1000)]).fit_lines.size
+    == 3
 }
 
 test "a line that continues another is a second line" {
-  expect fit_only([west_side(), record_line("B", "E", "N 5° W", 1000)]).ties.size == 2
+  expect fit_only([west_side(), record_line("B", "E", "N 5° W", 1000)]).fit_lines.size == 2
 }
 
 test "a traverse through a lost corner isn't a second line" {

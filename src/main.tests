@@ -53,13 +53,13 @@ test "bad input prints no report, and says where it is" with scenarios {
 test "one survey's trouble gives exit code 1, wherever it comes in the report" with scenarios {
   // The other surveys are of 1887 and 1902.
   who = "Moss,{each(1850, 1890, 1950)}-01-01"
-  one_tie = "{who},Stone,Oak,N42-15E,20,0\n"
+  one_line = "{who},Stone,Oak,N42-15E,20,0\n"
   trouble = each(
     "",
     "{who},Oak,Stone,N42-15E,20,0\n{who},Oak,Pipe,N1E,1,0\n{who},Pipe,Oak,N1E,1,0\n",
     "{who},Oak,Pipe,S47-45E,12,34\n{who},Elm,Ash,N1E,1,0\n{who},Oak,Fir,N1E,1,0\n",
   )
-  with_files(two_surveys + one_tie + trouble, four_monuments, () => {
+  with_files(two_surveys + one_line + trouble, four_monuments, () => {
     ran = run_compass()
     expect (ran.exit_code, ran.stderr) == (1, incomplete)
     for section in two_reports.split_text("\n\n\n") { expect ran.stdout.contains(section) }

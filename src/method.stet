@@ -20,7 +20,7 @@ pub fn Method.solve(self, survey: Survey, monuments: Monuments) -> Solution {
 // Says, for each of the survey's lines, whether this method counts it as joining monuments.
 pub fn Method.joining(self, survey: Survey, monuments: Monuments) -> List<Bool> {
   match self {
-    :direct => survey.lines.map(line => direct.is_tied(line, monuments))
+    :direct => survey.lines.map(line => direct.joins_monuments(line, monuments))
     :adjusted => traverse.roles(survey.lines, monuments).map(role => role is :on_traverse)
   }
 }

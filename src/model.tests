@@ -54,16 +54,18 @@ fn Setting.run(self, entry: Entry) -> Point {
   Point { north: length * angle.cos(), east: length * angle.sin() }
 }
 
-fn Setting.miss(self, tie: Entry) -> Point { (tie.ground() else panic("a tie")).less(@run(tie)) }
+fn Setting.miss(self, entry: Entry) -> Point {
+  (entry.ground() else panic("it joins monuments")).less(@run(entry))
+}
 
-// Each tie has its own turn and stretch. The best setting is their mean, weighted by length
+// Each line has its own turn and stretch. The best setting is their mean, weighted by length
 // squared.
-fn best_setting(ties: [Entry]) -> Setting {
+fn best_setting(fitted: [Entry]) -> Setting {
   var along = 0.0, across = 0.0, weights = 0.0
-  for tie in ties {
-    ground = tie.ground() else panic("a tie")
-    chains = F64(tie.links) / 100.0
-    turn = ground.east.atan2(ground.north) - (F64(tie.azimuth) / 60.0).to_radians()
+  for entry in fitted {
+    ground = entry.ground() else panic("it joins monuments")
+    chains = F64(entry.links) / 100.0
+    turn = ground.east.atan2(ground.north) - (F64(entry.azimuth) / 60.0).to_radians()
     stretch = ground.squared().sqrt() / chains
     along += chains * chains * stretch * turn.cos()
     across += chains * chains * stretch * turn.sin()
@@ -73,18 +75,22 @@ fn best_setting(ties: [Entry]) -> Setting {
   Setting { turn: across.atan2(along), chain: (along * along + across * across).sqrt() / weights }
 }
 
-fn ties_in(entries: [Entry]) -> List<Entry> { entries.filter(entry => entry.ground() is not none) }
+fn fitted_in(entries: [Entry]) -> List<Entry> {
+  entries.filter(entry => entry.ground() is not none)
+}
 
 fn has_fit(entries: [Entry]) -> Bool {
-  ties = ties_in(entries)
-  pairs = Set.of(ties.map(tie => (1 << Int(retyped(tie.from))) | (1 << Int(retyped(tie.to)))))
-  pairs.size >= 2 and best_setting(ties).chain > 1e-9
+  fitted = fitted_in(entries)
+  pairs =
+    Set.of(fitted.map(entry => (1 << Int(retyped(entry.from))) | (1 << Int(retyped(entry.to)))))
+  pairs.size >= 2 and best_setting(fitted).chain > 1e-9
 }
 
 // Both means are over the same lines, so their count cancels, and a fiftieth squared is 1/2500.
-fn is_poor(ties: [Entry]) -> Bool {
-  best = best_setting(ties)
-  2500.0 * ties.sum(tie => best.miss(tie).squared()) > ties.sum(tie => best.run(tie).squared())
+fn is_poor(fitted: [Entry]) -> Bool {
+  best = best_setting(fitted)
+  2500.0 * fitted.sum(entry => best.miss(entry).squared())
+    > fitted.sum(entry => best.run(entry).squared())
 }
 
 // A miss that's on a limit, to within the billionth that NOTES.md allows, isn't more than it.
@@ -127,19 +133,19 @@ fn expect_corrected(cells: [Text], entry: Entry, setting: Setting, slack: F64 = 
   expect is_printed(cells[6], offset.squared().sqrt(), slack)
 }
 
-fn expect_fit(text: Str, ties: [Entry]) {
-  best = best_setting(ties)
+fn expect_fit(text: Str, fitted: [Entry]) {
+  best = best_setting(fitted)
   expect is_same_direction(declination_minutes(text), best.turn, 0.05)
   expect (number(words_after(text, "Chain length")[0]) - best.chain).abs() <= 0.0000501
 
-  mean_square = ties.sum(tie => best.miss(tie).squared()) / F64(ties.size)
+  mean_square = fitted.sum(entry => best.miss(entry).squared()) / F64(fitted.size)
   expect is_printed(words_after(text, "RMS residual")[0], mean_square.sqrt())
 
   rows = table_rows(text, "Lines in the fit")
-  expect rows.size == ties.size
-  for at, tie in ties {
-    expect_corrected(rows[at], tie, best)
-    expect best.miss(tie).is_printed_as(rows[at][7], rows[at][8])
+  expect rows.size == fitted.size
+  for at, entry in fitted {
+    expect_corrected(rows[at], entry, best)
+    expect best.miss(entry).is_printed_as(rows[at][7], rows[at][8])
   }
 }
 
@@ -169,7 +175,7 @@ fn corner_named(name: Str) -> Corner { Corner.from_name(name) else panic("{name}
 // Routes can tie, so this follows the lines that the report chose, and checks that they're
 // shortest.
 fn expect_predictions(text: Str, entries: [Entry]) {
-  best = best_setting(ties_in(entries))
+  best = best_setting(fitted_in(entries))
   others = entries.filter(entry => entry.ground() is none)
   rows = table_rows(text, "Other lines")
   shortest = routes_from_monuments(entries)
@@ -215,7 +221,7 @@ fn expect_predictions(text: Str, entries: [Entry]) {
     }
   }
 
-  expect_warnings(text, is_poor(ties_in(entries)), is_misclosed)
+  expect_warnings(text, is_poor(fitted_in(entries)), is_misclosed)
 
   ends = Set.of(others.flat_map(entry => [entry.from, entry.to]))
   corners = table_rows(text, "Predicted corners")
@@ -235,7 +241,7 @@ fn expect_predictions(text: Str, entries: [Entry]) {
 fn expect_figures(text: Str, entries: [Entry]) {
   expect text.contains("No fit") == not has_fit(entries)
   if has_fit(entries) {
-    expect_fit(text, ties_in(entries))
+    expect_fit(text, fitted_in(entries))
     expect_predictions(text, entries)
   }
 }
@@ -261,7 +267,7 @@ test "a survey's report has the model's figures, however poor the fit" (drawn: L
   made = reported(entries)
   expect_figures(made.text, entries)
   expect made.troubles.has(:unsolved) == not is_solved(entries)
-  expect made.troubles.has(:poor_fit) == (has_fit(entries) and is_poor(ties_in(entries)))
+  expect made.troubles.has(:poor_fit) == (has_fit(entries) and is_poor(fitted_in(entries)))
   expect made.troubles.has(:large_misclosure) == made.text.contains("too large")
 }
 

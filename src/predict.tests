@@ -7,8 +7,8 @@ import ./solution { Solution }
 
 // Predicts for a crew whose needle pointed 5° east, and whose chain was 66 long.
 fn predict_lines(lines: [Line]) -> Solution {
-  ties = [record_line("A", "B", "N 5° W", 1000), record_line("B", "C", "N 85° E", 1000)]
-  direct.solve(survey.split(lines + ties)[0], square())
+  in_fit = [record_line("A", "B", "N 5° W", 1000), record_line("B", "C", "N 85° E", 1000)]
+  direct.solve(survey.split(lines + in_fit)[0], square())
 }
 
 fn Solution.position(self, corner: Str) -> Vector {
@@ -151,7 +151,7 @@ data Leg { from: Corner, to: Corner, links: u8 }
 test "routes are as short as a plain search finds, even with ties and loops" (legs: List<Leg>) {
   lines = legs
     .map(leg => record_line(leg.from.label, leg.to.label, "N 30° E", Int(leg.links) % 4 + 1))
-    .filter(line => line.from != line.to and not direct.is_tied(line, square()))
+    .filter(line => line.from != line.to and not direct.joins_monuments(line, square()))
 
   var shortest = Map<Text, Int>.of_pairs([("A", 0), ("B", 0), ("C", 0)])
   for _ in Corner.all {

@@ -72,7 +72,10 @@ fn survey_report(survey: Survey, monuments: Monuments, method: Method) -> Report
   }
 
   troubles = Trouble.all.filter(trouble => trouble.is_in(found))
-  var parts: List<Text> = [heading(found.tag, method, summary(found, troubles)), ties_table(found)]
+  var parts: List<Text> = [
+    heading(found.tag, method, summary(found, troubles)),
+    fit_lines_table(found),
+  ]
   if not found.other_lines.is_empty() { parts.push(other_lines_table(found, method)) }
   if not found.lost_corners.is_empty() { parts.push(corners_table(found, method)) }
 
@@ -116,11 +119,11 @@ fn heading(tag: Tag, method: Method, facts: List<List<Text>>) -> Text {
   unicode.format_table(rows + facts, [])
 }
 
-fn ties_table(found: Solution) -> Text {
+fn fit_lines_table(found: Solution) -> Text {
   var rows: List<List<Text>> = [record_headings + ["Corrected", "Length", "Resid N", "Resid E"]]
-  for tie in found.ties {
-    residual = found.correction.residual(tie)
-    rows.push(corrected_cells(tie.line, found.correction) + vector_cells(residual))
+  for fitted in found.fit_lines {
+    residual = found.correction.residual(fitted)
+    rows.push(corrected_cells(fitted.line, found.correction) + vector_cells(residual))
   }
 
   titled("Lines in the fit", rows, line_alignments + [:right, :right, :right])

@@ -53,7 +53,7 @@ data Branch { from: u8, leg: Leg }
 
 // Corner 0 is lost, and so is each that a branch reaches. Every line to a monument is from one of
 // those.
-data Network { branches: List<Branch>, ties: [Branch; 3], is_run_twice: Bool }
+data Network { branches: List<Branch>, to_monuments: [Branch; 3], is_run_twice: Bool }
 
 fn distance(a: (F64, F64), b: (F64, F64)) -> F64 { (a.0 - b.0).hypot(a.1 - b.1) }
 
@@ -67,13 +67,13 @@ fn expect_recovered(crew: Crew, network: Network) {
   }
 
   var monuments = "", places = List<(F64, F64)>()
-  for at, tie in network.ties {
-    from = Int(tie.from) % corners.size
-    place = crew.walk(corners[from], tie.leg)
+  for at, last in network.to_monuments {
+    from = Int(last.from) % corners.size
+    place = crew.walk(corners[from], last.leg)
 
     // Monuments that differ only by this test's rounding would be one place on the ground.
     if places.any(other => distance(other, place) < 1e-7) { return }
-    lines.push(tie.leg.row(who, "P{from}", "M{at}"))
+    lines.push(last.leg.row(who, "P{from}", "M{at}"))
     monuments += "M{at},{place.0},{place.1}\n"
     places.push(place)
   }
@@ -113,7 +113,7 @@ test "--adjust recovers a corner 80 chains from monuments that nearly touch" {
     Crew { declination: 1, chain: 41_349, first: unused, second: unused, traverse: [] },
     Network {
       branches: [branch(0, 1, 2), branch(1, 0, 8000), branch(2, 2, 4)],
-      ties: [branch(0, 0, 2), branch(0, 2, 2), branch(0, 1, 2)],
+      to_monuments: [branch(0, 0, 2), branch(0, 2, 2), branch(0, 1, 2)],
       is_run_twice: false,
     },
   )

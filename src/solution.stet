@@ -1,5 +1,5 @@
 // What is found for one survey, by either of the methods in src/method.stet.
-import ./correction { Correction, Miss, Quality, Tie, Vector }
+import ./correction { Correction, FitLine, Miss, Quality, Vector }
 import ./survey { Line, Tag }
 
 // Why a survey has no solution.
@@ -25,15 +25,15 @@ pub type Solution {
   pub readonly correction: Correction,
   pub readonly quality: Quality,
   // These two lists are each in the order of the survey's lines.
-  pub readonly ties: List<Tie>,
+  pub readonly fit_lines: List<FitLine>,
   pub readonly other_lines: List<Line>,
   // One for each of the other lines.
   pub readonly outcomes: List<Outcome>,
   // Every lost corner, in the order that the lines name them. It's none if no route reaches it.
   pub readonly lost_corners: Map<Text, Location?>,
 }
-  claim every tie in @ties {
-    tie.line.tag.crew == @tag.crew and tie.line.tag.date == @tag.date
+  claim every fitted in @fit_lines {
+    fitted.line.tag.crew == @tag.crew and fitted.line.tag.date == @tag.date
   }
   claim every line in @other_lines { line.tag.crew == @tag.crew and line.tag.date == @tag.date }
   claim @outcomes.size == @other_lines.size
@@ -42,14 +42,14 @@ pub fn Solution.new(
   tag: Tag,
   correction: Correction,
   quality: Quality,
-  take ties: List<Tie>,
+  take fit_lines: List<FitLine>,
   take other_lines: List<Line>,
   take outcomes: List<Outcome>,
   take lost_corners: Map<Text, Location?>,
 ) -> Solution {
-  proved require every tie in ties { tie.line.tag == tag }
+  proved require every fitted in fit_lines { fitted.line.tag == tag }
   proved require every line in other_lines { line.tag == tag }
   proved require outcomes.size == other_lines.size
 
-  Solution { tag, correction, quality, ties, other_lines, outcomes, lost_corners }
+  Solution { tag, correction, quality, fit_lines, other_lines, outcomes, lost_corners }
 }

@@ -36,7 +36,7 @@ test "two routes between one pair of monuments give no adjusted fit" with scenar
 }
 
 test "lines that cancel out are refused for that reason" with scenarios {
-  // The same monuments are tied once each way round, so no declination is better than another.
+  // The same monuments are joined once each way round, so no declination is better than another.
   lines = with_second_course("S47-45E,12,34")
     + "Hale,1887-06-14,Stone,Oak,S42-15W,20,0\n"
     + "Hale,1887-06-14,Oak,Pipe,N47-45W,12,34\n"
