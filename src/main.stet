@@ -1,4 +1,4 @@
-// compass LINES MONUMENTS
+// compass [--adjust] LINES MONUMENTS
 //
 // This is the only module that reads files or prints.
 import cli
