@@ -27,15 +27,24 @@ pub fn Report.of(lines: [Line], monuments: Monuments, method: Method = :direct) 
   surveys = survey.split(lines).map(survey => survey_report(survey, monuments, method))
   var sections = surveys.map(one => one.text)
 
-  // A misspelled name would otherwise just turn a monument into a lost corner.
-  named = Set.of(lines.flat_map(line => line.ends()))
-  unused = monuments.positions.keys().filter(name => not named.has(name))
+  unused = unused_names(lines, monuments)
   if not unused.is_empty() {
     sections.push(titled("Monuments that no line names", unused.map(name => [name]), []))
   }
 
   troubles = Trouble.all.filter(trouble => surveys.any(one => one.troubles.has(trouble)))
   Report { text: sections.join("\n\n"), troubles }
+}
+
+// These are listed since a misspelled name would otherwise just turn a monument into a lost corner.
+fn unused_names(lines: [Line], monuments: Monuments) -> List<Text> {
+  var named = Set<Str>()
+  for line in lines {
+    named.add(line.from)
+    named.add(line.to)
+  }
+
+  monuments.positions.keys().filter(name => not named.has(name))
 }
 
 // It's none if the method refuses the survey.
