@@ -26,9 +26,20 @@ pub fn expect_refusal(lines: Str, monuments: Str, message: Str) {
   })
 }
 
-test "the example gives its report" with scenarios {
+const readme: Str = embed "../README.md"
+
+// Whether README.md has an indented block with just this text.
+fn is_in_readme(text: Str) -> Bool {
+  block = text.lines().map(line => if line.is_empty() { "" } else { "    {line}" }).join("\n")
+  readme.cut_text(":\n\n{block}\n\n").1 is some(after) and not after.starts_with(" ")
+}
+
+test "the example runs as README.md shows it" with scenarios {
   with_files(hale_lines, hale_monuments, () => {
     expect run_compass() == CommandResult { stdout: hale_report }
+    for shown in [hale_lines, hale_monuments, hale_report, run_adjusted().stdout[..]] {
+      expect is_in_readme(shown)
+    }
   })
 }
 
